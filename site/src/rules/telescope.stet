@@ -1,0 +1,103 @@
+// A telescope is a tube that turns about its middle, on top of a square pier.
+import json { Json }
+import ./solids { Ball, Block, Point, Radius }
+
+pub const most_telescopes = 8
+pub const pier_half_width = 15
+
+pub const lowest_pier = 40
+pub const highest_pier = 400
+pub const shortest_tube = 30
+pub const longest_tube = 400
+pub const thinnest_tube = 6
+pub const thickest_tube = 120
+pub const longest_name = 24
+
+// An id also picks a telescope's letter and color.
+pub type Id = Int where 0 <= it < most_telescopes
+pub type Name = Text where 1 <= it.char_count() <= longest_name
+pub type Position = Int where 0 <= it <= 3000
+pub type PierHeight = Int where lowest_pier <= it <= highest_pier
+pub type TubeLength = Int where shortest_tube <= it <= longest_tube
+pub type TubeWidth = Int where thinnest_tube <= it <= thickest_tube
+
+pub table Parking | label: Str {
+  north_south     | "Level, north–south"
+  east_west       | "Level, east–west"
+  upright         | "Upright"
+}
+
+pub Parking is Json
+
+// Lengths are in centimeters. The pier's height is measured to the point that the tube turns about.
+pub data Telescope {
+  key id: Id,
+  name: Name,
+  x: Position,
+  y: Position,
+  pier_height: PierHeight = 140,
+  tube_length: TubeLength = 120,
+  tube_width: TubeWidth = 30,
+  parking: Parking = :north_south,
+}
+
+pub Telescope is Json
+
+pub fn Telescope.letter(self) -> Text { "{Char(u8('A' + @id))}" }
+
+pub fn Telescope.pivot(self) -> Point { Point { x: @x, y: @y, z: @pier_height } }
+
+// How far the rim of the tube's end is from the pivot, rounded up.
+pub fn Telescope.reach(self) -> Radius {
+  spec diagonal_squared = @tube_length * @tube_length + @tube_width * @tube_width
+  claim 4 * (result - 1) * (result - 1) < diagonal_squared <= 4 * result * result
+
+  (@tube_length * @tube_length + @tube_width * @tube_width - 1).isqrt() / 2 + 1
+}
+
+// All the space that the tube can swing through. It may point anywhere, even down, as it does when
+// a clutch slips.
+pub fn Telescope.swept_space(self) -> Ball { Ball { center: @pivot(), radius: @reach() } }
+
+pub fn Telescope.pier(self) -> Block { @column(pier_half_width, pier_half_width, 0) }
+
+// The smallest box round the pier and the parked tube.
+pub fn Telescope.parked(self) -> Block {
+  claim every point: Point {
+    if @holds_when_parked(point) { result.holds(point) }
+  }
+
+  (half_length, half_width) = (@tube_length.ceil_div(2), @tube_width.ceil_div(2))
+  prove every offset: Int {
+    if 4 * (offset * offset) <= @tube_width * @tube_width { -half_width <= offset <= half_width }
+  }
+
+  girth = max(half_width, pier_half_width)
+  match @parking {
+    :north_south => @column(girth, half_length, half_width)
+    :east_west => @column(half_length, girth, half_width)
+    :upright => @column(girth, girth, half_length)
+  }
+}
+
+// Whether a point is in the pier or in the parked tube, which is a cylinder.
+pub spec fn Telescope.holds_when_parked(self, point: Point) -> Bool {
+  (east, north, up) = (point.x - @x, point.y - @y, point.z - @pier_height)
+  (along, off_axis_squared) = match @parking {
+    :north_south => (north, east * east + up * up)
+    :east_west => (east, north * north + up * up)
+    :upright => (up, east * east + north * north)
+  }
+
+  @pier().holds(point)
+    or (-@tube_length <= 2 * along <= @tube_length
+      and 4 * off_axis_squared <= @tube_width * @tube_width)
+}
+
+// A box that reaches this far each way from the pivot, and on down to the floor.
+fn Telescope.column(self, half_x: Int, half_y: Int, half_z: Int) -> Block {
+  Block {
+    low: Point { x: @x - half_x, y: @y - half_y, z: min(0, @pier_height - half_z) },
+    high: Point { x: @x + half_x, y: @y + half_y, z: @pier_height + half_z },
+  }
+}

@@ -1,0 +1,15 @@
+const ibex = Telescope { id: 2, name: "Ibex", x: 300, y: 200, tube_length: 120, tube_width: 50 }
+
+expect ibex.letter() == "C"
+
+test "the reach is half the tube's diagonal, rounded up" {
+  expect ibex.reach() == 65
+  expect Telescope { ..ibex, tube_width: 51 }.reach() == 66
+}
+
+test "the parked box follows the way that the tube lies" {
+  expect ibex.parked().low == Point { x: 275, y: 140, z: 0 }
+  expect ibex.parked().high == Point { x: 325, y: 260, z: 165 }
+  expect Telescope { ..ibex, parking: :east_west }.parked().high == Point { x: 360, y: 225, z: 165 }
+  expect Telescope { ..ibex, parking: :upright }.parked().high == Point { x: 325, y: 225, z: 200 }
+}
