@@ -1,0 +1,57 @@
+// Finds everything that a swinging tube could strike.
+import ./building { Building, Side }
+import ./solids { Ball, Point }
+import ./telescope { Id, Telescope }
+
+pub type Obstacle = tube(Id) | pier(Id) | wall(Side) | floor
+
+// Two tubes that could strike each other are each in the other's list.
+pub fn within_reach(scope: Telescope, telescopes: [Telescope], room: Building) -> List<Obstacle> {
+  // A neighbor is flagged exactly when its swept space or its pier meets this swept space.
+  claim every id: Id {
+    result.has(:tube(id)) == any other in telescopes {
+      other.id == id and id != scope.id and scope.swept_space().meets(other.swept_space())
+    }
+  }
+
+  claim every id: Id {
+    result.has(:pier(id)) == any other in telescopes {
+      other.id == id and id != scope.id and scope.swept_space().meets_block(other.pier())
+    }
+  }
+
+  swept = scope.swept_space()
+  tubes = telescopes.filter(other => other.id != scope.id and swept.meets(other.swept_space()))
+  piers = telescopes.filter(other => other.id != scope.id and swept.meets_block(other.pier()))
+  tubes.map(other => Obstacle.tube(other.id))
+    + piers.map(other => Obstacle.pier(other.id))
+    + parts_of_room(swept, room)
+}
+
+// A wall counts as if it went up forever, since the rails and the open roof lie above and beyond
+// it.
+fn parts_of_room(swept: Ball, room: Building) -> List<Obstacle> {
+  (center, radius) = (swept.center, swept.radius)
+  var parts = List<Obstacle>()
+  if center.y + radius >= room.width { parts.push(:wall(:north)) }
+  if center.x + radius >= room.length { parts.push(:wall(:east)) }
+  if center.y <= radius { parts.push(:wall(:south)) }
+  if center.x <= radius { parts.push(:wall(:west)) }
+  if center.z <= radius { parts.push(:floor) }
+  parts
+}
+
+// If nothing is flagged, wherever the tube can get to is inside the room, and belongs to no
+// neighbor.
+pub proof fn an_unflagged_tube_strikes_nothing(
+  scope: Telescope,
+  telescopes: [Telescope],
+  room: Building,
+  point: Point,
+) {
+  require within_reach(scope, telescopes, room).is_empty() and scope.swept_space().holds(point)
+  claim 0 < point.x < room.length and 0 < point.y < room.width and 0 < point.z
+  claim every other in telescopes {
+    other.id == scope.id or not (other.swept_space().holds(point) or other.pier().holds(point))
+  }
+}
