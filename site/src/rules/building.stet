@@ -31,3 +31,18 @@ pub data Building {
 }
 
 pub Building is Json
+
+pub fn Side.is_east_or_west(self) -> Bool { self is :east | :west }
+
+// The roof's size from eave to eave.
+pub fn Building.span(self) -> WallLength {
+  if @rolls_to.is_east_or_west() { @width } else { @length }
+}
+
+// The roof's size from gable to gable.
+pub fn Building.run(self) -> WallLength {
+  if @rolls_to.is_east_or_west() { @length } else { @width }
+}
+
+// How far the roof rolls between shut and open.
+pub fn Building.travel(self) -> Int { @run() + @overrun }
