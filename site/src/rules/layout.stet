@@ -1,0 +1,109 @@
+// Everything that the staff have entered, and whether it passes.
+import json { Json }
+import ./building { Building }
+import ./collisions
+import ./ridge { Ridge }
+import ./roof
+import ./solids { Point }
+import ./telescope { Id, Telescope, pier_half_width }
+
+pub type Layout {
+  pub readonly room: Building,
+  pub readonly telescopes: List<Telescope>,
+  pub skyline: Ridge,
+}
+  // The checks tell a telescope from its neighbors by id, so two that shared one could overlap
+  // unseen.
+  // allow(slow-guard): There are only eight ids, so a longer list is refused at its ninth item.
+  claim every later in 0..@telescopes.size {
+    every earlier in 0..later { @telescopes[earlier].id != @telescopes[later].id }
+  }
+  claim every scope in @telescopes { stands_in(scope, @room) }
+
+pub Layout is Json
+
+pub fn Layout.new(room: Building, skyline: Ridge, telescopes: [Telescope] = []) -> Layout {
+  var layout = Layout { room, skyline, telescopes: [] }
+  for scope in telescopes { layout.put(scope) }
+  layout
+}
+
+fn stands_in(scope: Telescope, room: Building) -> Bool {
+  pier_half_width <= scope.x <= room.length - pier_half_width
+    and pier_half_width <= scope.y <= room.width - pier_half_width
+}
+
+// The telescope, with its pier as near to this place as the walls allow.
+pub fn placed_at(scope: Telescope, x: Int, y: Int, room: Building) -> Telescope {
+  Telescope {
+    ..scope,
+    x: x.clamp(pier_half_width, room.length - pier_half_width),
+    y: y.clamp(pier_half_width, room.width - pier_half_width),
+  }
+}
+
+pub fn Layout.find(self, id: Id) -> Telescope? { @telescopes.first_where(scope => scope.id == id) }
+
+// Adds a telescope, or replaces the one that has its id.
+pub fn Layout.put(edit self, scope: Telescope) {
+  placed = placed_at(scope, scope.x, scope.y, @room)
+  if @telescopes.find_where(other => other.id == scope.id) is some(index) {
+    @telescopes[index] = placed
+  } else {
+    @telescopes.push(placed)
+  }
+}
+
+pub fn Layout.remove(edit self, id: Id) {
+  index = @telescopes.find_where(scope => scope.id == id) else return
+  _ = @telescopes.remove(index)
+}
+
+// A wall that moves in pushes piers ahead of it.
+pub fn Layout.rebuild(edit self, room: Building) {
+  @telescopes = @telescopes.map(scope => placed_at(scope, scope.x, scope.y, room))
+  @room = room
+}
+
+pub fn Layout.within_reach(self, scope: Telescope) -> List<collisions.Obstacle> {
+  collisions.within_reach(scope, @telescopes, @room)
+}
+
+pub fn Layout.swings_freely(self, scope: Telescope) -> Bool { @within_reach(scope).is_empty() }
+
+pub fn Layout.roof_clears(self, scope: Telescope) -> Bool { roof.headroom(@room, scope) > 0 }
+
+pub fn Layout.passes(self) -> Bool {
+  @telescopes.all(scope => @swings_freely(scope) and @roof_clears(scope))
+}
+
+// The first telescope that the closing roof strikes, if there is one.
+pub fn Layout.first_struck(self) -> Telescope? {
+  claim (result is none) == every scope in @telescopes { @roof_clears(scope) }
+
+  @telescopes
+    .filter(scope => not @roof_clears(scope))
+    .max_by(scope => roof.arrives_at(@room, scope))
+}
+
+// In a layout that passes, the roof meets no parked telescope anywhere along its travel.
+pub proof fn a_passing_roof_strikes_nothing(
+  layout: Layout,
+  scope: Telescope,
+  shift: Int,
+  point: Point,
+) {
+  require layout.passes() and layout.telescopes.has(scope) and scope.holds_when_parked(point)
+  claim not roof.holds(layout.room, shift, point)
+
+  roof.headroom_is_safe(layout.room, scope, shift, point)
+}
+
+// If two telescopes can swing through the same point, they're flagged and the layout doesn't pass.
+pub proof fn overlaps_are_flagged(layout: Layout, first: Size, second: Size, point: Point) {
+  require first < layout.telescopes.size and second < layout.telescopes.size and first != second
+  require layout.telescopes[first].swept_space().holds(point)
+  require layout.telescopes[second].swept_space().holds(point)
+  claim layout.within_reach(layout.telescopes[first]).has(:tube(layout.telescopes[second].id))
+  claim not layout.passes()
+}
