@@ -1,0 +1,74 @@
+// Everything that can get between one telescope and the sky, while the roof is open.
+import vectors { vec3 }
+import ./building { Building }
+import ./layout { Layout }
+import ./rays { HalfSpace, Shape, Vector, behind }
+import ./solids { Point }
+import ./telescope { Id, Telescope }
+
+pub type Blocker = mountains | walls | roof | neighbor(Id)
+pub data Obstacle { blocker: Blocker, shape: Shape }
+
+// The eye is at the telescope's pivot. A neighbor may be pointing anywhere, so all of its swept
+// space counts, as well as its pier.
+pub fn seen_from(scope: Telescope, layout: Layout) -> List<Obstacle> {
+  (eye, room) = (vector_to(scope.pivot()), layout.room)
+  far_corner = vec3(F64(room.length), F64(room.width), F64(room.wall_height))
+  var obstacles: List<Obstacle> = [
+    Obstacle { blocker: :walls, shape: :enclosure(-eye, far_corner - eye) },
+    Obstacle { blocker: :roof, shape: :convex(open_roof(room, eye)) },
+    Obstacle { blocker: :mountains, shape: :skyline(layout.skyline) },
+  ]
+
+  for other in layout.telescopes {
+    if other.id == scope.id { continue }
+    (blocker, pier) = (Blocker.neighbor(other.id), other.pier())
+    obstacles.push(Obstacle {
+      blocker,
+      shape: :ball(vector_to(other.pivot()) - eye, F64(other.reach())),
+    })
+
+    // Lines of sight only climb, so they pass over a pier that's no taller than this one.
+    if other.pier_height > scope.pier_height {
+      sides = rays.sides_of_box(vector_to(pier.low) - eye, vector_to(pier.high) - eye)
+      obstacles.push(Obstacle { blocker, shape: :convex(sides) })
+    }
+  }
+
+  obstacles
+}
+
+pub fn vector_to(point: Point) -> Vector { vec3(F64(point.x), F64(point.y), F64(point.z)) }
+
+// `along` is measured the way that the roof rolls, from the wall that it rolls away from, and
+// `across` is measured from the south or the west wall.
+pub fn on_rails(room: Building, along: F64, across: F64, height: F64) -> Vector {
+  match room.rolls_to {
+    :north => vec3(across, along, height)
+    :east => vec3(along, across, height)
+    :south => vec3(across, F64(room.width) - along, height)
+    :west => vec3(F64(room.length) - along, across, height)
+  }
+}
+
+// The roof is hollow, but a line that climbs into it can't get out, so it hides as much as a solid
+// prism would.
+fn open_roof(room: Building, eye: Vector) -> List<HalfSpace> {
+  (span, rise, eaves) = (F64(room.span()), F64(room.peak_rise), F64(room.wall_height))
+  origin = on_rails(room, 0.0, 0.0, 0.0)
+  along = on_rails(room, 1.0, 0.0, 0.0) - origin
+  across = on_rails(room, 0.0, 1.0, 0.0) - origin
+  up = vec3(0.0, 0.0, 1.0)
+  near_corner = on_rails(room, F64(room.travel()), 0.0, eaves) - eye
+  far_corner = near_corner + along * F64(room.run()) + across * span
+  [
+    behind(near_corner, -up),
+    behind(near_corner, -along),
+    behind(far_corner, along),
+    // The slopes of a flat roof never come down to its eaves, so those are bounds of their own.
+    behind(near_corner, -across),
+    behind(far_corner, across),
+    behind(near_corner, up * (span / 2.0) - across * rise),
+    behind(far_corner, up * (span / 2.0) + across * rise),
+  ]
+}
