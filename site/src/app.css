@@ -1,0 +1,30 @@
+.app { max-width: 100rem; margin: 0 auto; padding: 0 1rem 1rem }
+
+.top-bar { display: flex; flex-wrap: wrap; align-items: center; gap: 0.5rem 1rem; padding: 0.7rem 0 }
+h1 { margin: 0; font-size: 1.5rem; font-weight: 500 }
+
+.workbench {
+  display: grid;
+  grid-template: "telescopes drawings sky" / 19rem minmax(0, 1.75fr) minmax(0, 1fr);
+  align-items: start;
+  gap: 0.75rem;
+}
+
+.column { display: grid; grid-template-columns: minmax(0, 1fr); gap: 0.75rem }
+.telescopes { grid-area: telescopes }
+.drawings { grid-area: drawings }
+.sky { grid-area: sky }
+
+@media (width < 72rem) {
+  .workbench {
+    grid-template: "drawings sky" auto "drawings telescopes" 1fr / minmax(0, 1fr) 19rem;
+  }
+}
+
+@media (width < 50rem) {
+  .app { padding-inline: 0.6rem }
+  .workbench { grid-template: "drawings" "sky" "telescopes" / minmax(0, 1fr) }
+
+  /* With the title on a line of its own, a longer verdict can't move the page in the middle of a drag. */
+  h1 { flex-basis: 100% }
+}

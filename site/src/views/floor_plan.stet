@@ -1,0 +1,89 @@
+// The room from above, with north at the top.
+import ../planner
+import ../rules/building { Building }
+import ../rules/rays { Vector }
+import ../rules/solids { Block }
+import ../rules/surroundings { on_rails, vector_to }
+import ../rules/telescope { Telescope }
+import ../wording { meters }
+
+const width = 640.0
+const height = 370.0
+const margin = 34.0
+
+// Maps centimeters on the floor to the drawing's units.
+data Frame { left: F64, bottom: F64, scale: F64 }
+
+fn Frame.around(room: Building) -> Frame {
+  (across, down) = (F64(room.length), F64(room.width))
+  scale = min((width - 2.0 * margin) / across, (height - 2.0 * margin) / down)
+  Frame { left: (width - across * scale) / 2.0, bottom: (height + down * scale) / 2.0, scale }
+}
+
+fn Frame.x(self, east: F64) -> F64 { (@left + east * @scale).round_to(1) }
+fn Frame.y(self, north: F64) -> F64 { (@bottom - north * @scale).round_to(1) }
+
+fn Frame.rectangle(self, from: Vector, to: Vector) -> Text {
+  "M{@x(from.x)} {@y(from.y)}H{@x(to.x)}V{@y(to.y)}H{@x(from.x)}Z"
+}
+
+fn Frame.footprint(self, block: Block) -> Text {
+  @rectangle(vector_to(block.low), vector_to(block.high))
+}
+
+live room = planner.current.room
+live frame = Frame.around(@room)
+
+pub view FloorPlan() {
+  <svg
+    class="drawing floor-plan"
+    viewBox="0 0 {width} {height}"
+    role="group"
+    aria-label="The floor from above"
+  >
+    <Room/>
+    <Roof/>
+    for scope in planner.current.telescopes { <Pier scope={scope}/> }
+  </svg>
+  <p class="hint">"Each circle is the space that a tube sweeps."</p>
+}
+
+view Room() {
+  (west, east) = (@frame.x(0.0), @frame.x(F64(@room.length)))
+  (south, north) = (@frame.y(0.0), @frame.y(F64(@room.width)))
+
+  <path class="room" d="M{west} {south}H{east}V{north}H{west}Z"/>
+  for x in 100..@room.length by 100 { <path class="grid" d="M{@frame.x(F64(x))} {south}V{north}"/> }
+  for y in 100..@room.width by 100 { <path class="grid" d="M{west} {@frame.y(F64(y))}H{east}"/> }
+  <text x={width / 2.0} y={north - 18.0}>"↑ North"</text>
+  <text class="size" x={width / 2.0} y={south + 20.0}>{meters(@room.length)}</text>
+  <text class="size" transform="translate({west - 20.0} {height / 2.0}) rotate(-90)">
+    {meters(@room.width)}
+  </text>
+}
+
+view Roof() {
+  (near, span) = (F64(@room.travel()), F64(@room.span()))
+  peak = on_rails(@room, near + F64(@room.run()), span / 2.0, 0.0)
+
+  <path class="roof" d={@frame.rectangle(on_rails(@room, near, 0.0, 0.0), peak)}/>
+  <path class="roof" d={@frame.rectangle(on_rails(@room, near, span, 0.0), peak)}/>
+}
+
+view Pier(scope: Telescope) {
+  (x, y) = (@frame.x(F64(scope.x)), @frame.y(F64(scope.y)))
+  radius = (F64(scope.reach()) * @frame.scale).round_to(1)
+
+  <g
+    class="piece scope-{scope.id}"
+    class.selected={planner.selected?.id == scope.id}
+    class.flagged={not planner.current.swings_freely(scope)}
+    on.pointerdown={planner.select(scope.id)}
+  >
+    <circle class="swept" cx={x} cy={y} r={radius}/>
+    <path class="pier" d={@frame.footprint(scope.pier())}/>
+    <path class="tube" d={@frame.footprint(scope.parked())}/>
+    <text class="letter" x={x} y={y}>{scope.letter()}</text>
+    <text class="name" x={x} y={y + radius + 11.0}>{scope.name}</text>
+  </g>
+}
