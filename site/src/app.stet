@@ -1,9 +1,15 @@
 // A floor planner for several telescopes that share a roll-off roof.
+import ./planner
 import ./views/checks { Checks, Verdict }
 import ./views/floor_plan { FloorPlan }
 
 view Page() {
-  <div class="app dark">
+  <div
+    class="app dark"
+    on.pointerup={planner.release(event)}
+    on.pointercancel={planner.cancel_drag()}
+    on.keydown.escape={planner.cancel_drag()}
+  >
     <header class="top-bar">
       <h1>"Telescopes Under One Roof"</h1>
       <Verdict/>

@@ -1,10 +1,60 @@
 // The layout that's being planned. Other files can change it only through the functions here.
 import ./example
-import ./rules/telescope { Id }
+import ./rules/layout { Layout }
+import ./rules/telescope { Id, Telescope }
 
-pub var current = example.high_valley()
+// A press that moves fewer pixels than this is a click, and changes nothing.
+const click_slack = 4.0
+
+// A drag works on a draft, so that it can be dropped if it's interrupted.
+data Drag { pointer: Int, from_x: F64, from_y: F64, draft: Layout? = none }
+
+var drag: Drag? = none
+
+// `settled` leaves out a drag that's under way, and `current` includes it.
+pub var settled = example.high_valley()
+pub live current = @drag?.draft else @settled
 
 var chosen_id: Id = 0
 pub live selected = @current.find(@chosen_id) else @current.telescopes.first()
 
 pub fn select(id: Id) { @chosen_id = id }
+
+pub fn commit(plan: Layout) {
+  @drag = none
+  @settled = plan
+}
+
+pub fn put(scope: Telescope) { commit(having(scope)) }
+
+pub fn having(scope: Telescope) -> Layout {
+  var plan = @settled
+  plan.put(scope)
+  plan
+}
+
+pub fn grab(event: PointerEvent) {
+  if event.button != 0 { return }
+  @drag = Drag { pointer: event.id, from_x: event.client_x, from_y: event.client_y }
+}
+
+// How many pixels right and up this pointer has dragged, or none if it isn't dragging.
+pub fn dragged_by(event: PointerEvent) -> (F64, F64)? {
+  held = try @drag
+  (right, up) = (event.client_x - held.from_x, held.from_y - event.client_y)
+  if held.pointer != event.id or (held.draft is none and right.hypot(up) < click_slack) {
+    return none
+  }
+
+  (right, up)
+}
+
+pub fn preview(plan: Layout) {
+  if edit @drag is some(held) { held.draft = plan }
+}
+
+pub fn release(event: PointerEvent) {
+  if @drag?.pointer == event.id { commit(@current) }
+}
+
+pub fn cancel_drag() { @drag = none }

@@ -1,13 +1,14 @@
 // The room from above, with north at the top.
 import ../planner
 import ../rules/building { Building }
+import ../rules/layout { placed_at }
 import ../rules/rays { Vector }
 import ../rules/solids { Block }
 import ../rules/surroundings { on_rails, vector_to }
 import ../rules/telescope { Telescope }
 import ../wording { meters }
+import ./drawing { Drawing, Offset, Piece, width }
 
-const width = 640.0
 const height = 370.0
 const margin = 34.0
 
@@ -34,18 +35,35 @@ fn Frame.footprint(self, block: Block) -> Text {
 live room = planner.current.room
 live frame = Frame.around(@room)
 
+fn drag_pier(offset: Offset) {
+  id = planner.selected?.id else return
+  scope = planner.settled.find(id) else return
+  x = drawing.dragged(scope.x, offset.right / @frame.scale)
+  y = drawing.dragged(scope.y, offset.up / @frame.scale)
+  planner.preview(planner.having(placed_at(scope, x, y, @room)))
+}
+
+fn nudge_pier(scope: Telescope, event: KeyEvent) {
+  (right, up) = drawing.take_arrow(event) else return
+  step = drawing.nudge_size(event)
+  planner.put(placed_at(scope, scope.x + right * step, scope.y + up * step, @room))
+}
+
 pub view FloorPlan() {
-  <svg
-    class="drawing floor-plan"
-    viewBox="0 0 {width} {height}"
-    role="group"
+  <Drawing
+    class="floor-plan"
+    height={height}
     aria-label="The floor from above"
+    on.drag_by={drag_pier(value)}
   >
     <Room/>
     <Roof/>
     for scope in planner.current.telescopes { <Pier scope={scope}/> }
-  </svg>
-  <p class="hint">"Each circle is the space that a tube sweeps."</p>
+  </Drawing>
+  <p class="hint">
+    "Drag a pier, or click it and use the arrow keys. Each circle is the space that a tube sweeps. "
+    "Two circles can cross safely if their tubes swing at different heights."
+  </p>
 }
 
 view Room() {
@@ -74,16 +92,16 @@ view Pier(scope: Telescope) {
   (x, y) = (@frame.x(F64(scope.x)), @frame.y(F64(scope.y)))
   radius = (F64(scope.reach()) * @frame.scale).round_to(1)
 
-  <g
-    class="piece scope-{scope.id}"
-    class.selected={planner.selected?.id == scope.id}
-    class.flagged={not planner.current.swings_freely(scope)}
-    on.pointerdown={planner.select(scope.id)}
+  <Piece
+    scope={scope}
+    is_flagged={not planner.current.swings_freely(scope)}
+    aria-label="{scope.name}, {meters(scope.x)} east and {meters(scope.y)} north"
+    on.keydown={nudge_pier(scope, event)}
   >
     <circle class="swept" cx={x} cy={y} r={radius}/>
     <path class="pier" d={@frame.footprint(scope.pier())}/>
     <path class="tube" d={@frame.footprint(scope.parked())}/>
     <text class="letter" x={x} y={y}>{scope.letter()}</text>
     <text class="name" x={x} y={y + radius + 11.0}>{scope.name}</text>
-  </g>
+  </Piece>
 }

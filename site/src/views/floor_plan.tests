@@ -1,4 +1,5 @@
 import test_tabs { css, open_tab }
+import ../helpers { problems_shown, pull }
 
 with test_tabs
 
@@ -9,4 +10,43 @@ test "a swept space is drawn to scale, with north at the top" {
   expect tab.attribute(swept, "cx") == "331.2" and tab.attribute(swept, "cy") == "240.9"
   expect tab.attribute(swept, "r") == "34.7"
   expect tab.texts(css(".floor-plan .size")) == ["8.00 m", "5.40 m"]
+}
+
+const ibex_at_first = "Ibex, 4.20 m east and 1.70 m north"
+
+test "an overlap is flagged while the pier is still being dragged" {
+  tab = open_tab("/")
+  pull(tab, ".floor-plan", ".scope-0 .letter", 84.0, 0.0)
+  expect problems_shown(tab) == ["Ibex and Pika can swing into each other."]
+  expect tab.texts(css(".floor-plan .flagged .name")) == ["Ibex", "Pika"]
+  tab.pointer_up()
+  tab.point_at(css(".floor-plan"), 5.0, 5.0)
+  expect tab.is_visible("Ibex, 5.70 m east and 1.70 m north")
+  expect tab.texts(css(".verdict")) == ["Layout fails: 1 problem"]
+}
+
+test "a pier that's dragged out of the room stops at the wall" {
+  tab = open_tab("/")
+  pull(tab, ".floor-plan", ".scope-0 .letter", -360.0, -28.0)
+  tab.pointer_up()
+  expect tab.is_visible("Ibex, 0.15 m east and 1.20 m north")
+  expect problems_shown(tab) == ["Ibex can swing as far as the west wall."]
+}
+
+test "Escape puts a dragged pier back, and a shaky click doesn't move it" {
+  tab = open_tab("/")
+  pull(tab, ".floor-plan", ".scope-0 .letter", 84.0, 0.0)
+  tab.press("escape")
+  tab.point_at(css(".floor-plan"), 200.0, 100.0)
+  tab.pointer_up()
+  pull(tab, ".floor-plan", ".scope-0 .letter", 3.0, 0.0)
+  tab.pointer_up()
+  expect tab.is_visible(ibex_at_first)
+}
+
+test "the arrow keys move a pier by 5 cm, or by 1 cm with Shift" {
+  tab = open_tab("/")
+  tab.press_in(ibex_at_first, "left")
+  tab.press("shift+up")
+  expect tab.is_visible("Ibex, 4.15 m east and 1.71 m north")
 }

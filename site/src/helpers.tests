@@ -1,0 +1,16 @@
+import test_tabs { BrowserTab, css }
+
+// Presses a piece of a drawing and moves it by some of the drawing's units, without letting go.
+pub fn pull(tab: BrowserTab, drawing: Str, piece: Str, right: F64, up: F64) {
+  tab.hover(css("{drawing} {piece}"))
+  (frame, start) = (tab.bounding_box(css(drawing)), tab.bounding_box(css("{drawing} {piece}")))
+  pixels_per_unit = frame.width / 640.0
+  tab.pointer_down()
+  tab.point_at(
+    css(drawing),
+    (start.x + start.width / 2.0 - frame.x) / pixels_per_unit + right,
+    (start.y + start.height / 2.0 - frame.y) / pixels_per_unit - up,
+  )
+}
+
+pub fn problems_shown(tab: BrowserTab) -> List<Text> { tab.texts(css(".findings .failing")) }

@@ -1,0 +1,74 @@
+// What the drawings that can be dragged have in common.
+import ../planner
+import ../rules/telescope { Telescope }
+
+pub const width = 640.0
+
+// Dragged lengths snap to this many centimeters, and an arrow key moves by as much.
+const snap_step = 5
+
+// How far a drag has gone, in the drawing's own units.
+pub data Offset { right: F64, up: F64 }
+
+// A piece inside this calls `planner.grab` when it's pressed, and `on.drag_by` then follows it.
+pub view Drawing(height: F64, children: view(), on.drag_by: Offset, ...svg) {
+  fn follow(event: PointerEvent) {
+    (right, up) = planner.dragged_by(event) else return
+    units_per_pixel = width / event.width
+    on.drag_by(Offset { right: right * units_per_pixel, up: up * units_per_pixel })
+  }
+
+  <svg
+    class="drawing"
+    viewBox="0 0 {width} {height}"
+    role="group"
+    on.pointermove={follow(event)}
+    ...
+  >
+    children()
+  </svg>
+}
+
+// One telescope in a drawing. Its empty handler for moves makes it keep hold of the pointer.
+pub view Piece(scope: Telescope, is_flagged: Bool, children: view(), ...g) {
+  <g
+    class="piece scope-{scope.id}"
+    class.selected={planner.selected?.id == scope.id}
+    class.flagged={is_flagged}
+    role="button"
+    tabindex="0"
+    on.focus={planner.select(scope.id)}
+    on.pointerdown={
+      planner.select(scope.id)
+      planner.grab(event)
+    }
+    on.pointermove={}
+    ...
+  >
+    children()
+  </g>
+}
+
+// Moves a length by a whole number of steps, so that a drag along one axis leaves the other alone.
+pub fn dragged(start: Int, centimeters: F64) -> Int {
+  start + (centimeters / F64(snap_step)).round().to_int_clamped(-10_000, 10_000) * snap_step
+}
+
+// The direction of an arrow key, as steps right and up. The page doesn't scroll for that key.
+pub fn take_arrow(event: KeyEvent) -> (Int, Int)? {
+  if event.alt or event.ctrl or event.meta { return none }
+  arrow = match event.key {
+    "ArrowLeft" => (-1, 0)
+    "ArrowRight" => (1, 0)
+    "ArrowUp" => (0, 1)
+    "ArrowDown" => (0, -1)
+    else => return none
+  }
+
+  event.prevent_default()
+  arrow
+}
+
+pub fn nudge_size(event: KeyEvent) -> Int {
+  if event.shift { 1 } else { snap_step }
+}
