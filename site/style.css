@@ -15,9 +15,9 @@
 
   --ink: #e8ecf8;
   --faint-ink: #9aa6c6;
-  --night: #0b1230;
   --good: #6fdca0;
   --bad: #ff7373;
+  --cover-open: #0c1847;
   --cover-walls: #b9a487;
   --cover-roof: #c9583e;
   --cover-mountains: #7686bd;
@@ -31,6 +31,12 @@
 .scope-5 { --scope: #ff9ccb }
 .scope-6 { --scope: #f4f1de }
 .scope-7 { --scope: #ffa06b }
+
+.cover-open { --cover: var(--cover-open) }
+.cover-walls { --cover: var(--cover-walls) }
+.cover-roof { --cover: var(--cover-roof) }
+.cover-mountains { --cover: var(--cover-mountains) }
+.cover-neighbors { --cover: conic-gradient(#ffc65c 25%, #52d6cd 0 50%, #d79bff 0 75%, #a9e06a 0) }
 
 .panel {
   display: flex;

@@ -2,6 +2,7 @@
 import ./planner
 import ./views/checks { Checks, Verdict }
 import ./views/floor_plan { FloorPlan }
+import ./views/sky_panel { SkyPanel }
 
 view Page() {
   <div
@@ -26,5 +27,6 @@ view Workbench() {
     <div class="column drawings">
       <section class="panel"><FloorPlan/></section>
     </div>
+    <div class="column sky"><SkyPanel/></div>
   </main>
 }

@@ -1,7 +1,10 @@
 // Puts lengths and findings into words.
 import ./rules/collisions { Obstacle }
 import ./rules/layout { Layout }
+import ./rules/rays { Direction }
+import ./rules/ridge
 import ./rules/roof
+import ./rules/surroundings { Blocker }
 import ./rules/telescope { Id, Telescope }
 
 pub type Meters = Decimal(2)
@@ -46,5 +49,19 @@ pub fn verdict(plan: Layout) -> Text {
     "Layout passes"
   } else {
     "Layout fails: {problems(plan).size.with_noun("problem")}"
+  }
+}
+
+pub fn direction(aim: Direction) -> Text {
+  "{ridge.point_names[ridge.nearest_point(aim.azimuth)]}, {aim.altitude.to_fixed(0)}° up"
+}
+
+pub fn sight(blocker: Blocker?, plan: Layout) -> Text {
+  nearest = blocker else return "open sky"
+  match nearest {
+    :walls => "blocked by a wall"
+    :roof => "blocked by the open roof"
+    :neighbor(id) => "blocked by {name_of(id, plan)}"
+    :mountains => "blocked by the mountains"
   }
 }

@@ -1,0 +1,23 @@
+// What the telescopes see, and where the person has aimed them.
+import ./planner
+import ./rules/layout { Layout }
+import ./rules/rays { Direction }
+import ./rules/sky { Survey }
+import ./rules/surroundings
+import ./rules/telescope { Telescope }
+
+// A constant would put all 10,000 directions in the download.
+pub live directions = sky.sample_directions()
+
+pub live obstacles =
+  planner.selected.map(scope => surroundings.seen_from(scope, planner.current)) else []
+
+pub live selected_survey = Survey(@obstacles, @directions)
+
+pub var aim = Direction(200.0, 50.0)
+
+pub fn aim_at(direction: Direction) { @aim = direction }
+
+pub fn survey(scope: Telescope, plan: Layout) -> Survey {
+  Survey(surroundings.seen_from(scope, plan), @directions)
+}

@@ -1,0 +1,38 @@
+import test_tabs { css, open_tab }
+
+with test_tabs
+
+test "the chart has a dot for each 0.01% that's listed" {
+  tab = open_tab("/")
+  shares = tab.texts(css(".shares .number"))
+  (row, patch) = each((1, "walls"), (2, "roof"), (4, "mountains"))
+  path = tab.attribute(css(".patch.cover-{patch}"), "d") else panic("the patch isn't drawn")
+  expect shares[row] == "{sky.Percent.units(path.bytes.count(byte => byte == 'M'))}%"
+}
+
+// These figures were worked out by a separate program, from the example's measurements.
+test "the shares are those of the selected telescope" {
+  tab = open_tab("/")
+  expect tab.texts(css(".shares .cover"))
+    == ["Open sky", "Walls", "Open roof", "Neighbors", "Mountains"]
+  expect tab.texts(css(".shares .number")) == ["71.81%", "8.93%", "1.87%", "8.59%", "8.80%"]
+  tab.focus("Pika, 6.60 m east and 1.40 m north")
+  expect tab.texts(css(".shares .number")) == ["64.64%", "19.44%", "3.92%", "6.26%", "5.74%"]
+  expect tab.texts(css(".hidden-share")) == ["35.36% hidden"]
+}
+
+test "pointing at the chart names what's in that direction" {
+  tab = open_tab("/")
+  tab.point_at("Sky chart", -145.0, -125.0)
+  expect tab.texts(css(".reading")) == ["NW, 5° up: blocked by Snow Leopard"]
+  tab.point_at("Sky chart", 0.0, -165.0)
+  expect tab.texts(css(".reading")) == ["N, 19° up: blocked by the mountains"]
+}
+
+test "the arrow keys aim too, and stop at the horizon" {
+  tab = open_tab("/")
+  expect tab.texts(css(".reading")) == ["SSW, 50° up: open sky"]
+  for _ in 0..12 { tab.press_in("Sky chart", "down") }
+  for _ in 0..4 { tab.press("left") }
+  expect tab.texts(css(".reading")) == ["S, 0° up: blocked by a wall"]
+}
