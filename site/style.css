@@ -50,9 +50,26 @@
 }
 
 .panel > header { display: flex; align-items: center; justify-content: space-between; gap: 0.5rem }
-.panel h2 { margin: 0; font-size: 1.15rem; overflow-wrap: anywhere }
+.panel h2 { margin: 0; font: 500 1.2rem var(--font-heading); overflow-wrap: anywhere }
 .panel p { margin: 0 }
 .hint { color: var(--faint-ink); font-size: 0.8rem }
+
+.fields { display: grid; grid-template-columns: repeat(auto-fill, minmax(7.5rem, 1fr)); align-items: end; gap: 0.55rem }
+.fields label { gap: 0.15rem; color: var(--faint-ink); font-size: 0.8rem; font-weight: 400 }
+.fields :is(input, select) { min-width: 0; width: 100%; color: var(--ink) }
+
+.token {
+  display: inline-grid;
+  flex: none;
+  place-items: center;
+  width: 1.4rem;
+  height: 1.4rem;
+  border-radius: 50%;
+  background: var(--scope);
+  color: #0a0e1c;
+  font-size: 0.75rem;
+  font-weight: 700;
+}
 
 /* Pointer positions are scaled by a drawing's width, so it has no border or padding of its own. */
 .drawing { display: block; width: 100%; font-size: 12px; user-select: none }

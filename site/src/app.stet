@@ -1,7 +1,9 @@
 // A floor planner for several telescopes that share a roll-off roof.
+import widgets/toasts
 import ./planner
 import ./views/checks { Checks, Verdict }
 import ./views/floor_plan { FloorPlan }
+import ./views/roster { Roster }
 import ./views/sky_panel { SkyPanel }
 
 view Page() {
@@ -16,12 +18,14 @@ view Page() {
       <Verdict/>
     </header>
     <Workbench/>
+    <toasts.ToastList/>
   </div>
 }
 
 view Workbench() {
   <main class="workbench">
     <div class="column telescopes">
+      <Roster/>
       <section class="panel"><h2>"Checks"</h2><Checks/></section>
     </div>
     <div class="column drawings">

@@ -14,3 +14,8 @@ pub fn pull(tab: BrowserTab, drawing: Str, piece: Str, right: F64, up: F64) {
 }
 
 pub fn problems_shown(tab: BrowserTab) -> List<Text> { tab.texts(css(".findings .failing")) }
+
+pub fn enter(tab: BrowserTab, field: Str, text: Str) {
+  tab.type(field, text)
+  tab.press("enter")
+}

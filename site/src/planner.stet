@@ -1,6 +1,7 @@
 // The layout that's being planned. Other files can change it only through the functions here.
 import ./example
 import ./rules/layout { Layout }
+import ./rules/newcomer
 import ./rules/telescope { Id, Telescope }
 
 // A press that moves fewer pixels than this is a click, and changes nothing.
@@ -20,7 +21,7 @@ pub live selected = @current.find(@chosen_id) else @current.telescopes.first()
 
 pub fn select(id: Id) { @chosen_id = id }
 
-pub fn commit(plan: Layout) {
+pub fn commit(take plan: Layout) {
   @drag = none
   @settled = plan
 }
@@ -31,6 +32,18 @@ pub fn having(scope: Telescope) -> Layout {
   var plan = @settled
   plan.put(scope)
   plan
+}
+
+pub fn add_telescope() {
+  scope = newcomer.propose(@settled) else return
+  put(scope)
+  select(scope.id)
+}
+
+pub fn remove_telescope(id: Id) {
+  var plan = @settled
+  plan.remove(id)
+  commit(plan)
 }
 
 pub fn grab(event: PointerEvent) {
@@ -49,7 +62,7 @@ pub fn dragged_by(event: PointerEvent) -> (F64, F64)? {
   (right, up)
 }
 
-pub fn preview(plan: Layout) {
+pub fn preview(take plan: Layout) {
   if edit @drag is some(held) { held.draft = plan }
 }
 

@@ -22,8 +22,8 @@ pub type TubeLength = Int where shortest_tube <= it <= longest_tube
 pub type TubeWidth = Int where thinnest_tube <= it <= thickest_tube
 
 pub table Parking | label: Str {
-  north_south     | "Level, north–south"
-  east_west       | "Level, east–west"
+  north_south     | "Level, N–S"
+  east_west       | "Level, E–W"
   upright         | "Upright"
 }
 

@@ -1,0 +1,43 @@
+// Chooses a name and a place for a telescope that's being added.
+import ./layout { Layout, placed_at }
+import ./telescope { Id, Name, Telescope, most_telescopes }
+
+const names: List<Name> = [
+  "Ibex", "Snow Leopard", "Kiang", "Pika", "Yak", "Bharal", "Crane", "Marmot",
+]
+
+const search_step = 20
+
+// Returns none if every id is taken.
+pub fn propose(plan: Layout) -> Telescope? {
+  for id in 0..most_telescopes {
+    if plan.find(id) is none {
+      return in_roomiest_place(Telescope { id: Id(id), name: names[id], x: 0, y: 0 }, plan)
+    }
+  }
+
+  none
+}
+
+fn in_roomiest_place(scope: Telescope, plan: Layout) -> Telescope {
+  var best = scope
+  for x in 0..plan.room.length by search_step {
+    for y in 0..plan.room.width by search_step {
+      candidate = placed_at(scope, x, y, plan.room)
+      if elbow_room(candidate, plan) > elbow_room(best, plan) { best = candidate }
+    }
+  }
+
+  best
+}
+
+// The distance from the pivot to the nearest wall or swept space.
+fn elbow_room(scope: Telescope, plan: Layout) -> Int {
+  var least: Int =
+    min(min(scope.x, plan.room.length - scope.x), min(scope.y, plan.room.width - scope.y))
+  for other in plan.telescopes {
+    least = min(least, scope.pivot().distance_squared(other.pivot()).isqrt() - other.reach())
+  }
+
+  least
+}

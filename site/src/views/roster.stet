@@ -1,0 +1,125 @@
+// The list of telescopes, and the measurements of the selected one.
+import icons { Icon }
+import unicode
+import widgets/toasts
+import ../observing
+import ../planner
+import ../rules/telescope { Name, Parking, Telescope, pier_half_width }
+import ./meters_field { MetersField }
+
+pub view Roster() {
+  live is_full = planner.current.telescopes.size == telescope.most_telescopes
+
+  <section class="panel">
+    <header>
+      <h2>"Telescopes"</h2>
+      <button
+        class="small"
+        aria-label="Add a telescope"
+        disabled={@is_full}
+        on.click={planner.add_telescope()}
+      >
+        <Icon name={icons.plus}/>"Add"
+      </button>
+    </header>
+    <div class="roster">
+      for scope in planner.settled.telescopes { <Entry scope={scope}/> }
+    </div>
+    if @is_full {
+      <p class="hint">"A layout holds up to {telescope.most_telescopes} telescopes."</p>
+    }
+    if planner.selected is some(scope) {
+      <Measurements key={scope.id} scope={scope}/>
+    } else {
+      <p class="hint">"The floor is empty."</p>
+    }
+  </section>
+}
+
+// Only the selected telescope is surveyed at each move of a drag. The others catch up when it ends.
+view Entry(scope: Telescope) {
+  live is_selected = planner.selected?.id == scope.id
+  live hidden = if @is_selected {
+    observing.selected_survey.hidden()
+  } else {
+    observing.survey(scope, planner.settled).hidden()
+  }
+
+  <button
+    class="plain entry scope-{scope.id}"
+    aria-pressed={@is_selected}
+    on.click={planner.select(scope.id)}
+  >
+    <span class="token">{scope.letter()}</span>
+    <span class="name">{scope.name}</span>
+    if not (planner.settled.swings_freely(scope) and planner.settled.roof_clears(scope)) {
+      <span class="flag" role="img" aria-label="Has a problem">
+        <Icon name={icons.triangle_alert}/>
+      </span>
+    }
+    <small>"{@hidden}% hidden"</small>
+  </button>
+}
+
+fn rename(scope: Telescope, typed: Str) {
+  if Name.of(unicode.trim(typed)) is some(name) {
+    planner.put(Telescope { ..scope, name })
+  } else {
+    toasts.show("A name needs 1 to {telescope.longest_name} characters.", kind: :warning)
+  }
+}
+
+view Measurements(scope: Telescope) {
+  room = planner.current.room
+
+  <div class="fields measurements">
+    <label class="whole-row">
+      "Name"
+      <input value={Text(scope.name)} on.change={rename(scope, value)}/>
+    </label>
+    <MetersField
+      label="From west wall"
+      length={scope.x}
+      least={pier_half_width}
+      most={room.length - pier_half_width}
+      on.enter={planner.put(Telescope { ..scope, x: value })}
+    />
+    <MetersField
+      label="From south wall"
+      length={scope.y}
+      least={pier_half_width}
+      most={room.width - pier_half_width}
+      on.enter={planner.put(Telescope { ..scope, y: value })}
+    />
+    <MetersField
+      label="Tube length"
+      length={scope.tube_length}
+      least={telescope.shortest_tube}
+      most={telescope.longest_tube}
+      on.enter={planner.put(Telescope { ..scope, tube_length: value })}
+    />
+    <MetersField
+      label="Tube width"
+      length={scope.tube_width}
+      least={telescope.thinnest_tube}
+      most={telescope.thickest_tube}
+      on.enter={planner.put(Telescope { ..scope, tube_width: value })}
+    />
+    <MetersField
+      label="Pier height"
+      length={scope.pier_height}
+      least={telescope.lowest_pier}
+      most={telescope.highest_pier}
+      on.enter={planner.put(Telescope { ..scope, pier_height: value })}
+    />
+    <label>
+      "Parks"
+      <select value={scope.parking} on.change={planner.put(Telescope { ..scope, parking: value })}>
+        for parking in Parking.all { <option value={parking.name}>{parking.label}</option> }
+      </select>
+    </label>
+  </div>
+  <button class="small ghost remove" on.click={planner.remove_telescope(scope.id)}>
+    <Icon name={icons.trash_2}/>"Remove {scope.name}"
+  </button>
+}

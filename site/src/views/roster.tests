@@ -1,0 +1,76 @@
+import test_tabs { css, open_tab }
+import ../helpers { enter, problems_shown }
+
+with test_tabs
+
+test "each telescope is listed with its own hidden share" {
+  tab = open_tab("/")
+  expect tab.texts(css(".entry small"))
+    == ["28.19% hidden", "25.50% hidden", "28.43% hidden", "35.36% hidden"]
+}
+
+test "raising a pier gains sky until the roof can't close" {
+  tab = open_tab("/")
+  enter(tab, "Pier height", "2.20")
+  expect tab.texts(css(".hidden-share")) == ["25.22% hidden"] and problems_shown(tab) == []
+  enter(tab, "Pier height", "2.25")
+  expect problems_shown(tab) == ["The roof strikes Ibex, which parks 0.01 m too high."]
+  expect tab.count(css(".entry .flag")) == 1
+}
+
+test "each field changes its own measurement" {
+  tab = open_tab("/")
+  tab.click(css(".entry.scope-3"))
+  enter(tab, "Name", " Vole ")
+  enter(tab, "From west wall", "7")
+  enter(tab, "From south wall", "1.25")
+  enter(tab, "Tube length", "1.9")
+  expect tab.is_visible("Vole, 7.00 m east and 1.25 m north") and problems_shown(tab) == []
+  enter(tab, "Tube width", "0.6")
+  tab.type("Parks", "Upright")
+
+  // Its top is 2.45 m up, and 0.95 m from the eave the slope is only 2.38 m up.
+  expect problems_shown(tab) == [
+    "Vole can swing as far as the east wall.",
+    "The roof strikes Vole, which parks 0.08 m too high.",
+  ]
+}
+
+test "an entry that makes no sense changes nothing" {
+  tab = open_tab("/")
+  enter(tab, "From west wall", each("", "-1", "7.86", "1.234", "1e30"))
+  expect tab.is_visible("Ibex, 4.20 m east and 1.70 m north")
+}
+
+test "a refused entry is explained, and the field goes back" {
+  tab = open_tab("/")
+  enter(tab, "Pier height", "165")
+  enter(tab, "Name", "  ")
+  expect tab.is_visible("“Pier height” has to be from 0.40 m to 4.00 m.")
+  expect tab.is_visible("A name needs 1 to 24 characters.")
+  expect tab.value("Pier height") == "1.65" and tab.value("Name") == "Ibex"
+}
+
+test "a half-finished entry stays with the telescope that it was typed for" {
+  tab = open_tab("/")
+  tab.type("From west wall", "4")
+  tab.click(css(".floor-plan .scope-3 .letter"))
+  expect tab.is_visible("Ibex, 4.00 m east and 1.70 m north")
+  expect tab.is_visible("Pika, 6.60 m east and 1.40 m north") and tab.value("Name") == "Pika"
+}
+
+test "new telescopes go where there's room, until the layout is full" {
+  tab = open_tab("/")
+  for _ in 0..4 { tab.click("Add a telescope") }
+  expect tab.is_disabled("Add a telescope") and tab.value("Name") == "Marmot"
+  expect tab.texts(css(".verdict")) == ["Layout passes"]
+}
+
+test "the floor can be emptied, and started again" {
+  tab = open_tab("/")
+  for name in ["Ibex", "Snow Leopard", "Kiang", "Pika"] { tab.click("Remove {name}") }
+  expect tab.is_visible("Add a telescope to see its sky.")
+    and tab.is_visible("Nothing to check yet")
+  tab.click("Add a telescope")
+  expect tab.texts(css(".entry .name")) == ["Ibex"]
+}
