@@ -2,6 +2,7 @@
 
 .top-bar { display: flex; flex-wrap: wrap; align-items: center; gap: 0.5rem 1rem; padding: 0.7rem 0 }
 h1 { margin: 0; font-size: 1.5rem; font-weight: 500 }
+.actions { margin-inline-start: auto }
 
 .workbench {
   display: grid;
@@ -25,6 +26,7 @@ h1 { margin: 0; font-size: 1.5rem; font-weight: 500 }
   .app { padding-inline: 0.6rem }
   .workbench { grid-template: "drawings" "sky" "telescopes" / minmax(0, 1fr) }
 
-  /* With the title on a line of its own, a longer verdict can't move the page in the middle of a drag. */
-  h1 { flex-basis: 100% }
+  /* With a line to itself, a longer verdict can't move the page in the middle of a drag. */
+  h1, .actions { flex-basis: 100% }
+  .actions { justify-content: space-between; gap: 0 }
 }

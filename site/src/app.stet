@@ -1,24 +1,34 @@
 // A floor planner for several telescopes that share a roll-off roof.
 import widgets/toasts
+import widgets/tooltips
+import ./commands
 import ./planner
 import ./views/checks { Checks, Verdict }
 import ./views/floor_plan { FloorPlan }
 import ./views/roster { Roster }
 import ./views/sky_panel { SkyPanel }
+import ./views/toolbar { Toolbar }
 
 view Page() {
   <div
     class="app dark"
     on.pointerup={planner.release(event)}
     on.pointercancel={planner.cancel_drag()}
-    on.keydown.escape={planner.cancel_drag()}
+    on.keydown={commands.press(event)}
   >
     <header class="top-bar">
       <h1>"Telescopes Under One Roof"</h1>
       <Verdict/>
+      <div class="row actions"><Toolbar/></div>
     </header>
+    if planner.is_store_unreadable {
+      <p class="alert warning">
+        "The layout that this browser kept couldn't be read, so this is the example."
+      </p>
+    }
     <Workbench/>
     <toasts.ToastList/>
+    <tooltips.Tooltips/>
   </div>
 }
 

@@ -1,4 +1,6 @@
 // The layout that's being planned. Other files can change it only through the functions here.
+import storage
+import extra/undo
 import ./example
 import ./rules/layout { Layout }
 import ./rules/newcomer
@@ -10,10 +12,16 @@ const click_slack = 4.0
 // A drag works on a draft, so that it can be dropped if it's interrupted.
 data Drag { pointer: Int, from_x: F64, from_y: F64, draft: Layout? = none }
 
+live store = storage.slot("layout", example.high_valley(), on.outside_change: follow_other_tab())
+var history = undo.History<Layout>.new()
 var drag: Drag? = none
 
+pub live can_undo = @history.can_undo()
+pub live can_redo = @history.can_redo()
+pub live is_store_unreadable = @store.is_unreadable
+
 // `settled` leaves out a drag that's under way, and `current` includes it.
-pub var settled = example.high_valley()
+pub live settled = @store.value
 pub live current = @drag?.draft else @settled
 
 var chosen_id: Id = 0
@@ -21,9 +29,30 @@ pub live selected = @current.find(@chosen_id) else @current.telescopes.first()
 
 pub fn select(id: Id) { @chosen_id = id }
 
+// Saves a layout, as one step that can be undone.
 pub fn commit(take plan: Layout) {
   @drag = none
-  @settled = plan
+  if plan == @settled { return }
+  @history.record(@settled)
+  @store.set(plan)
+}
+
+pub fn undo_change() {
+  @drag = none
+  var plan = copy @settled
+  if @history.undo(edit plan) { @store.set(plan) }
+}
+
+pub fn redo_change() {
+  @drag = none
+  var plan = copy @settled
+  if @history.redo(edit plan) { @store.set(plan) }
+}
+
+// Finishing a drag or undoing a step would now erase what the other tab did.
+fn follow_other_tab() {
+  @drag = none
+  @history.clear()
 }
 
 pub fn put(scope: Telescope) { commit(having(scope)) }

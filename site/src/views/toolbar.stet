@@ -1,0 +1,71 @@
+// Undo, and the buttons that act on the whole layout.
+import browser
+import icons { Icon }
+import json
+import uploads
+import widgets/toasts
+import ../example
+import ../planner
+import ../rules/layout { Layout }
+
+action open_file(file: File) {
+  queue if running
+
+  if await Files.read_text(file) is some(text) and json.try_decode<Layout>(text) is some(plan) {
+    planner.commit(plan)
+    toasts.show("Opened the layout. Undo brings back the last one.")
+  } else {
+    toasts.show("That file isn't a layout that this page can read.", kind: :error)
+  }
+}
+
+fn save_file() {
+  Files.download(File([json.encode(planner.settled)], "observatory.json"))
+}
+
+fn restore_example() {
+  planner.commit(example.high_valley())
+  toasts.show("This is the example layout.")
+}
+
+pub view Toolbar() {
+  <div class="row" style.gap="0">
+    <button
+      class="ghost icon"
+      aria-label="Undo"
+      data-tip="Undo"
+      disabled={not planner.can_undo}
+      on.click={planner.undo_change()}
+    >
+      <Icon name={icons.undo_2}/>
+    </button>
+    <button
+      class="ghost icon"
+      aria-label="Redo"
+      data-tip="Redo"
+      disabled={not planner.can_redo}
+      on.click={planner.redo_change()}
+    >
+      <Icon name={icons.redo_2}/>
+    </button>
+    <uploads.FileButton
+      class="ghost"
+      data-tip="Open a saved layout"
+      accept=".json"
+      multiple={false}
+      on.files={for file in value { open_file(file) }}
+    >
+      "Open"
+    </uploads.FileButton>
+    <button class="ghost" data-tip="Save this layout as a file" on.click={save_file()}>
+      "Save"
+    </button>
+    <button
+      class="ghost"
+      data-tip="Go back to the example. You can undo this."
+      on.click={restore_example()}
+    >
+      "Reset"
+    </button>
+  </div>
+}

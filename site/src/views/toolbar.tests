@@ -1,0 +1,66 @@
+import test_tabs { css, open_tab }
+import ../helpers { enter, pull }
+
+with test_tabs
+
+test "a whole drag is one step to undo, and a click is none" {
+  tab = open_tab("/")
+  tab.click(css(".floor-plan .scope-0 .letter"))
+  pull(tab, ".floor-plan", ".scope-0 .letter", 84.0, 0.0)
+  tab.point_at(css(".floor-plan"), 275.0, 241.0)
+  tab.pointer_up()
+  tab.press("ctrl+z")
+  expect tab.value("From west wall") == "4.20" and tab.is_disabled("Undo")
+  tab.press("ctrl+shift+z")
+  expect tab.value("From west wall") == "3.20" and tab.is_disabled("Redo")
+}
+
+test "a reset can be undone, and the layout outlasts a reload" {
+  tab = open_tab("/")
+  tab.click("Remove Ibex")
+  tab.click("Reset")
+  tab.click("Reset")
+  expect tab.count(css(".entry")) == 4
+  tab.click("Undo")
+  tab.reload()
+  expect tab.texts(css(".entry .name")) == ["Snow Leopard", "Kiang", "Pika"]
+}
+
+test "two tabs share a layout, and neither can undo the other's work" {
+  (first, second) = (open_tab("/"), open_tab("/"))
+  enter(first, "Pier height", "2")
+  enter(second, "Tube length", "1")
+  expect second.value("Pier height") == "2.00" and first.value("Tube length") == "1.00"
+  expect first.is_disabled("Undo")
+}
+
+test "a drag that's under way gives way to another tab's change" {
+  tab = open_tab("/")
+  pull(tab, ".floor-plan", ".scope-0 .letter", 84.0, 0.0)
+  tab.store(:local, "layout", json.encode(example.high_valley()).replace("Ibex", "Tahr"))
+  tab.pointer_up()
+  expect tab.is_visible("Tahr, 4.20 m east and 1.70 m north")
+}
+
+test "a saved file opens as it was, and any other is refused" {
+  tab = open_tab("/")
+  enter(tab, "Name", "Tahr")
+  tab.click("Save")
+  tab.click("Reset")
+  tab.add_file("notes.json", "application/json", "[1, 2]".bytes)
+  tab.type(css("input[type=file]"), "notes.json")
+  expect tab.is_visible("That file isn't a layout that this page can read.")
+    and tab.value("Name") == "Ibex"
+  tab.add_file("saved.json", "application/json", tab.downloads()[0].body)
+  tab.type(css("input[type=file]"), "saved.json")
+  expect tab.value("Name") == "Tahr"
+}
+
+test "the person is told if what the browser kept can't be read" {
+  tab = open_tab("/")
+  tab.store(:local, "layout", "damaged")
+  tab.reload()
+  expect tab.is_visible(
+    "The layout that this browser kept couldn't be read, so this is the example."
+  )
+}
