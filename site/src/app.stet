@@ -4,7 +4,7 @@ import widgets/tooltips
 import ./commands
 import ./planner
 import ./views/checks { Checks, Verdict }
-import ./views/floor_plan { FloorPlan }
+import ./views/editor { Editor }
 import ./views/roster { Roster }
 import ./views/sky_panel { SkyPanel }
 import ./views/toolbar { Toolbar }
@@ -39,7 +39,7 @@ view Workbench() {
       <section class="panel"><h2>"Checks"</h2><Checks/></section>
     </div>
     <div class="column drawings">
-      <section class="panel"><FloorPlan/></section>
+      <Editor/>
     </div>
     <div class="column sky"><SkyPanel/></div>
   </main>

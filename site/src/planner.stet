@@ -26,6 +26,7 @@ pub live current = @drag?.draft else @settled
 
 var chosen_id: Id = 0
 pub live selected = @current.find(@chosen_id) else @current.telescopes.first()
+pub live settled_selection = @settled.find(@chosen_id) else @settled.telescopes.first()
 
 pub fn select(id: Id) { @chosen_id = id }
 

@@ -36,8 +36,7 @@ live room = planner.current.room
 live frame = Frame.around(@room)
 
 fn drag_pier(offset: Offset) {
-  id = planner.selected?.id else return
-  scope = planner.settled.find(id) else return
+  scope = planner.settled_selection else return
   x = drawing.dragged(scope.x, offset.right / @frame.scale)
   y = drawing.dragged(scope.y, offset.up / @frame.scale)
   planner.preview(planner.having(placed_at(scope, x, y, @room)))

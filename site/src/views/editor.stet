@@ -1,0 +1,39 @@
+// The tabs in which the layout is drawn and changed.
+import widgets/tabs
+import ../planner
+import ./floor_plan { FloorPlan }
+import ./section { Section }
+import ./trade_off { TradeOff }
+
+table Topic | label: Str {
+  floor     | "Floor plan"
+  heights   | "Heights"
+}
+
+var topic = Topic.floor
+
+pub view Editor() {
+  <section class="panel editor">
+    <tabs.Tabs
+      id="editor"
+      aria-label="What to edit"
+      items={Topic.all}
+      selected={@topic}
+      on.select={
+        planner.cancel_drag()
+        @topic = value
+      }
+    >
+      view label(item) { {item.label} }
+    </tabs.Tabs>
+    <tabs.Panel id="editor" class="topic">
+      match @topic {
+        :floor => <FloorPlan/>
+        :heights => {
+          <Section/>
+          if planner.selected is some(scope) { <TradeOff scope={scope}/> }
+        }
+      }
+    </tabs.Panel>
+  </section>
+}

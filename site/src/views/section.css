@@ -1,0 +1,12 @@
+.walls { fill: #1a2238; stroke: var(--cover-walls); stroke-width: 10; paint-order: stroke }
+.slopes { fill: none; stroke: var(--cover-roof); stroke-width: 3; stroke-linecap: round; stroke-linejoin: round }
+.gable { fill: var(--cover-roof); fill-opacity: 0.3; stroke: var(--cover-roof) }
+.leader { stroke: var(--faint-ink); stroke-dasharray: 2 3 }
+.beam { text-anchor: start }
+.wall { text-anchor: end }
+
+/* Seen from the end, telescopes stand behind one another, so the selected one has to show through. */
+.section :global(.piece) { cursor: ns-resize; opacity: 0.55 }
+.section :global(.piece.selected) { opacity: 1 }
+.section :global(.piece.selected) .tube { stroke: var(--ink); stroke-width: 1.5 }
+.section :global(.piece.flagged) .tube { stroke: var(--bad); stroke-width: 3 }

@@ -1,0 +1,98 @@
+// How the selected telescope's open sky grows with its pier, and where the roof puts a stop to
+// that.
+import ../observing
+import ../planner
+import ../rules/roof
+import ../rules/sky { Percent }
+import ../rules/telescope { PierHeight, Telescope, highest_pier, lowest_pier }
+import ../wording { meters }
+import ./drawing { width }
+
+const left = 52.0
+const right = width - 32.0
+const top = 10.0
+const bottom = 108.0
+const height_step = 20
+
+// Builders need some tolerance, so the button stops this many centimeters short of the roof.
+const spare_headroom = 5
+
+fn x_of(pier_height: Int) -> F64 {
+  (
+    left + (right - left) * F64(pier_height - lowest_pier) / F64(highest_pier - lowest_pier)
+  ).round_to(1)
+}
+
+fn y_of(share: Percent) -> F64 { (bottom - (bottom - top) * F64(share) / 100.0).round_to(1) }
+
+fn curve_for(scope: Telescope) -> Text {
+  var points = List<Text>()
+  for pier_height in lowest_pier..=highest_pier by height_step {
+    survey =
+      observing.survey(Telescope { ..scope, pier_height: PierHeight(pier_height) }, planner.settled)
+    points.push("{x_of(pier_height)} {y_of(survey.share(:open))}")
+  }
+
+  "M{points.join("L")}"
+}
+
+pub view TradeOff(scope: Telescope) {
+  // The curve takes many surveys, so it isn't worked out again until a drag has ended.
+  live curve = planner.settled_selection.map(settled => curve_for(settled)) else ""
+  live open_share = observing.selected_survey.share(:open)
+  live limit = x_of(roof.tallest_pier(planner.current.room, scope) else lowest_pier)
+
+  <svg
+    class="drawing trade-off scope-{scope.id}"
+    viewBox="0 0 {width} 130"
+    role="img"
+    aria-label="Open sky for each height of pier"
+  >
+    <rect class="forbidden" x={@limit} y={top} width={right - @limit} height={bottom - top}/>
+    if right - @limit > 130.0 {
+      <text class="refusal" x={(@limit + right) / 2.0} y={bottom - 14.0}>
+        "The roof can't close"
+      </text>
+    }
+    for share in [Percent(0), 50, 100] {
+      <path class="grid" d="M{left} {y_of(share)}H{right}"/>
+      <text x={left - 26.0} y={y_of(share)}>"{F64(share).to_fixed(0)}%"</text>
+    }
+    for pier_height in 100..=highest_pier by 100 {
+      <text x={x_of(pier_height)} y={bottom + 13.0}>{meters(pier_height)}</text>
+    }
+    <path class="curve" d={@curve}/>
+    <circle cx={x_of(scope.pier_height)} cy={y_of(@open_share)} r="5"/>
+    <text
+      class="now"
+      x={x_of(scope.pier_height).clamp(left + 70.0, right - 70.0)}
+      y={y_of(@open_share) + if @open_share > 30 { 18.0 } else { -18.0 }}
+    >
+      "{@open_share}% open sky"
+    </text>
+  </svg>
+  <Limit scope={scope}/>
+}
+
+view Limit(scope: Telescope) {
+  room = planner.current.room
+
+  <div class="limit">
+    <p class="hint">
+      if roof.tallest_pier(room, scope) is some(tallest) {
+        "Drag a telescope up or down. The roof clears {scope.name} on a pier of up to {meters(tallest)}."
+      } else {
+        "No pier is low enough for the roof to clear {scope.name}."
+      }
+    </p>
+    if roof.tallest_pier(room, scope, spare: spare_headroom) is some(pier_height) {
+      <button
+        class="small"
+        data-tip="The tallest pier that leaves {spare_headroom} cm to spare"
+        on.click={planner.put(Telescope { ..scope, pier_height })}
+      >
+        "Fit under the roof"
+      </button>
+    }
+  </div>
+}
