@@ -2,6 +2,7 @@
 import storage
 import extra/undo
 import ./example
+import ./rules/building { Building }
 import ./rules/layout { Layout }
 import ./rules/newcomer
 import ./rules/telescope { Id, Telescope }
@@ -73,6 +74,12 @@ pub fn add_telescope() {
 pub fn remove_telescope(id: Id) {
   var plan = @settled
   plan.remove(id)
+  commit(plan)
+}
+
+pub fn rebuild(room: Building) {
+  var plan = @settled
+  plan.rebuild(room)
   commit(plan)
 }
 

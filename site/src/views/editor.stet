@@ -1,6 +1,7 @@
 // The tabs in which the layout is drawn and changed.
 import widgets/tabs
 import ../planner
+import ./building_form { BuildingForm }
 import ./floor_plan { FloorPlan }
 import ./section { Section }
 import ./trade_off { TradeOff }
@@ -8,6 +9,7 @@ import ./trade_off { TradeOff }
 table Topic | label: Str {
   floor     | "Floor plan"
   heights   | "Heights"
+  building  | "Building"
 }
 
 var topic = Topic.floor
@@ -32,6 +34,10 @@ pub view Editor() {
         :heights => {
           <Section/>
           if planner.selected is some(scope) { <TradeOff scope={scope}/> }
+        }
+        :building => {
+          <BuildingForm/>
+          <Section/>
         }
       }
     </tabs.Panel>

@@ -1,0 +1,45 @@
+import test_tabs { css, open_tab }
+import ../helpers { enter, problems_shown }
+
+with test_tabs
+
+test "a lower beam strikes just the tallest telescope" {
+  tab = open_tab("/")
+  tab.click("Building")
+  enter(tab, "Beam above walls", "0")
+  expect problems_shown(tab) == ["The roof strikes Snow Leopard, which parks 0.06 m too high."]
+  enter(tab, "Wall height", "2.06")
+  expect problems_shown(tab) == [] and tab.texts(css(".beam")) == ["Beam 2.06 m"]
+}
+
+test "a flat roof is as low as the walls, whatever its beam" {
+  tab = open_tab("/")
+  tab.click("Building")
+  enter(tab, "Peak above walls", "0")
+  expect problems_shown(tab) == ["The roof strikes Snow Leopard, which parks 0.06 m too high."]
+}
+
+test "a smaller room pushes a pier in, and one undo restores both" {
+  tab = open_tab("/")
+  tab.click("Building")
+  tab.click(css(".entry.scope-2"))
+  enter(tab, "South to north", "3")
+  enter(tab, "West to east", "5")
+  expect tab.value("From west wall") == "4.85" and tab.value("From south wall") == "2.85"
+  tab.click("Undo")
+  expect tab.value("From west wall") == "5.60" and tab.value("West to east") == "8.00"
+}
+
+// Ibex's pivot is 1.40 m below the gable's edge, which is 32° up from 2.20 m away.
+test "the open roof hides the sky on its own side, and less from further off" {
+  tab = open_tab("/")
+  tab.click("Building")
+  for key in ["left", "down"] {
+    for _ in 0..4 { tab.press_in("Sky chart", key) }
+  }
+
+  tab.type("Roof rolls to the", "south")
+  expect tab.texts(css(".reading")) == ["S, 30° up: blocked by the open roof"]
+  enter(tab, "Gap to open roof", "1")
+  expect tab.texts(css(".reading")) == ["S, 30° up: open sky"]
+}
