@@ -12,7 +12,7 @@ pub const point_names: List<Text> = [
 pub const steepest = 60
 
 pub type Degrees = Decimal(1)
-pub type Height = Degrees where 0 <= it <= steepest, "Enter an angle from 0° to 60°."
+pub type Height = Degrees where 0 <= it <= steepest
 pub type CompassPoint = Int where 0 <= it < point_count
 
 // The heights start at north, and go round by the east.

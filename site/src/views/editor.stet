@@ -3,6 +3,7 @@ import widgets/tabs
 import ../planner
 import ./building_form { BuildingForm }
 import ./floor_plan { FloorPlan }
+import ./ridge_editor { RidgeEditor }
 import ./section { Section }
 import ./trade_off { TradeOff }
 
@@ -10,6 +11,7 @@ table Topic | label: Str {
   floor     | "Floor plan"
   heights   | "Heights"
   building  | "Building"
+  ridge     | "Ridge line"
 }
 
 var topic = Topic.floor
@@ -39,6 +41,7 @@ pub view Editor() {
           <BuildingForm/>
           <Section/>
         }
+        :ridge => <RidgeEditor/>
       }
     </tabs.Panel>
   </section>
