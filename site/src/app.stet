@@ -2,6 +2,7 @@
 import widgets/toasts
 import widgets/tooltips
 import ./commands
+import ./model/viewer { Viewer }
 import ./planner
 import ./views/checks { Checks, Verdict }
 import ./views/editor { Editor }
@@ -39,6 +40,7 @@ view Workbench() {
       <section class="panel"><h2>"Checks"</h2><Checks/></section>
     </div>
     <div class="column drawings">
+      <Viewer/>
       <Editor/>
     </div>
     <div class="column sky"><SkyPanel/></div>

@@ -1,0 +1,20 @@
+import test_tabs { css, open_tab }
+import ../helpers { enter }
+
+with test_tabs
+
+test "the telescopes are painted from back to front, whichever way the model faces" {
+  tab = open_tab("/")
+  expect tab.texts(css(".instrument")) == ["C", "D", "B", "A"]
+  for _ in 0..8 { tab.press_in("Model of the observatory", "left") }
+  expect tab.is_visible("Facing W. Drag to turn.")
+  expect tab.texts(css(".instrument")) == ["B", "A", "C", "D"]
+}
+
+test "the model flags overlaps, and a line of sight that's blocked" {
+  tab = open_tab("/")
+  expect tab.count(css(".sight.blocked")) == 0
+  enter(tab, "From west wall", "6.5")
+  expect tab.texts(css(".instrument.flagged")) == ["A", "D"]
+  expect tab.count(css(".sight.blocked")) == 1
+}
