@@ -3,6 +3,7 @@ import extra/gestures
 import ../planner
 import ../rules/ridge
 import ../views/drawing
+import ./backdrop { Backdrop }
 import ./camera { Camera, height, width }
 import ./scene { Scene }
 
@@ -38,6 +39,7 @@ pub view Viewer() {
         <stop offset="0.65" stop-color="white" stop-opacity="0"/>
         <stop offset="1" stop-color="white" stop-opacity="0.16"/>
       </radialGradient>
+      <Backdrop heading={@heading}/>
       <Scene lens={@lens}/>
     </svg>
     <footer>
