@@ -11,6 +11,9 @@
 .swept { fill: var(--scope); fill-opacity: 0.07; stroke: var(--scope); stroke-opacity: 0.45 }
 .selected .swept { stroke-opacity: 1; stroke-width: 1.5 }
 .flagged .swept { fill: var(--bad); fill-opacity: 0.3; stroke: var(--bad) }
+.instrument circle { transition: opacity 0.8s }
+.parked circle { opacity: 0.15 }
+.struck { --scope: var(--bad); filter: drop-shadow(0 0 6px var(--bad)) }
 
 .sight { color: white; fill: currentColor; pointer-events: none }
 .sight.blocked { color: var(--bad) }

@@ -2,6 +2,7 @@
 import vectors { vec3 }
 import ../observing
 import ../planner
+import ../rolling
 import ../rules/building { Side }
 import ../rules/surroundings { on_rails, vector_to }
 import ../rules/telescope { Telescope }
@@ -16,8 +17,8 @@ live room = planner.current.room
 pub view Scene(lens: Camera) {
   live middle = lens.depth(vec3(F64(@room.length), F64(@room.width), 0.0) * 0.5)
   live far_sides = Side.all.filter(side => lens.depth(prisms.wall(@room, side).middle()) > @middle)
-  live is_roof_behind =
-    lens.depth(on_rails(@room, F64(@room.run()), F64(@room.span()) / 2.0, 0.0)) > @middle
+  live is_roof_behind = rolling.shift >= F64(@room.run())
+    and lens.depth(on_rails(@room, F64(@room.run()), F64(@room.span()) / 2.0, 0.0)) > @middle
 
   <Solid class="floor" lens={lens} prism={prisms.floor(@room)}/>
   <Rails lens={lens}/>
@@ -34,7 +35,9 @@ pub view Scene(lens: Camera) {
     }
   }
   if not @is_roof_behind { <Roof lens={lens}/> }
-  if planner.selected is some(scope) { <LineOfSight lens={lens} scope={scope}/> }
+  if rolling.is_observing and planner.selected is some(scope) {
+    <LineOfSight lens={lens} scope={scope}/>
+  }
 }
 
 view Solid(lens: Camera, prism: Prism, ...g) {
@@ -64,7 +67,7 @@ view Rails(lens: Camera) {
 }
 
 view Roof(lens: Camera) {
-  for index, prism in prisms.roof(@room, F64(@room.travel())) key index {
+  for index, prism in prisms.roof(@room, rolling.shift) key index {
     <Solid class="roof" lens={lens} prism={prism}/>
   }
 }
@@ -76,11 +79,17 @@ view Instrument(lens: Camera, scope: Telescope) {
   <g
     class="instrument scope-{scope.id}"
     class.selected={planner.selected?.id == scope.id}
+    class.parked={not rolling.is_observing}
+    class.struck={rolling.struck?.id == scope.id}
     class.flagged={not planner.current.swings_freely(scope)}
     on.pointerdown={planner.select(scope.id)}
   >
     <Solid class="pier" lens={lens} prism={prisms.pier(scope)}/>
-    <Solid class="tube" lens={lens} prism={prisms.tube(scope, observing.aim)}/>
+    <Solid
+      class="tube"
+      lens={lens}
+      prism={prisms.tube(scope, rolling.tube_direction(scope.parking))}
+    />
     <circle class="swept" cx={pivot.x} cy={pivot.y} r={radius}/>
     <circle fill="url(#sheen)" cx={pivot.x} cy={pivot.y} r={radius}/>
     <text x={pivot.x} y={pivot.y - radius - 8.0}>{scope.letter()}</text>

@@ -1,6 +1,7 @@
 // A model of the observatory, which can be turned round.
 import extra/gestures
 import ../planner
+import ../rolling
 import ../rules/ridge
 import ../views/drawing
 import ./backdrop { Backdrop }
@@ -43,6 +44,10 @@ pub view Viewer() {
       <Scene lens={@lens}/>
     </svg>
     <footer>
+      <button class="small" on.click={rolling.toggle()}>
+        if rolling.is_closing { "Open the roof" } else { "Close the roof" }
+      </button>
+      <p role="status" class.struck={rolling.struck is not none}>{rolling.status}</p>
       <p class="hint facing">
         "Facing {ridge.point_names[ridge.nearest_point(@heading)]}. Drag to turn."
       </p>

@@ -1,5 +1,6 @@
 // The room from above, with north at the top.
 import ../planner
+import ../rolling
 import ../rules/building { Building }
 import ../rules/layout { placed_at }
 import ../rules/rays { Vector }
@@ -80,7 +81,7 @@ view Room() {
 }
 
 view Roof() {
-  (near, span) = (F64(@room.travel()), F64(@room.span()))
+  (near, span) = (rolling.shift, F64(@room.span()))
   peak = on_rails(@room, near + F64(@room.run()), span / 2.0, 0.0)
 
   <path class="roof" d={@frame.rectangle(on_rails(@room, near, 0.0, 0.0), peak)}/>

@@ -1,0 +1,69 @@
+// A trial run of the roof. The telescopes park, and then it rolls until it's shut or strikes one.
+import ./observing
+import ./planner
+import ./rules/rays { Direction }
+import ./rules/roof
+import ./rules/telescope { Parking }
+import ./wording { meters }
+
+const parking_seconds = 1.0
+const rolling_seconds = 3.0
+
+pub var is_closing = false
+
+// How far a closing has got, in seconds. Opening the roof plays it backward.
+var playhead = 0.0
+
+live travel = planner.current.room.travel()
+live in_the_way = planner.current.first_struck()
+live last_shift = @in_the_way.map(scope => roof.arrives_at(planner.current.room, scope)) else 0
+live end = parking_seconds + rolling_seconds * F64(@travel - @last_shift) / F64(@travel)
+
+// The layout can change while the roof is shut. The roof then goes back to where it would have
+// stuck.
+live elapsed = min(@playhead, @end)
+live goal = if @is_closing { @end } else { 0.0 }
+
+pub live shift = F64(@travel) * (1.0 - max(0.0, @elapsed - parking_seconds) / rolling_seconds)
+pub live is_observing = @elapsed == 0.0
+pub live struck = if @is_closing and @elapsed == @end { @in_the_way } else { none }
+
+pub live status = if @struck is some(scope) {
+  "The roof strikes {scope.name} after {meters(@travel - @last_shift)} of its {meters(@travel)}."
+} else if @elapsed != @goal {
+  if @is_closing { "Closing…" } else { "Opening…" }
+} else if @is_closing {
+  "The roof is shut, and touched nothing."
+} else {
+  "The roof is open."
+}
+
+pub fn toggle() { @is_closing = not @is_closing }
+
+task roll {
+  run while @playhead != @goal
+
+  var last_frame = await Window.next_frame()
+  loop {
+    now = await Window.next_frame()
+    seconds = min(now - last_frame, 250.0) / 1000.0
+    last_frame = now
+    @playhead = @goal.clamp(@elapsed - seconds, @elapsed + seconds)
+  }
+}
+
+// Where a tube points, on its way between the sky and its parking place.
+pub fn tube_direction(parking: Parking) -> Direction {
+  aim = observing.aim
+  (azimuth, altitude) = match parking {
+    :north_south => ((aim.azimuth / 180.0).round() * 180.0, 0.0)
+    :east_west => (if aim.azimuth < 180.0 { 90.0 } else { 270.0 }, 0.0)
+    :upright => (aim.azimuth, 90.0)
+  }
+
+  done = min(1.0, @elapsed / parking_seconds)
+  Direction(
+    aim.azimuth + (azimuth - aim.azimuth) * done,
+    aim.altitude + (altitude - aim.altitude) * done,
+  )
+}

@@ -1,0 +1,43 @@
+import test_tabs { BrowserTab, css, open_tab, wait }
+import ./helpers { enter }
+
+with test_tabs
+
+fn start_closing() -> BrowserTab {
+  tab = open_tab("/")
+  tab.set_frame_rate(5)
+  tab.click("Close the roof")
+  tab
+}
+
+test "the roof shuts over a layout that passes, and opens again" {
+  tab = start_closing()
+  wait(5s)
+  expect tab.is_visible("The roof is shut, and touched nothing.") and tab.count(css(".sight")) == 0
+  tab.click("Open the roof")
+  wait(5s)
+  expect tab.is_visible("The roof is open.") and tab.count(css(".sight")) == 1
+}
+
+test "the roof can be sent back from halfway" {
+  tab = start_closing()
+  wait(2s)
+  expect tab.is_visible("Closing…")
+  tab.click("Open the roof")
+  wait(2500ms)
+  expect tab.is_visible("The roof is open.")
+}
+
+// The gable starts 8.50 m from the west wall, and the east side of Ibex is 4.35 m from it.
+test "a shut roof goes back to a pier that's raised into its way, and on once that's lowered" {
+  tab = start_closing()
+  wait(5s)
+  enter(tab, "Pier height", "2.3")
+  expect tab.is_visible("The roof strikes Ibex after 4.15 m of its 8.50 m.")
+  expect tab.texts(css(".instrument.struck")) == ["A"]
+  wait(5s)
+  enter(tab, "Pier height", "2.2")
+  expect tab.is_visible("Closing…")
+  wait(3s)
+  expect tab.is_visible("The roof is shut, and touched nothing.")
+}
