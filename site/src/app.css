@@ -16,6 +16,11 @@ h1 { margin: 0; font-size: 1.5rem; font-weight: 500 }
 .drawings { grid-area: drawings }
 .sky { grid-area: sky }
 
+/* The chart stays in sight while the page is scrolled down to the editor. */
+@media (width >= 72rem) {
+  .sky, .telescopes { position: sticky; top: 0.75rem }
+}
+
 @media (width < 72rem) {
   .workbench {
     grid-template: "drawings sky" auto "drawings telescopes" 1fr / minmax(0, 1fr) 19rem;

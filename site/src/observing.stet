@@ -14,7 +14,7 @@ pub live obstacles =
 
 pub live selected_survey = Survey(@obstacles, @directions)
 
-pub var aim = Direction(200.0, 50.0)
+pub var aim = Direction(245.0, 50.0)
 
 pub fn aim_at(direction: Direction) { @aim = direction }
 

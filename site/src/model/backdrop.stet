@@ -44,6 +44,10 @@ pub view Backdrop(heading: F64) {
     <stop offset="0.55" stop-color="#7686bd"/>
     <stop offset="1" stop-color="#1d2547"/>
   </linearGradient>
+  <linearGradient id="shade">
+    <stop stop-color="#111845" stop-opacity="0.65"/>
+    <stop offset="1" stop-color="#111845" stop-opacity="0"/>
+  </linearGradient>
   <linearGradient id="plain" x2="0" y2="1">
     <stop stop-color="#1a2140"/>
     <stop offset="1" stop-color="#0e1326"/>
@@ -71,11 +75,7 @@ view Slope(point: Int, left: F64) {
   <path fill="url(#snow)" d="M{left} {from}L{right} {to}V{horizon}H{left}Z"/>
   if to > from {
     drop = (horizon - from) / 3.0
-    <path
-      fill="#0a0e1c"
-      fill-opacity="0.38"
-      d="M{left} {from}l9 {drop}l-5 {drop}l22 {drop}L{right} {to}Z"
-    />
+    <path fill="url(#shade)" d="M{left} {from}l9 {drop}l-5 {drop}l22 {drop}H{right}V{to}Z"/>
   }
 }
 

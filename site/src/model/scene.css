@@ -1,6 +1,6 @@
-.floor { color: #39425f }
-.wall { color: #8f8272 }
-.wall.near { fill-opacity: 0.16; stroke: var(--cover-walls); stroke-opacity: 0.45; stroke-width: 0.6; pointer-events: none }
+.floor { color: #2a3352 }
+.wall { color: #6f6a70 }
+.wall.near { fill-opacity: 0.1; stroke: var(--cover-walls); stroke-opacity: 0.45; stroke-width: 0.6; pointer-events: none }
 .roof { color: var(--cover-roof); fill-opacity: 0.5; stroke: #ef8d72; stroke-opacity: 0.6; stroke-width: 0.6; pointer-events: none }
 .rail { stroke: #566083; stroke-width: 2; stroke-linecap: round }
 

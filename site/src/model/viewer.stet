@@ -11,7 +11,7 @@ import ./scene { Scene }
 const degrees_per_pixel = 0.4
 const degrees_per_key = 15.0
 
-var heading = 28.0
+var heading = 17.0
 var pointers = gestures.Pointers.new()
 
 pub view Viewer() {

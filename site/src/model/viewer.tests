@@ -5,8 +5,8 @@ with test_tabs
 
 test "the telescopes are painted from back to front, whichever way the model faces" {
   tab = open_tab("/")
-  expect tab.texts(css(".instrument")) == ["C", "D", "B", "A"]
-  for _ in 0..8 { tab.press_in("Model of the observatory", "left") }
+  expect tab.texts(css(".instrument")) == ["C", "B", "D", "A"]
+  for _ in 0..7 { tab.press_in("Model of the observatory", "left") }
   expect tab.is_visible("Facing W. Drag to turn.")
   expect tab.texts(css(".instrument")) == ["B", "A", "C", "D"]
 }

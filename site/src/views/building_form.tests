@@ -34,10 +34,7 @@ test "a smaller room pushes a pier in, and one undo restores both" {
 test "the open roof hides the sky on its own side, and less from further off" {
   tab = open_tab("/")
   tab.click("Building")
-  for key in ["left", "down"] {
-    for _ in 0..4 { tab.press_in("Sky chart", key) }
-  }
-
+  tab.point_at("Sky chart", 0.0, 141.0)
   tab.type("Roof rolls to the", "south")
   expect tab.texts(css(".reading")) == ["S, 30° up: blocked by the open roof"]
   enter(tab, "Gap to open roof", "1")

@@ -6,9 +6,9 @@ with test_tabs
 test "a peak that's typed in is drawn, and hides the sky in its own direction" {
   tab = open_tab("/")
   tab.click("Ridge line")
-  enter(tab, "SSW", "60")
-  expect tab.texts(css(".reading")) == ["SSW, 50° up: blocked by the mountains"]
-  expect (tab.attribute(css(".crest"), "d") else "").contains("L334 177L370.5 12L407 153L")
+  enter(tab, "WSW", "60")
+  expect tab.texts(css(".reading")) == ["WSW, 50° up: blocked by the mountains"]
+  expect (tab.attribute(css(".crest"), "d") else "").contains("L407 153L443.5 12L480 147L")
 }
 
 test "north can be dragged at the far end of the panorama, and stops at the horizon" {

@@ -31,8 +31,8 @@ test "pointing at the chart names what's in that direction" {
 
 test "the arrow keys aim too, and stop at the horizon" {
   tab = open_tab("/")
-  expect tab.texts(css(".reading")) == ["SSW, 50° up: open sky"]
+  expect tab.texts(css(".reading")) == ["WSW, 50° up: open sky"]
   for _ in 0..12 { tab.press_in("Sky chart", "down") }
-  for _ in 0..4 { tab.press("left") }
+  for _ in 0..13 { tab.press("left") }
   expect tab.texts(css(".reading")) == ["S, 0° up: blocked by a wall"]
 }
