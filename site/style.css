@@ -91,3 +91,7 @@
 .piece .tube { fill: var(--scope) }
 .piece .letter { fill: #0a0e1c; font-weight: 700; stroke: var(--scope); stroke-width: 3; paint-order: stroke }
 .piece .name { fill: var(--ink); pointer-events: none }
+
+@media print {
+  :root:has(.sheet) { --background: white; color-scheme: light }
+}

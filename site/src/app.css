@@ -35,3 +35,7 @@ h1 { margin: 0; font-size: 1.5rem; font-weight: 500 }
   h1, .actions { flex-basis: 100% }
   .actions { justify-content: space-between; gap: 0 }
 }
+
+@media print {
+  .top-bar { display: none }
+}

@@ -7,8 +7,11 @@ import ./planner
 import ./views/checks { Checks, Verdict }
 import ./views/editor { Editor }
 import ./views/roster { Roster }
+import ./views/sheet { Sheet }
 import ./views/sky_panel { SkyPanel }
 import ./views/toolbar { Toolbar }
+
+var shows_sheet = false
 
 view Page() {
   <div
@@ -20,14 +23,25 @@ view Page() {
     <header class="top-bar">
       <h1>"Telescopes Under One Roof"</h1>
       <Verdict/>
-      <div class="row actions"><Toolbar/></div>
+      <div class="row actions">
+        <Toolbar/>
+        <button
+          class="primary"
+          on.click={
+            planner.cancel_drag()
+            @shows_sheet = not @shows_sheet
+          }
+        >
+          if @shows_sheet { "Back to the planner" } else { "Final sheet" }
+        </button>
+      </div>
     </header>
     if planner.is_store_unreadable {
       <p class="alert warning">
         "The layout that this browser kept couldn't be read, so this is the example."
       </p>
     }
-    <Workbench/>
+    if @shows_sheet { <Sheet/> } else { <Workbench/> }
     <toasts.ToastList/>
     <tooltips.Tooltips/>
   </div>

@@ -49,7 +49,7 @@ fn nudge_pier(scope: Telescope, event: KeyEvent) {
   planner.put(placed_at(scope, scope.x + right * step, scope.y + up * step, @room))
 }
 
-pub view FloorPlan() {
+pub view FloorDrawing() {
   <Drawing
     class="floor-plan"
     height={height}
@@ -60,6 +60,10 @@ pub view FloorPlan() {
     <Roof/>
     for scope in planner.current.telescopes { <Pier scope={scope}/> }
   </Drawing>
+}
+
+pub view FloorPlan() {
+  <FloorDrawing/>
   <p class="hint">
     "Drag a pier, or click it and use the arrow keys. Each circle is the space that a tube sweeps. "
     "Two circles can cross safely if their tubes swing at different heights."

@@ -1,0 +1,43 @@
+.sheet {
+  --background: white;
+  --card: white;
+  --border: #d9dce6;
+  --ink: #171c2e;
+  --faint-ink: #565f7a;
+  --good: #14713f;
+  --bad: #c02626;
+  --floor: #f6f4ee;
+  --cover-open: #eef3ff;
+
+  display: grid;
+  grid-template-columns: minmax(0, 1fr);
+  gap: 1.2rem;
+  max-width: 64rem;
+  margin: 0 auto;
+  padding: clamp(1rem, 4vw, 2.5rem);
+  border-radius: 6px;
+  background: white;
+  color: var(--ink);
+}
+
+header { display: flex; flex-wrap: wrap; align-items: center; gap: 1rem; padding-bottom: 0.8rem; border-bottom: 2px solid }
+h2 { margin: 0; font: 500 2rem var(--font-heading) }
+h3 { margin: 0; font: 500 1.3rem var(--font-heading) }
+p { margin: 0.2rem 0 }
+section, figure { break-inside: avoid }
+
+.exports { margin-inline-start: auto }
+.overview { display: grid; grid-template-columns: 3fr 2fr; align-items: center; gap: 1.5rem }
+.who { display: inline-flex; align-items: center; gap: 0.5rem }
+.charts { display: grid; grid-template-columns: repeat(4, 1fr); gap: 0.8rem }
+figure { margin: 0; text-align: center; overflow-wrap: anywhere }
+
+@media screen and (width < 44rem) {
+  .overview { grid-template-columns: 1fr }
+  .charts { grid-template-columns: 1fr 1fr }
+}
+
+@media print {
+  .sheet { padding: 0; print-color-adjust: exact }
+  .exports { display: none }
+}

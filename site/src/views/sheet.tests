@@ -1,0 +1,48 @@
+import test_tabs { css, open_tab }
+import ../helpers { enter }
+
+with test_tabs
+
+test "the sheet gives each position and hidden share" {
+  tab = open_tab("/")
+  tab.click("Final sheet")
+  expect tab.texts(css("tr:has(.scope-1) :is(th, td)")) == [
+    "B Snow Leopard", "2.30", "3.30", "1.80", "2.00 × 0.50", "Level, E–W", "0.35", "Passes",
+    "B Snow Leopard", "5.85", "0.68", "2.30", "16.67", "25.50", "74.50",
+  ]
+  expect tab.texts(css(".building")) == [
+    "The room is 8.00 m by 5.40 m, with walls 2.00 m high. The roof's peak is 1.10 m above the walls, and its beam 0.40 m. It rolls 8.50 m to the east.",
+  ]
+  expect tab.has_text(css(".ridge"), "W 15.0°, WNW 24.0°")
+  expect tab.texts(css("figcaption")) == ["A · Ibex", "B · Snow Leopard", "C · Kiang", "D · Pika"]
+}
+
+test "the sheet of a layout that fails says so" {
+  tab = open_tab("/")
+  enter(tab, "Pier height", "2.3")
+  enter(tab, "From west wall", "6.1")
+  tab.click("Final sheet")
+  expect tab.texts(css(".sheet .verdict")) == ["Layout fails: 3 problems"]
+  expect tab.texts(css("td.wrap"))
+    == ["Collides, and stops the roof", "Passes", "Passes", "Collides"]
+  tab.click("Back to the planner")
+  expect tab.value("Pier height") == "2.30"
+}
+
+test "the spreadsheet has the same figures" {
+  tab = open_tab("/")
+  tab.click("Final sheet")
+  tab.click("Download CSV")
+  rows = tab.downloads()[0].body.utf8_lossy().lines().map(row => Text(row.trim()))
+  expect rows.size == 5 and rows[0].ends_with("Mountains (%),Hidden (%),Open sky (%)")
+  expect rows[3]
+    == `C,Kiang,5.60,3.80,1.70,1.50,0.36,"Level, E–W",0.52,Passes,9.16,3.45,4.54,11.28,28.43,71.57`
+}
+
+test "an empty sheet doesn't claim to pass" {
+  tab = open_tab("/")
+  for _ in 0..4 { tab.click(css(".remove")) }
+  tab.click("Final sheet")
+  expect tab.texts(css(".sheet .verdict")) == ["Nothing to check yet"]
+    and tab.is_disabled("Download CSV")
+}
