@@ -2,22 +2,23 @@
 
 @palette { color: #f2b04a; gray: cool }
 
-/* The planner is always dark, like the sky that it draws. */
+/* The planner is always dark, like the sky that it draws, and the final sheet is always light. */
 :root {
   color-scheme: dark;
   --font-size: 14px;
   --font-heading: "Iowan Old Style", "Palatino Linotype", Palatino, Georgia, serif;
   --radius: 8px;
-  --background: #0a0e1c;
-  --card: #121829;
-  --popover: #181f35;
-  --border: #252e4a;
+  --background: light-dark(white, #0a0e1c);
+  --card: light-dark(white, #121829);
+  --popover: light-dark(white, #181f35);
+  --border: light-dark(#d9dce6, #252e4a);
 
-  --ink: #e8ecf8;
-  --faint-ink: #9aa6c6;
-  --good: #6fdca0;
-  --bad: #ff7373;
-  --cover-open: #0c1847;
+  --ink: light-dark(#171c2e, #e8ecf8);
+  --faint-ink: light-dark(#565f7a, #9aa6c6);
+  --good: light-dark(#14713f, #6fdca0);
+  --bad: light-dark(#c02626, #ff7373);
+  --floor: light-dark(#f6f4ee, #1a2238);
+  --cover-open: light-dark(#eef3ff, #0c1847);
   --cover-walls: #b9a487;
   --cover-roof: #c9583e;
   --cover-mountains: #7686bd;
@@ -29,7 +30,7 @@
 .scope-3 { --scope: #a9e06a }
 .scope-4 { --scope: #6cbcff }
 .scope-5 { --scope: #ff9ccb }
-.scope-6 { --scope: #f4f1de }
+.scope-6 { --scope: #c5cfd3 }
 .scope-7 { --scope: #ffa06b }
 
 .cover-open { --cover: var(--cover-open) }
@@ -93,5 +94,5 @@
 .piece .name { fill: var(--ink); pointer-events: none }
 
 @media print {
-  :root:has(.sheet) { --background: white; color-scheme: light }
+  :root:has(.sheet) { color-scheme: light }
 }

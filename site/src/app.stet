@@ -10,6 +10,7 @@ import ./views/roster { Roster }
 import ./views/sheet { Sheet }
 import ./views/sky_panel { SkyPanel }
 import ./views/toolbar { Toolbar }
+import ./views/tracking { TargetPanel }
 
 var shows_sheet = false
 
@@ -57,6 +58,6 @@ view Workbench() {
       <Viewer/>
       <Editor/>
     </div>
-    <div class="column sky"><SkyPanel/></div>
+    <div class="column sky"><SkyPanel/><TargetPanel/></div>
   </main>
 }

@@ -2,15 +2,21 @@
 import json { Json }
 import ./building { Building }
 import ./collisions
-import ./ridge { Ridge }
+import ./ridge { Degrees, Ridge }
 import ./roof
 import ./solids { Point }
 import ./telescope { Id, Telescope, pier_half_width }
+
+pub type Latitude = Degrees where -90 <= it <= 90
+
+// This is the latitude of the observatory at Hanle, in Ladakh.
+const usual_latitude: Latitude = 32.8
 
 pub type Layout {
   pub readonly room: Building,
   pub readonly telescopes: List<Telescope>,
   pub skyline: Ridge,
+  pub latitude: Latitude = usual_latitude,
 }
   // The checks tell a telescope from its neighbors by id, so two that shared one could overlap
   // unseen.

@@ -1,4 +1,4 @@
-.walls { fill: #1a2238; stroke: var(--cover-walls); stroke-width: 10; paint-order: stroke }
+.walls { fill: var(--floor); stroke: var(--cover-walls); stroke-width: 10; paint-order: stroke }
 .slopes { fill: none; stroke: var(--cover-roof); stroke-width: 3; stroke-linecap: round; stroke-linejoin: round }
 .gable { fill: var(--cover-roof); fill-opacity: 0.3; stroke: var(--cover-roof) }
 .leader { stroke: var(--faint-ink); stroke-dasharray: 2 3 }

@@ -1,14 +1,4 @@
 .sheet {
-  --background: white;
-  --card: white;
-  --border: #d9dce6;
-  --ink: #171c2e;
-  --faint-ink: #565f7a;
-  --good: #14713f;
-  --bad: #c02626;
-  --floor: #f6f4ee;
-  --cover-open: #eef3ff;
-
   display: grid;
   grid-template-columns: minmax(0, 1fr);
   gap: 1.2rem;
@@ -28,6 +18,7 @@ section, figure { break-inside: avoid }
 
 .exports { margin-inline-start: auto }
 .overview { display: grid; grid-template-columns: 3fr 2fr; align-items: center; gap: 1.5rem }
+.overview :global(.piece:not(.flagged) .swept) { fill-opacity: 0.18; stroke: var(--faint-ink); stroke-width: 1; stroke-dasharray: 3 4 }
 .who { display: inline-flex; align-items: center; gap: 0.5rem }
 .charts { display: grid; grid-template-columns: repeat(4, 1fr); gap: 0.8rem }
 figure { margin: 0; text-align: center; overflow-wrap: anywhere }

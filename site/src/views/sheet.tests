@@ -25,6 +25,8 @@ test "the sheet of a layout that fails says so" {
   expect tab.texts(css(".sheet .verdict")) == ["Layout fails: 3 problems"]
   expect tab.texts(css("td.wrap"))
     == ["Collides, and stops the roof", "Passes", "Passes", "Collides"]
+  tab.click("Download CSV")
+  expect tab.downloads()[0].body.contains(`,"-0.05",`)
   tab.click("Back to the planner")
   expect tab.value("Pier height") == "2.30"
 }

@@ -8,6 +8,7 @@ import ../rules/sky { Cover }
 import ../wording
 import ./drawing
 import ./sky_chart { SkyChart }
+import ./tracking { Track }
 
 const degrees_per_key = 5.0
 
@@ -41,12 +42,14 @@ pub view SkyPanel() {
         on.pointermove={aim_by_pointer(event)}
         on.keydown={aim_by_key(event)}
       >
+        <Track/>
         <Crosshair/>
       </SkyChart>
       <Reading/>
       <Shares/>
       <p class="hint">
-        "Each dot is 0.01% of the sky, in the color of the nearest thing that blocks it. East is on the right, as on the floor plan."
+        "Point at the chart to aim the telescopes. The middle is straight up, and each direction "
+        "has the color of the nearest thing that blocks it."
       </p>
     } else {
       <p class="empty">"Add a telescope to see its sky."</p>

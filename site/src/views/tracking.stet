@@ -1,0 +1,63 @@
+// A target's path over the sky chart, and how long the selected telescope can see it.
+import widgets/toasts
+import ../chart
+import ../observing
+import ../planner
+import ../rules/ridge { Degrees }
+import ../rules/targets { Target }
+
+var target = Target.galactic_center
+
+live latitude: Degrees = planner.current.latitude
+live passage = targets.passage(@target, F64(@latitude), observing.obstacles)
+
+fn enter_latitude(typed: Degrees) {
+  if typed < -90 or typed > 90 {
+    return toasts.show("Enter a latitude from -90° to 90°.", kind: :warning)
+  }
+
+  var plan = planner.settled
+  plan.latitude = typed
+  planner.commit(plan)
+}
+
+fn hours(minutes: Int) -> Text { "{minutes / 60} h {(minutes % 60).zero_pad(2)} min" }
+
+pub view Track() {
+  for is_in_view in [true, false] {
+    minutes = @passage.filter(minute => minute.is_in_view == is_in_view)
+    <path
+      class="track"
+      class.in-view={is_in_view}
+      d={minutes.map(minute => chart.dot_for(minute.direction).stroke).join("")}
+    />
+  }
+}
+
+pub view TargetPanel() {
+  scope = planner.selected else return
+
+  <section class="panel">
+    <div class="fields">
+      <label>
+        "Trace the path of"
+        <select value={edit @target}>
+          for choice in Target.all { <option value={choice.name}>{choice.label}</option> }
+        </select>
+      </label>
+      <label>
+        "Latitude, ° north"
+        <input type="number" step="0.1" value={@latitude} on.change={enter_latitude(value)}/>
+      </label>
+    </div>
+    <p class="watch">
+      if @passage.is_empty() {
+        "It never rises here."
+      } else {
+        "It's up for {hours(@passage.size)} a day, and {scope.name} has a clear line to it for "
+        <strong>{hours(@passage.count(minute => minute.is_in_view))}</strong>
+        "."
+      }
+    </p>
+  </section>
+}
