@@ -52,7 +52,7 @@
 
 .panel > header { display: flex; align-items: center; justify-content: space-between; gap: 0.5rem }
 .panel h2 { margin: 0; font: 500 1.2rem var(--font-heading); overflow-wrap: anywhere }
-.panel p { margin: 0 }
+.panel p { margin: 0; overflow-wrap: anywhere }
 .hint { color: var(--faint-ink); font-size: 0.8rem }
 
 .fields { display: grid; grid-template-columns: repeat(auto-fill, minmax(7.5rem, 1fr)); align-items: end; gap: 0.55rem }

@@ -1,4 +1,10 @@
+import json
 import test_tabs { css, open_tab }
+import ./helpers { enter }
+import ./rules/building { Building }
+import ./rules/layout { Layout }
+import ./rules/ridge { Height, Ridge }
+import ./rules/telescope { Telescope }
 
 with test_tabs
 
@@ -9,4 +15,50 @@ test "a first visit shows a layout that passes" {
   // The beam is 2.40 m up, and Snow Leopard parks at 1.80 m plus half of its 0.50 m tube.
   expect tab.texts(css(".findings li"))
     == ["Every tube swings freely.", "The roof clears every parked telescope by 0.35 m or more."]
+}
+
+const topics: List<Text> = ["Heights", "Building", "Ridge line", "Final sheet"]
+
+test "any layout can be drawn on every screen" (
+  room: Building,
+  skyline: Height,
+  telescopes: List<Telescope>,
+) {
+  set_time_limit(5m)
+  plan = Layout(room, Ridge.level(skyline), telescopes)
+  tab = open_tab("/")
+  tab.store(:local, "layout", json.encode(plan))
+  expect tab.count(css(".instrument")) == plan.telescopes.size
+  for topic in topics {
+    tab.click(topic)
+    expect tab.count(css("[d*=NaN]")) == 0
+  }
+
+  expect tab.count(css("figure")) == plan.telescopes.size
+}
+
+test "clicking and typing at random breaks nothing" {
+  set_time_limit(120s)
+  open_tab("/").run_random_steps(80)
+}
+
+test "every screen fits a phone, even with a long name" {
+  tab = open_tab("/")
+  tab.resize(360, 740)
+  enter(tab, "Name", "W".repeat(24))
+  for topic in topics {
+    expect not tab.overflows_horizontally(css("html"))
+    tab.click(topic)
+  }
+
+  expect not tab.overflows_horizontally(css("html"))
+}
+
+test "a full layout can be tuned from the keyboard" {
+  tab = open_tab("/")
+  for _ in 0..4 { tab.click("Add a telescope") }
+  tab.click("Heights")
+  tab.focus("Marmot, on a pier of 1.40 m")
+  for _ in 0..10 { tab.press("up") }
+  expect tab.value("Pier height") == "1.90"
 }

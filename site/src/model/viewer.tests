@@ -1,5 +1,5 @@
 import test_tabs { css, open_tab }
-import ../helpers { enter }
+import ../helpers { enter, pull }
 
 with test_tabs
 
@@ -17,4 +17,13 @@ test "the model flags overlaps, and a line of sight that's blocked" {
   enter(tab, "From west wall", "6.5")
   expect tab.texts(css(".instrument.flagged")) == ["A", "D"]
   expect tab.count(css(".sight.blocked")) == 1
+}
+
+test "a drag turns the model, and a click selects a telescope" {
+  tab = open_tab("/")
+  pull(tab, ".viewer svg", ".floor", 200.0, 0.0)
+  tab.pointer_up()
+  expect tab.is_visible("Facing E. Drag to turn.")
+  tab.click(css(".instrument.scope-1"))
+  expect tab.value("Name") == "Snow Leopard"
 }

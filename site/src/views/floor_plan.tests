@@ -50,3 +50,16 @@ test "the arrow keys move a pier by 5 cm, or by 1 cm with Shift" {
   tab.press("shift+up")
   expect tab.is_visible("Ibex, 4.15 m east and 1.71 m north")
 }
+
+test "a second finger doesn't disturb the one that's dragging" {
+  (tab, plan) = (open_tab("/"), css(".floor-plan"))
+  tab.resize(1280, 1000)
+  tab.finger_down(plan, 331.0, 241.0)
+  tab.finger_down(plan, 130.0, 300.0, finger: 2)
+  tab.finger_move(plan, 180.0, 320.0, finger: 2)
+  tab.finger_up(finger: 2)
+  expect tab.is_visible(ibex_at_first)
+  tab.finger_move(plan, 303.0, 269.0)
+  tab.finger_up()
+  expect tab.is_visible("Ibex, 3.70 m east and 1.20 m north")
+}

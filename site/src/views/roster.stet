@@ -120,6 +120,6 @@ view Measurements(scope: Telescope) {
     </label>
   </div>
   <button class="small ghost remove" on.click={planner.remove_telescope(scope.id)}>
-    <Icon name={icons.trash_2}/>"Remove {scope.name}"
+    <Icon name={icons.trash_2}/><span class="name">"Remove {scope.name}"</span>
   </button>
 }
