@@ -12,6 +12,7 @@ h1 { margin: 0; font-size: 1.5rem; font-weight: 500 }
 }
 
 .column { display: grid; grid-template-columns: minmax(0, 1fr); gap: 0.75rem }
+.lead { margin: 0.2rem 0.2rem 0; color: var(--faint-ink) }
 .telescopes { grid-area: telescopes }
 .drawings { grid-area: drawings }
 .sky { grid-area: sky }

@@ -51,6 +51,10 @@ view Page() {
 view Workbench() {
   <main class="workbench">
     <div class="column telescopes">
+      <p class="lead">
+        "Place the piers so that no tube can swing into another. Raise one to win back some sky, "
+        "but not so far that the roof can't roll shut."
+      </p>
       <Roster/>
       <section class="panel"><h2>"Checks"</h2><Checks/></section>
     </div>

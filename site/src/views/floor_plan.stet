@@ -63,11 +63,11 @@ pub view FloorDrawing() {
 }
 
 pub view FloorPlan() {
-  <FloorDrawing/>
   <p class="hint">
     "Drag a pier, or click it and use the arrow keys. Each circle is the space that a tube sweeps. "
     "Two circles can cross safely if their tubes swing at different heights."
   </p>
+  <FloorDrawing/>
 }
 
 view Room() {

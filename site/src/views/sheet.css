@@ -23,6 +23,11 @@ section, figure { break-inside: avoid }
 .charts { display: grid; grid-template-columns: repeat(4, 1fr); gap: 0.8rem }
 figure { margin: 0; text-align: center; overflow-wrap: anywhere }
 
+/* This keeps every column on a sheet of paper. */
+@media print, (width < 56rem) {
+  .sheet :global(:is(th, td)) { padding-inline: 0.3rem; font-size: 0.78rem }
+}
+
 @media screen and (width < 44rem) {
   .overview { grid-template-columns: 1fr }
   .charts { grid-template-columns: 1fr 1fr }

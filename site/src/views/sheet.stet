@@ -98,7 +98,12 @@ view Figures(title: Str, lines: List<Line>, columns: List<Column>, children: vie
   <section>
     <h3>{title}</h3>
     <p class="hint">children()</p>
-    <data_table.Table table={@figures} label={title} empty="There are no telescopes yet.">
+    <data_table.Table
+      table={@figures}
+      label={title}
+      cards={false}
+      empty="There are no telescopes yet."
+    >
       view cell(line, field) {
         match field {
           "name" => <span class="who">
