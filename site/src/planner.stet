@@ -29,7 +29,11 @@ var chosen_id: Id = 0
 pub live selected = @current.find(@chosen_id) else @current.telescopes.first()
 pub live settled_selection = @settled.find(@chosen_id) else @settled.telescopes.first()
 
-pub fn select(id: Id) { @chosen_id = id }
+pub fn select(id: Id) {
+  // A drag moves the selected telescope, so it mustn't outlast the selection.
+  if id != @chosen_id { @drag = none }
+  @chosen_id = id
+}
 
 // Saves a layout, as one step that can be undone.
 pub fn commit(take plan: Layout) {
