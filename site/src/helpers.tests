@@ -19,3 +19,8 @@ pub fn enter(tab: BrowserTab, field: Str, text: Str) {
   tab.type(field, text)
   tab.press("enter")
 }
+
+pub fn count_dots(tab: BrowserTab, selector: Str) -> Int {
+  path = tab.attribute(css(selector), "d") else panic("the path isn't drawn")
+  path.bytes.count(byte => byte == 'M')
+}

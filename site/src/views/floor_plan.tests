@@ -9,6 +9,7 @@ test "a swept space is drawn to scale, with north at the top" {
   swept = css(".floor-plan .scope-0 .swept")
   expect tab.attribute(swept, "cx") == "331.2" and tab.attribute(swept, "cy") == "240.9"
   expect tab.attribute(swept, "r") == "34.7"
+  expect tab.attribute(css(".floor-plan .scope-0 .tube"), "d") == "M322.8 274.5H339.6V207.4H322.8Z"
   expect tab.texts(css(".floor-plan .size")) == ["8.00 m", "5.40 m"]
 }
 

@@ -1,5 +1,5 @@
 import test_tabs { css, open_tab }
-import ../helpers { enter }
+import ../helpers { count_dots, enter }
 
 with test_tabs
 
@@ -15,6 +15,7 @@ test "the sheet gives each position and hidden share" {
   ]
   expect tab.has_text(css(".ridge"), "W 15.0°, WNW 24.0°")
   expect tab.texts(css("figcaption")) == ["A · Ibex", "B · Snow Leopard", "C · Kiang", "D · Pika"]
+  expect count_dots(tab, "figure:last-child .cover-walls") == 1944
 }
 
 test "the sheet of a layout that fails says so" {

@@ -1,4 +1,5 @@
 import test_tabs { css, open_tab }
+import ../helpers { count_dots }
 
 with test_tabs
 
@@ -6,8 +7,8 @@ test "the chart has a dot for each 0.01% that's listed" {
   tab = open_tab("/")
   shares = tab.texts(css(".shares .number"))
   (row, patch) = each((1, "walls"), (2, "roof"), (4, "mountains"))
-  path = tab.attribute(css(".patch.cover-{patch}"), "d") else panic("the patch isn't drawn")
-  expect shares[row] == "{sky.Percent.units(path.bytes.count(byte => byte == 'M'))}%"
+  dots = count_dots(tab, ".patch.cover-{patch}")
+  expect shares[row] == "{sky.Percent.units(dots)}%"
 }
 
 // These figures were worked out by a separate program, from the example's measurements.
@@ -35,4 +36,9 @@ test "the arrow keys aim too, and stop at the horizon" {
   for _ in 0..12 { tab.press_in("Sky chart", "down") }
   for _ in 0..13 { tab.press("left") }
   expect tab.texts(css(".reading")) == ["S, 0° up: blocked by a wall"]
+}
+
+test "each neighbor has a patch in its own color, and together they make the neighbors' share" {
+  tab = open_tab("/")
+  expect [1, 2, 3].sum(id => count_dots(tab, ".patch.scope-{id}")) == 859
 }

@@ -1,5 +1,5 @@
 import test_tabs { css, open_tab }
-import ../helpers { enter }
+import ../helpers { count_dots, enter }
 
 with test_tabs
 
@@ -8,8 +8,7 @@ test "a low target is in view for only part of the time that it's up" {
   tab = open_tab("/")
   expect tab.texts(css(".watch"))
     == ["It's up for 9 h 12 min a day, and Ibex has a clear line to it for 6 h 19 min."]
-  path = tab.attribute(css(".track.in-view"), "d") else panic("the track isn't drawn")
-  expect path.bytes.count(byte => byte == 'M') == 379
+  expect count_dots(tab, ".track.in-view") == 379
 }
 
 test "going south, Polaris sinks behind the ridge and then below the horizon" {
