@@ -52,9 +52,10 @@ The rules are in site/src/rules. Collisions and the roof are worked out in whole
 
 **Telescopes whose swept spaces overlap are always flagged.**
 - Proved: if any point is in two telescopes' swept spaces, each is flagged against the other and the
-  layout fails. A swept space's radius is half the tube's diagonal, rounded up. A tube that isn't
+  layout fails. A swept space reaches from the pivot to the rim of the tube's end. A tube that isn't
   flagged can't reach a wall, the floor, or a neighbor's pier or swept space.
-- Only tested: that a telescope with room to swing isn't flagged, and which wall is named.
+- Only tested: that a telescope with room to swing isn't flagged, which wall is named, and the pier's
+  shape, which the claims take from the code.
 
 **Every sampled direction is counted once, as open or as blocked by the nearest obstacle.**
 - Proved: a direction is open exactly when it meets none of the listed obstacles, and otherwise goes
@@ -66,10 +67,11 @@ The rules are in site/src/rules. Collisions and the roof are worked out in whole
 
 **A layout passes only if the roof clears every parked telescope along its whole travel.**
 - Proved: in a layout that passes, no point of a pier or a parked tube is in the roof, wherever the
-  roof has rolled to. A telescope is refused only if the roof does meet its box somewhere on the way,
-  with the slopes rounded down to the centimeter. The tallest pier that's offered is the tallest
-  that clears, up to the limit of 4 m.
-- Only tested: which telescope the closing roof strikes first, and where it stops.
+  roof has rolled to. A telescope is given no headroom only if the roof does meet its box somewhere on
+  the way, with the slopes rounded down to the centimeter. The limit that's worked out for a pier is
+  the tallest that leaves any headroom, up to 4 m.
+- Only tested: that a sound layout does pass, the roof's span and travel, which the claims take from
+  the code, and where the closing roof stops.
 
 Nothing that the page draws or says is proved. Page tests read back its figures, its messages and
 some of the coordinates in its flat drawings, and try dragging, undo, files, two tabs and a phone's

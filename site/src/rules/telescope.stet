@@ -57,7 +57,12 @@ pub fn Telescope.reach(self) -> Radius {
 
 // All the space that the tube can swing through. It may point anywhere, even down, as it does when
 // a clutch slips.
-pub fn Telescope.swept_space(self) -> Ball { Ball { center: @pivot(), radius: @reach() } }
+pub fn Telescope.swept_space(self) -> Ball {
+  claim result.center == Point { x: @x, y: @y, z: @pier_height }
+  claim 4 * result.radius * result.radius >= @tube_length * @tube_length + @tube_width * @tube_width
+
+  Ball { center: @pivot(), radius: @reach() }
+}
 
 pub fn Telescope.pier(self) -> Block { @column(pier_half_width, pier_half_width, 0) }
 
