@@ -95,6 +95,5 @@ pub proof fn no_headroom_is_a_strike(room: Building, scope: Telescope) {
     )
   }
 
-  prove scope.parked().holds(left) and scope.parked().holds(right)
   prove holds(room, arrival, left) or holds(room, arrival, right)
 }

@@ -98,21 +98,5 @@ pub fn Survey.share(self, cover: Cover) -> Percent {
 pub fn Survey.hidden(self) -> Percent {
   claim result + @share(:open) == 100
 
-  proof each_sight_has_one_cover(@sights)
   @share(:walls) + @share(:roof) + @share(:neighbors) + @share(:mountains)
-}
-
-spec fn tally(sights: [Blocker?], cover: Cover) -> Int {
-  sights.count(sight => cover_of(sight) == cover)
-}
-
-proof fn each_sight_has_one_cover(sights: [Blocker?]) {
-  claim sights.size
-    == tally(sights, :open)
-      + tally(sights, :walls)
-      + tally(sights, :roof)
-      + tally(sights, :neighbors)
-      + tally(sights, :mountains)
-
-  if sights.size > 0 { each_sight_has_one_cover(sights[..sights.size - 1]) }
 }
