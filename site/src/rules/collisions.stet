@@ -31,6 +31,8 @@ pub fn within_reach(scope: Telescope, telescopes: [Telescope], room: Building) -
 // A wall counts as if it went up forever, since the rails and the open roof lie above and beyond
 // it.
 fn parts_of_room(swept: Ball, room: Building) -> List<Obstacle> {
+  claim every part in result { part is :wall(_) | :floor }
+
   (center, radius) = (swept.center, swept.radius)
   var parts = List<Obstacle>()
   if center.y + radius >= room.width { parts.push(:wall(:north)) }
