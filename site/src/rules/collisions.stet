@@ -1,6 +1,6 @@
 // Finds everything that a swinging tube could strike.
 import ./building { Building, Side }
-import ./solids { Ball, Point }
+import ./solids { Ball, Place }
 import ./telescope { Id, Telescope }
 
 pub type Obstacle = tube(Id) | pier(Id) | wall(Side) | floor
@@ -49,11 +49,15 @@ pub proof fn an_unflagged_tube_strikes_nothing(
   scope: Telescope,
   telescopes: [Telescope],
   room: Building,
-  point: Point,
+  place: Place,
 ) {
-  require within_reach(scope, telescopes, room).is_empty() and scope.swept_space().holds(point)
-  claim 0 < point.x < room.length and 0 < point.y < room.width and 0 < point.z
+  require within_reach(scope, telescopes, room).is_empty() and scope.swept_space().covers(place)
+  claim 0 < place.x < room.length * place.parts and 0 < place.y < room.width * place.parts
+  claim 0 < place.z
   claim every other in telescopes {
-    other.id == scope.id or not (other.swept_space().holds(point) or other.pier().holds(point))
+    other.id == scope.id or not (other.swept_space().covers(place) or other.pier().covers(place))
   }
+
+  solids.a_ball_is_within_its_radius(scope.swept_space(), place)
+  prove parts_of_room(scope.swept_space(), room).is_empty()
 }

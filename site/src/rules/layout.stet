@@ -4,7 +4,7 @@ import ./building { Building }
 import ./collisions
 import ./ridge { Degrees, Ridge }
 import ./roof
-import ./solids { Point }
+import ./solids { Place, Point }
 import ./telescope { Id, Telescope, pier_half_width }
 
 pub type Latitude = Degrees where -90 <= it <= 90
@@ -105,11 +105,11 @@ pub proof fn a_passing_roof_strikes_nothing(
   roof.headroom_is_safe(layout.room, scope, shift, point)
 }
 
-// If two telescopes can swing through the same point, they're flagged and the layout doesn't pass.
-pub proof fn overlaps_are_flagged(layout: Layout, first: Size, second: Size, point: Point) {
+// If two telescopes can swing through the same place, they're flagged and the layout doesn't pass.
+pub proof fn overlaps_are_flagged(layout: Layout, first: Size, second: Size, place: Place) {
   require first < layout.telescopes.size and second < layout.telescopes.size and first != second
-  require layout.telescopes[first].swept_space().holds(point)
-  require layout.telescopes[second].swept_space().holds(point)
+  require layout.telescopes[first].swept_space().covers(place)
+  require layout.telescopes[second].swept_space().covers(place)
   claim layout.within_reach(layout.telescopes[first]).has(:tube(layout.telescopes[second].id))
   claim not layout.passes()
 }

@@ -1,5 +1,6 @@
 // The shapes that collisions are judged by. They're in whole centimeters, so nothing is rounded.
 // x runs east, y runs north and z runs up, from the southwest corner of the floor.
+part proofs/solids
 
 // A kilometer each way holds any building, and keeps the squares of distances small.
 pub type Centimeters = Int where -100_000 <= it <= 100_000
@@ -11,6 +12,16 @@ pub data Ball { center: Point, radius: Radius }
 // A box whose sides face the four compass points.
 pub data Block { low: Point, high: Point }
   where low.x <= high.x and low.y <= high.y and low.z <= high.z
+
+// A place that needn't be on the grid of centimeters. Its coordinates count the `parts` that a
+// centimeter is cut into, and there's no limit to how fine those are.
+pub spec data Place { x: Int, y: Int, z: Int, parts: Int } where parts > 0
+
+pub spec fn Point.in_parts(self, parts: Int) -> Place {
+  require parts > 0
+
+  Place { x: @x * parts, y: @y * parts, z: @z * parts, parts }
+}
 
 pub fn Point.distance_squared(self, other: Point) -> Int {
   (east, north, up) = (other.x - @x, other.y - @y, other.z - @z)
@@ -26,28 +37,45 @@ pub fn Block.holds(self, point: Point) -> Bool {
   @low.x <= point.x <= @high.x and @low.y <= point.y <= @high.y and @low.z <= point.z <= @high.z
 }
 
+pub spec fn Ball.covers(self, place: Place) -> Bool {
+  offset = step(@center.in_parts(place.parts), place)
+  dot(offset, offset) <= (@radius * place.parts) * (@radius * place.parts)
+}
+
+pub spec fn Block.covers(self, place: Place) -> Bool {
+  (low, high) = (@low.in_parts(place.parts), @high.in_parts(place.parts))
+  low.x <= place.x <= high.x and low.y <= place.y <= high.y and low.z <= place.z <= high.z
+}
+
 pub fn Ball.meets(self, other: Ball) -> Bool {
-  claim every point: Point {
-    if @holds(point) and other.holds(point) { result }
-  }
+  claim result == any place: Place { @covers(place) and other.covers(place) }
 
   reach = @radius + other.radius
   is_near = @center.distance_squared(other.center) <= reach * reach
-  prove every point: Point {
-    if @holds(point) and other.holds(point) { is_near }
+  prove every place: Place {
+    if @covers(place) and other.covers(place) { is_near }
   } by {
-    if @holds(point) and other.holds(point) {
-      triangle_inequality(step(@center, point), step(point, other.center), @radius, other.radius)
-    }
+    overlapping_balls_are_near(self, other, place)
   }
+
+  proof if is_near { near_balls_overlap(self, other) }
 
   is_near
 }
 
 pub fn Ball.meets_block(self, block: Block) -> Bool {
   claim result == any point: Point { @holds(point) and block.holds(point) }
+  claim result == any place: Place { @covers(place) and block.covers(place) }
 
-  @holds(block.nearest_to(@center))
+  nearest = block.nearest_to(@center)
+  prove block.covers(nearest.in_parts(1)) and @covers(nearest.in_parts(1)) == @holds(nearest)
+  prove every place: Place {
+    if @covers(place) and block.covers(place) { @holds(nearest) }
+  } by {
+    an_overlap_includes_the_nearest_point(self, block, place)
+  }
+
+  @holds(nearest)
 }
 
 fn Block.nearest_to(self, target: Point) -> Point {
@@ -77,29 +105,10 @@ fn Block.nearest_to(self, target: Point) -> Point {
   nearest
 }
 
-proof fn squares_keep_order(small: Int, large: Int) {
-  require 0 <= small <= large or large <= small <= 0
-  claim small * small <= large * large
-}
-
 spec data Step { x: Int, y: Int, z: Int }
 
-spec fn step(from: Point, to: Point) -> Step {
+spec fn step(from: Place, to: Place) -> Step {
   Step { x: to.x - from.x, y: to.y - from.y, z: to.z - from.z }
 }
 
 spec fn dot(a: Step, b: Step) -> Int { a.x * b.x + a.y * b.y + a.z * b.z }
-
-// A step of at most `first` and then one of at most `second` go no further than their sum.
-proof fn triangle_inequality(a: Step, b: Step, first: Int, second: Int) {
-  require first >= 0 and dot(a, a) <= first * first
-  require second >= 0 and dot(b, b) <= second * second
-  claim dot(a, a) + 2 * dot(a, b) + dot(b, b) <= (first + second) * (first + second)
-
-  // This is Cauchy and Schwarz's inequality, by way of Lagrange's identity.
-  cross = Step { x: a.y * b.z - a.z * b.y, y: a.z * b.x - a.x * b.z, z: a.x * b.y - a.y * b.x }
-  prove dot(a, b) * dot(a, b) + dot(cross, cross) == dot(a, a) * dot(b, b)
-  prove dot(cross, cross) >= 0
-  prove dot(a, a) * dot(b, b) <= (first * second) * (first * second)
-  prove dot(a, b) <= first * second
-}

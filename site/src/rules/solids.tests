@@ -16,3 +16,16 @@ test "a ball has to reach a block's corner, and not just the planes of its sides
   expect not ball(0, 0, 0, 69).meets_block(block)
   expect ball(50, 50, 70, 1).meets_block(block)
 }
+
+// The centers are 129.992 cm apart.
+test "balls meet in a sliver that holds no point of the grid" {
+  (first, second) = (ball(0, 0, 0, 65), ball(129, 16, 1, 65))
+  expect first.meets(second)
+  for x in 62..=67 {
+    for y in 4..=12 {
+      for z in -4..=5 {
+        expect not (first.holds(Point { x, y, z }) and second.holds(Point { x, y, z }))
+      }
+    }
+  }
+}
