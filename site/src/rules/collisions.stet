@@ -5,6 +5,22 @@ import ./telescope { Id, Telescope }
 
 pub type Obstacle = tube(Id) | pier(Id) | wall(Side) | floor
 
+// Whether a place is in a wall or the floor, or beyond it.
+pub spec fn is_in_part(part: Obstacle, room: Building, place: Place) -> Bool {
+  match part {
+    :wall(:north) => place.y >= room.width * place.parts
+    :wall(:east) => place.x >= room.length * place.parts
+    :wall(:south) => place.y <= 0
+    :wall(:west) => place.x <= 0
+    :floor => place.z <= 0
+    :tube(_) | :pier(_) => false
+  }
+}
+
+pub spec fn reaches(swept: Ball, part: Obstacle, room: Building) -> Bool {
+  any place: Place { swept.covers(place) and is_in_part(part, room, place) }
+}
+
 // Two tubes that could strike each other are each in the other's list.
 pub fn within_reach(scope: Telescope, telescopes: [Telescope], room: Building) -> List<Obstacle> {
   // A neighbor is flagged exactly when its swept space or its pier meets this swept space.
@@ -20,6 +36,10 @@ pub fn within_reach(scope: Telescope, telescopes: [Telescope], room: Building) -
     }
   }
 
+  claim every part: Obstacle {
+    if part is :wall(_) | :floor { result.has(part) == reaches(scope.swept_space(), part, room) }
+  }
+
   swept = scope.swept_space()
   tubes = telescopes.filter(other => other.id != scope.id and swept.meets(other.swept_space()))
   piers = telescopes.filter(other => other.id != scope.id and swept.meets_block(other.pier()))
@@ -32,7 +52,9 @@ pub fn within_reach(scope: Telescope, telescopes: [Telescope], room: Building) -
 // it.
 fn parts_of_room(swept: Ball, room: Building) -> List<Obstacle> {
   claim every part in result { part is :wall(_) | :floor }
+  claim every part: Obstacle { result.has(part) == reaches(swept, part, room) }
 
+  proof the_radius_decides(swept, room)
   (center, radius) = (swept.center, swept.radius)
   var parts = List<Obstacle>()
   if center.y + radius >= room.width { parts.push(:wall(:north)) }
@@ -41,6 +63,32 @@ fn parts_of_room(swept: Ball, room: Building) -> List<Obstacle> {
   if center.x <= radius { parts.push(:wall(:west)) }
   if center.z <= radius { parts.push(:floor) }
   parts
+}
+
+proof fn the_radius_decides(swept: Ball, room: Building) {
+  claim reaches(swept, :wall(:north), room) == (swept.center.y + swept.radius >= room.width)
+  claim reaches(swept, :wall(:east), room) == (swept.center.x + swept.radius >= room.length)
+  claim reaches(swept, :wall(:south), room) == (swept.center.y <= swept.radius)
+  claim reaches(swept, :wall(:west), room) == (swept.center.x <= swept.radius)
+  claim reaches(swept, :floor, room) == (swept.center.z <= swept.radius)
+
+  (center, radius) = (swept.center.in_parts(1), swept.radius)
+  prove swept.covers(Place { ..center, y: center.y + radius })
+  prove swept.covers(Place { ..center, x: center.x + radius })
+  prove swept.covers(Place { ..center, y: center.y - radius })
+  prove swept.covers(Place { ..center, x: center.x - radius })
+  prove swept.covers(Place { ..center, z: center.z - radius })
+  prove every place: Place {
+    if swept.covers(place) {
+      (center.y + radius >= room.width or place.y < room.width * place.parts)
+        and (center.x + radius >= room.length or place.x < room.length * place.parts)
+        and (center.y <= radius or place.y > 0)
+        and (center.x <= radius or place.x > 0)
+        and (center.z <= radius or place.z > 0)
+    }
+  } by {
+    solids.a_ball_is_within_its_radius(swept, place)
+  }
 }
 
 // If nothing is flagged, wherever the tube can get to is inside the room, and belongs to no

@@ -1,7 +1,7 @@
 // Everything that the staff have entered, and whether it passes.
 import json { Json }
 import ./building { Building }
-import ./collisions
+import ./collisions { Obstacle }
 import ./ridge { Degrees, Ridge }
 import ./roof
 import ./solids { Place, Point }
@@ -71,11 +71,32 @@ pub fn Layout.rebuild(edit self, room: Building) {
   @room = room
 }
 
-pub fn Layout.within_reach(self, scope: Telescope) -> List<collisions.Obstacle> {
+// Whether there's any place that's both in an obstacle and in a telescope's swept space.
+pub spec fn Layout.can_strike(self, scope: Telescope, obstacle: Obstacle) -> Bool {
+  swept = scope.swept_space()
+  match obstacle {
+    :tube(id) => id != scope.id and any other in @telescopes {
+      other.id == id
+        and any place: Place { swept.covers(place) and other.swept_space().covers(place) }
+    }
+    :pier(id) => id != scope.id and any other in @telescopes {
+      other.id == id and any place: Place { swept.covers(place) and other.pier().covers(place) }
+    }
+    :wall(_) | :floor => collisions.reaches(swept, obstacle, @room)
+  }
+}
+
+pub fn Layout.within_reach(self, scope: Telescope) -> List<Obstacle> {
+  claim every obstacle: Obstacle { result.has(obstacle) == @can_strike(scope, obstacle) }
+
   collisions.within_reach(scope, @telescopes, @room)
 }
 
-pub fn Layout.swings_freely(self, scope: Telescope) -> Bool { @within_reach(scope).is_empty() }
+pub fn Layout.swings_freely(self, scope: Telescope) -> Bool {
+  claim result == every obstacle: Obstacle { not @can_strike(scope, obstacle) }
+
+  @within_reach(scope).is_empty()
+}
 
 pub fn Layout.roof_clears(self, scope: Telescope) -> Bool { roof.headroom(@room, scope) > 0 }
 

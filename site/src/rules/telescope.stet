@@ -60,23 +60,30 @@ pub fn Telescope.reach(self) -> Radius {
 pub fn Telescope.swept_space(self) -> Ball {
   claim result.center == Point { x: @x, y: @y, z: @pier_height }
   claim 4 * result.radius * result.radius >= @tube_length * @tube_length + @tube_width * @tube_width
+  claim result.radius == @reach()
 
   Ball { center: @pivot(), radius: @reach() }
 }
 
-pub fn Telescope.pier(self) -> Block { @column(pier_half_width, pier_half_width, 0) }
+pub fn Telescope.pier(self) -> Block {
+  // It's 30 cm square, and goes from the floor to the pivot.
+  claim result.low == Point { x: @x - 15, y: @y - 15, z: 0 }
+  claim result.high == Point { x: @x + 15, y: @y + 15, z: @pier_height }
+
+  @column(pier_half_width, pier_half_width, 0)
+}
 
 // The smallest box round the pier and the parked tube.
 pub fn Telescope.parked(self) -> Block {
   claim every point: Point {
     if @holds_when_parked(point) { result.holds(point) }
+  } by {
+    a_disk_fits_its_square(point.x - @x, point.y - @y, @tube_width)
+    a_disk_fits_its_square(point.x - @x, point.z - @pier_height, @tube_width)
+    a_disk_fits_its_square(point.y - @y, point.z - @pier_height, @tube_width)
   }
 
   (half_length, half_width) = (@tube_length.ceil_div(2), @tube_width.ceil_div(2))
-  prove every offset: Int {
-    if 4 * (offset * offset) <= @tube_width * @tube_width { -half_width <= offset <= half_width }
-  }
-
   girth = max(half_width, pier_half_width)
   match @parking {
     :north_south => @column(girth, half_length, half_width)
@@ -104,5 +111,12 @@ fn Telescope.column(self, half_x: Int, half_y: Int, half_z: Int) -> Block {
   Block {
     low: Point { x: @x - half_x, y: @y - half_y, z: min(0, @pier_height - half_z) },
     high: Point { x: @x + half_x, y: @y + half_y, z: @pier_height + half_z },
+  }
+}
+
+proof fn a_disk_fits_its_square(first: Int, second: Int, width: Int) {
+  require width >= 0
+  claim if 4 * (first * first + second * second) <= width * width {
+    -width <= 2 * first <= width and -width <= 2 * second <= width
   }
 }
