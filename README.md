@@ -36,7 +36,8 @@ SPEC.md leaves these open, so check them against the real site.
 - **Touching is a collision,** and no safety margin is added. A layout also fails if a tube can reach
   a neighbor's pier, the floor or the line of a wall, even above that wall's top.
 - **The room is square to the compass,** and its pitched roof rolls along its peak. The gable that
-  crosses the room comes down to a beam. A parked telescope is judged by the box round it.
+  crosses the room comes down to a beam. The one at the back comes down to the walls, so it strikes a
+  tube that parks over the end wall. A parked telescope is judged by the box round it.
 - **The sky is seen from the pivot, with the roof open.** The width of the aperture is ignored. A
   neighbor blocks with its pier and all of its swept space, which is the worst case.
 - **The ridge's height is an angle,** which is the same from every pier.

@@ -16,7 +16,7 @@ var playhead = 0.0
 
 live travel = planner.current.room.travel()
 live in_the_way = planner.current.first_struck()
-live last_shift = @in_the_way.map(scope => roof.arrives_at(planner.current.room, scope)) else 0
+live last_shift = @in_the_way.map(scope => roof.strikes_at(planner.current.room, scope)) else 0
 live end = parking_seconds + rolling_seconds * F64(@travel - @last_shift) / F64(@travel)
 
 // The layout can change while the roof is shut. The roof then goes back to where it would have

@@ -42,3 +42,13 @@ test "a shut roof goes back to a pier that's raised into its way, and on once th
   wait(3s)
   expect tab.is_visible("The roof is shut, and touched nothing.")
 }
+
+// Snow Leopard's tube then ends 0.50 m past the east wall, and its top is 0.05 m above that wall.
+test "the back gable strikes a tube that parks over the end wall, though it's under the beam" {
+  tab = start_closing()
+  tab.click(css(".entry.scope-1"))
+  enter(tab, "From west wall", "7.5")
+  wait(5s)
+  expect tab.texts(css(".viewer [role=status]"))
+    == ["The roof strikes Snow Leopard after 8.00 m of its 8.50 m."]
+}

@@ -110,14 +110,14 @@ pub fn Layout.first_struck(self) -> Telescope? {
 
   @telescopes
     .filter(scope => not @roof_clears(scope))
-    .max_by(scope => roof.arrives_at(@room, scope))
+    .max_by(scope => roof.strikes_at(@room, scope))
 }
 
 // In a layout that passes, the roof meets no parked telescope anywhere along its travel.
 pub proof fn a_passing_roof_strikes_nothing(
   layout: Layout,
   scope: Telescope,
-  shift: Int,
+  shift: Size,
   point: Point,
 ) {
   require layout.passes() and layout.telescopes.has(scope) and scope.holds_when_parked(point)

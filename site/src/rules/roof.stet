@@ -6,8 +6,9 @@ import ./telescope { PierHeight, Telescope, highest_pier }
 
 const gable_thickness = 10
 
-// This says what the roof is, for the claims below: two slopes, and a gable that comes down to its
-// beam. Whatever is above a slope counts too, and so does the last fraction of a centimeter below.
+// This says what the roof is, for the claims below: two slopes, a front gable that comes down to
+// its beam, and a back gable that comes down to the walls. Whatever is above a slope counts too,
+// and so does the last fraction of a centimeter below.
 pub spec fn holds(room: Building, shift: Int, point: Point) -> Bool {
   (along, across) = match room.rolls_to {
     :north => (point.y, point.x)
@@ -19,14 +20,22 @@ pub spec fn holds(room: Building, shift: Int, point: Point) -> Bool {
   from_eave = max(0, min(across, room.span() - across))
   above_walls = point.z - room.wall_height
   is_in_slope = above_walls >= 2 * room.peak_rise * from_eave / room.span()
-  is_in_gable = above_walls >= room.beam_rise and along <= shift + gable_thickness
-  shift <= along <= shift + room.run() and (is_in_slope or is_in_gable)
+  is_in_front = above_walls >= room.beam_rise and along <= shift + gable_thickness
+  is_in_back = above_walls >= 0 and along == shift + room.run()
+  shift <= along <= shift + room.run() and (is_in_slope or is_in_front or is_in_back)
 }
 
 // The least room that's left above the parked telescope, wherever the roof is. The roof clears the
 // telescope if this is above zero.
 pub fn headroom(room: Building, scope: Telescope) -> Int {
   parked = scope.parked()
+
+  // The back gable never enters the room, but it does meet whatever hangs over the end wall.
+  if far_edge(room, parked) >= room.run() { return room.wall_height - parked.high.z }
+  under_front_gable(room, parked)
+}
+
+fn under_front_gable(room: Building, parked: Block) -> Int {
   (first_edge, last_edge) = edges_across(room, parked)
   from_eave = max(0, min(first_edge, room.span() - last_edge))
   room.wall_height + min(room.beam_rise, slope_rise(room, from_eave)) - parked.high.z
@@ -45,15 +54,28 @@ fn slope_rise(room: Building, from_eave: Centimeters) -> Int {
   2 * room.peak_rise * from_eave / room.span()
 }
 
-// The shift at which the closing roof's gable gets to a parked telescope.
-pub fn arrives_at(room: Building, scope: Telescope) -> Int {
-  parked = scope.parked()
-  min(room.travel(), match room.rolls_to {
-    :north => parked.high.y
-    :east => parked.high.x
-    :south => room.width - parked.low.y
-    :west => room.length - parked.low.x
-  })
+// Where a box ends, measured the way that the roof rolls, from the wall that it rolls away from.
+fn far_edge(room: Building, block: Block) -> Int {
+  match room.rolls_to {
+    :north => block.high.y
+    :east => block.high.x
+    :south => room.width - block.low.y
+    :west => room.length - block.low.x
+  }
+}
+
+// The shift at which the closing roof's front gable gets to a parked telescope.
+fn arrives_at(room: Building, scope: Telescope) -> Int {
+  min(room.travel(), far_edge(room, scope.parked()))
+}
+
+// The shift at which the closing roof strikes a telescope that has no headroom.
+pub fn strikes_at(room: Building, scope: Telescope) -> Int {
+  if under_front_gable(room, scope.parked()) <= 0 {
+    arrives_at(room, scope)
+  } else {
+    far_edge(room, scope.parked()) - room.run()
+  }
 }
 
 // The tallest pier that leaves `spare` centimeters of headroom, or none if no pier is low enough.
@@ -67,7 +89,7 @@ pub fn tallest_pier(room: Building, scope: Telescope, spare: u8 = 1) -> PierHeig
 }
 
 // With any headroom, no part of the roof ever meets the pier or the parked tube.
-pub proof fn headroom_is_safe(room: Building, scope: Telescope, shift: Int, point: Point) {
+pub proof fn headroom_is_safe(room: Building, scope: Telescope, shift: Size, point: Point) {
   require headroom(room, scope) > 0 and scope.holds_when_parked(point)
   claim not holds(room, shift, point)
 }
@@ -79,21 +101,18 @@ pub proof fn no_headroom_is_a_strike(room: Building, scope: Telescope) {
     any point: Point { scope.parked().holds(point) and holds(room, shift, point) }
   }
 
-  // As the gable arrives, it strikes one end or the other of the box's top edge.
+  // As a gable arrives, it strikes one end or the other of the box's top edge.
   Block { low, high } = scope.parked()
-  arrival = arrives_at(room, scope)
+  stop = strikes_at(room, scope)
+  gable = if under_front_gable(room, scope.parked()) <= 0 { stop } else { stop + room.run() }
   (left, right) = match room.rolls_to {
-    :north => (Point { ..high, x: low.x, y: arrival }, Point { ..high, y: arrival })
-    :east => (Point { ..high, x: arrival, y: low.y }, Point { ..high, x: arrival })
-    :south => (
-      Point { ..high, x: low.x, y: room.width - arrival },
-      Point { ..high, y: room.width - arrival },
-    )
-    :west => (
-      Point { ..high, x: room.length - arrival, y: low.y },
-      Point { ..high, x: room.length - arrival },
-    )
+    :north => (Point { ..high, x: low.x, y: gable }, Point { ..high, y: gable })
+    :east => (Point { ..high, x: gable, y: low.y }, Point { ..high, x: gable })
+    :south =>
+      (Point { ..high, x: low.x, y: room.width - gable }, Point { ..high, y: room.width - gable })
+    :west =>
+      (Point { ..high, x: room.length - gable, y: low.y }, Point { ..high, x: room.length - gable })
   }
 
-  prove holds(room, arrival, left) or holds(room, arrival, right)
+  prove holds(room, stop, left) or holds(room, stop, right)
 }

@@ -36,3 +36,17 @@ test "the gable arrives at the side that faces the open roof" {
   expect arrives_at(Building { ..room, rolls_to: :north }, Telescope { ..ibex, y: 100 }) == 160
   expect arrives_at(Building { ..room, rolls_to: :south }, Telescope { ..ibex, y: 100 }) == 360
 }
+
+test "over the wall that the roof rolls to, the back gable sets the headroom" {
+  lengthwise = Telescope { ..ibex, pier_height: 200, parking: :east_west }
+  expect headroom(room, Telescope { ..lengthwise, x: 739 }) == 25
+  expect headroom(room, Telescope { ..lengthwise, x: 740 }) == -15
+  expect headroom(room, Telescope { ..lengthwise, x: 30 }) == 25
+  expect headroom(room, Telescope { ..lengthwise, x: 770, pier_height: 184 }) == 1
+}
+
+test "the back gable strikes only what the front one has passed over" {
+  overhanging = Telescope { ..ibex, x: 770, parking: :east_west }
+  expect strikes_at(room, Telescope { ..overhanging, pier_height: 224 }) == 30
+  expect strikes_at(room, Telescope { ..overhanging, pier_height: 225 }) == 830
+}
