@@ -2,7 +2,6 @@
 import ./observing
 import ./planner
 import ./rules/rays { Direction }
-import ./rules/roof
 import ./rules/telescope { Parking }
 import ./wording { meters }
 
@@ -16,7 +15,7 @@ var playhead = 0.0
 
 live travel = planner.current.room.travel()
 live in_the_way = planner.current.first_struck()
-live last_shift = @in_the_way.map(scope => roof.strikes_at(planner.current.room, scope)) else 0
+live last_shift = planner.current.roof_stops_at()
 live end = parking_seconds + rolling_seconds * F64(@travel - @last_shift) / F64(@travel)
 
 // The layout can change while the roof is shut. The roof then goes back to where it would have

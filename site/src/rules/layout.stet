@@ -98,19 +98,81 @@ pub fn Layout.swings_freely(self, scope: Telescope) -> Bool {
   @within_reach(scope).is_empty()
 }
 
-pub fn Layout.roof_clears(self, scope: Telescope) -> Bool { roof.headroom(@room, scope) > 0 }
+// Whether the roof meets the box round a parked telescope, anywhere between open and shut.
+pub spec fn Layout.is_in_roofs_way(self, scope: Telescope) -> Bool {
+  any shift in 0..=@room.travel() { roof.touches(@room, shift, scope) }
+}
+
+pub fn Layout.roof_clears(self, scope: Telescope) -> Bool {
+  claim if @telescopes.has(scope) { result == not @is_in_roofs_way(scope) }
+
+  headroom = roof.headroom(@room, scope)
+  proof if @telescopes.has(scope) and headroom <= 0 { roof.no_headroom_is_a_strike(@room, scope) }
+  prove every shift in 0..=@room.travel() {
+    if roof.touches(@room, shift, scope) { headroom <= 0 }
+  } by {
+    roof.a_touch_is_no_sooner_than_the_strike(@room, scope, shift)
+  }
+
+  headroom > 0
+}
+
+// This is what passing means. It speaks only of shapes, and of none of the checks.
+pub spec fn Layout.is_safe(self) -> Bool {
+  every scope in @telescopes {
+    not @is_in_roofs_way(scope) and every obstacle: Obstacle { not @can_strike(scope, obstacle) }
+  }
+}
 
 pub fn Layout.passes(self) -> Bool {
+  claim result == @is_safe()
+
   @telescopes.all(scope => @swings_freely(scope) and @roof_clears(scope))
 }
 
 // The first telescope that the closing roof strikes, if there is one.
 pub fn Layout.first_struck(self) -> Telescope? {
   claim (result is none) == every scope in @telescopes { @roof_clears(scope) }
+  claim if result is some(struck) {
+    @telescopes.has(struck) and not @roof_clears(struck) and every scope in @telescopes {
+      @roof_clears(scope) or roof.strikes_at(@room, scope) <= roof.strikes_at(@room, struck)
+    }
+  }
 
   @telescopes
     .filter(scope => not @roof_clears(scope))
     .max_by(scope => roof.strikes_at(@room, scope))
+}
+
+// How far the closing roof still is from being shut when it stops.
+pub fn Layout.roof_stops_at(self) -> Int {
+  claim 0 <= result <= @room.travel()
+
+  // It stops against the telescope that's said to be struck, or else it shuts.
+  claim if @first_struck() is some(scope) {
+    roof.touches(@room, result, scope)
+  } else {
+    result == 0
+  }
+
+  // It has touched nothing on its way there.
+  claim every scope in @telescopes {
+    every shift in result + 1..=@room.travel() { not roof.touches(@room, shift, scope) }
+  }
+
+  prove every scope in @telescopes {
+    every shift in 0..=@room.travel() {
+      if roof.touches(@room, shift, scope) {
+        not @roof_clears(scope) and shift <= roof.strikes_at(@room, scope)
+      }
+    }
+  } by {
+    roof.a_touch_is_no_sooner_than_the_strike(@room, scope, shift)
+  }
+
+  struck = @first_struck() else return 0
+  proof roof.no_headroom_is_a_strike(@room, struck)
+  roof.strikes_at(@room, struck)
 }
 
 // In a layout that passes, the roof meets no parked telescope anywhere along its travel.

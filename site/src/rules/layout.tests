@@ -17,6 +17,26 @@ test "the closing roof strikes the tall telescope that's nearest to it" {
   expect layout.first_struck()?.id == ibex.id
 }
 
+test "the closing roof gets to the end of a long tube before a pier that's nearer" {
+  short = Telescope { ..yak, x: 450, y: 150, pier_height: 230 }
+  long = Telescope {
+    ..ibex,
+    x: 400,
+    y: 380,
+    pier_height: 230,
+    tube_length: 200,
+    parking: :east_west,
+  }
+
+  layout = if each(true, false) { layout_of([short, long]) } else { layout_of([long, short]) }
+  expect layout.first_struck() == long and layout.roof_stops_at() == 500
+}
+
+test "the closing roof passes over a low telescope, and shuts if there's no other" {
+  expect layout_of([Telescope { ..ibex, pier_height: 230 }, yak]).roof_stops_at() == 215
+  expect layout_of([ibex, yak]).roof_stops_at() == 0 and layout_of([]).roof_stops_at() == 0
+}
+
 test "a smaller room moves only the piers that it has to" {
   var layout = layout_of([ibex, yak])
   layout.rebuild(Building { length: 500 })

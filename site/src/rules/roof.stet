@@ -25,6 +25,11 @@ pub spec fn holds(room: Building, shift: Int, point: Point) -> Bool {
   shift <= along <= shift + room.run() and (is_in_slope or is_in_front or is_in_back)
 }
 
+// Whether the roof meets the box round a parked telescope.
+pub spec fn touches(room: Building, shift: Int, scope: Telescope) -> Bool {
+  any point: Point { scope.parked().holds(point) and holds(room, shift, point) }
+}
+
 // The least room that's left above the parked telescope, wherever the roof is. The roof clears the
 // telescope if this is above zero.
 pub fn headroom(room: Building, scope: Telescope) -> Int {
@@ -94,12 +99,17 @@ pub proof fn headroom_is_safe(room: Building, scope: Telescope, shift: Size, poi
   claim not holds(room, shift, point)
 }
 
-// With no headroom, the roof does meet the parked telescope's box, somewhere along its travel.
+// The roof touches only a telescope that has no headroom, and not before the strike.
+pub proof fn a_touch_is_no_sooner_than_the_strike(room: Building, scope: Telescope, shift: Size) {
+  require shift <= room.travel() and touches(room, shift, scope)
+  claim headroom(room, scope) <= 0 and shift <= strikes_at(room, scope)
+}
+
+// With no headroom, the roof does meet the parked telescope's box, where it's said to.
 pub proof fn no_headroom_is_a_strike(room: Building, scope: Telescope) {
   require headroom(room, scope) <= 0 and scope.x <= room.length and scope.y <= room.width
-  claim any shift in 0..=room.travel() {
-    any point: Point { scope.parked().holds(point) and holds(room, shift, point) }
-  }
+  claim 0 <= strikes_at(room, scope) <= room.travel()
+  claim touches(room, strikes_at(room, scope), scope)
 
   // As a gable arrives, it strikes one end or the other of the box's top edge.
   Block { low, high } = scope.parked()
