@@ -45,4 +45,8 @@ pub fn Building.run(self) -> WallLength {
 }
 
 // How far the roof rolls between shut and open.
-pub fn Building.travel(self) -> Int { @run() + @overrun }
+pub fn Building.travel(self) -> Int {
+  claim result == @overrun + if @rolls_to is :north | :south { @width } else { @length }
+
+  @run() + @overrun
+}

@@ -4,7 +4,7 @@ import ./building { Building }
 import ./collisions { Obstacle }
 import ./ridge { Degrees, Ridge }
 import ./roof
-import ./solids { Place, Point }
+import ./solids { Place }
 import ./telescope { Id, Telescope, pier_half_width }
 
 pub type Latitude = Degrees where -90 <= it <= 90
@@ -179,13 +179,35 @@ pub fn Layout.roof_stops_at(self) -> Int {
 pub proof fn a_passing_roof_strikes_nothing(
   layout: Layout,
   scope: Telescope,
-  shift: Size,
-  point: Point,
+  shift: Int,
+  place: Place,
 ) {
-  require layout.passes() and layout.telescopes.has(scope) and scope.holds_when_parked(point)
-  claim not roof.holds(layout.room, shift, point)
+  require layout.passes() and layout.telescopes.has(scope) and scope.covers_when_parked(place)
+  require shift >= 0
+  claim not roof.covers(layout.room, shift, place)
 
-  roof.headroom_is_safe(layout.room, scope, shift, point)
+  if roof.covers(layout.room, shift, place) {
+    roof.rounding_is_safe(layout.room, scope, shift, place)
+  }
+}
+
+// In any layout, the closing roof has met no pier and no parked tube before it stops, even between
+// one centimeter and the next.
+pub proof fn the_roof_rolls_through_nothing(
+  layout: Layout,
+  scope: Telescope,
+  shift: Int,
+  place: Place,
+) {
+  require layout.telescopes.has(scope) and scope.covers_when_parked(place)
+  require layout.roof_stops_at() * place.parts < shift <= layout.room.travel() * place.parts
+  claim not roof.covers(layout.room, shift, place)
+
+  if roof.covers(layout.room, shift, place) {
+    mul_nonnegative(layout.roof_stops_at(), place.parts)
+    roof.rounding_is_safe(layout.room, scope, shift, place)
+    mul_monotonic(roof.strikes_at(layout.room, scope), layout.roof_stops_at(), place.parts)
+  }
 }
 
 // If two telescopes can swing through the same place, they're flagged and the layout doesn't pass.

@@ -1,14 +1,32 @@
 // Whether the rolling roof clears a parked telescope. A `shift` is how far the roof has rolled from
 // being shut, in centimeters.
 import ./building { Building }
-import ./solids { Block, Centimeters, Point }
+import ./solids { Block, Centimeters, Place, Point }
 import ./telescope { PierHeight, Telescope, highest_pier }
 
 const gable_thickness = 10
 
-// This says what the roof is, for the claims below: two slopes, a front gable that comes down to
-// its beam, and a back gable that comes down to the walls. Whatever is above a slope counts too,
-// and so does the last fraction of a centimeter below.
+// This says what the roof is, for the claims: two slopes, a front gable that comes down to its
+// beam, and a back gable that comes down to the walls. Whatever is above a slope counts too. It
+// rounds nothing and calls none of the code, and its shift is in the place's parts of a centimeter.
+pub spec fn covers(room: Building, shift: Int, place: Place) -> Bool {
+  parts = place.parts
+  (along, across, run, span) = match room.rolls_to {
+    :north => (place.y, place.x, room.width, room.length)
+    :east => (place.x, place.y, room.length, room.width)
+    :south => (room.width * parts - place.y, place.x, room.width, room.length)
+    :west => (room.length * parts - place.x, place.y, room.length, room.width)
+  }
+
+  from_eave = max(0, min(across, span * parts - across))
+  above_walls = place.z - room.wall_height * parts
+  is_in_slope = above_walls * span >= 2 * room.peak_rise * from_eave
+  is_in_front = above_walls >= room.beam_rise * parts and along <= shift + gable_thickness * parts
+  is_in_back = above_walls >= 0 and along == shift + run * parts
+  shift <= along <= shift + run * parts and (is_in_slope or is_in_front or is_in_back)
+}
+
+// This is the roof that a telescope is judged by. Its slopes are rounded down to the centimeter.
 pub spec fn holds(room: Building, shift: Int, point: Point) -> Bool {
   (along, across) = match room.rolls_to {
     :north => (point.y, point.x)
@@ -93,16 +111,52 @@ pub fn tallest_pier(room: Building, scope: Telescope, spare: u8 = 1) -> PierHeig
   PierHeight.of(min(scope.pier_height + headroom(room, scope) - spare, highest_pier))
 }
 
-// With any headroom, no part of the roof ever meets the pier or the parked tube.
-pub proof fn headroom_is_safe(room: Building, scope: Telescope, shift: Size, point: Point) {
-  require headroom(room, scope) > 0 and scope.holds_when_parked(point)
-  claim not holds(room, shift, point)
+// Rounding hides no strike, and makes none later.
+pub proof fn rounding_is_safe(room: Building, scope: Telescope, shift: Int, place: Place) {
+  require shift >= 0 and covers(room, shift, place) and scope.covers_when_parked(place)
+  claim headroom(room, scope) <= 0
+  claim if shift <= room.travel() * place.parts { shift <= strikes_at(room, scope) * place.parts }
+
+  (parked, parts) = (scope.parked(), place.parts)
+  prove parked.covers(place)
+  if under_front_gable(room, parked) > 0 {
+    only_the_back_gable_is_lower(room, parked, shift, place)
+    scaling_keeps_order(far_edge(room, parked), room.run(), parts)
+  } else {
+    prove shift <= far_edge(room, parked) * parts
+  }
+}
+
+proof fn only_the_back_gable_is_lower(room: Building, parked: Block, shift: Int, place: Place) {
+  require under_front_gable(room, parked) > 0
+    and parked.covers(place)
+    and covers(room, shift, place)
+  claim parked.high.z >= room.wall_height
+  claim shift + room.run() * place.parts <= far_edge(room, parked) * place.parts
+
+  (parts, span, top) = (place.parts, room.span(), parked.high.z - room.wall_height)
+  (first_edge, last_edge) = edges_across(room, parked)
+  least_from_eave = max(0, min(first_edge, span - last_edge))
+  across = if room.rolls_to.is_east_or_west() { place.y } else { place.x }
+  from_eave = max(0, min(across, span * parts - across))
+  above_walls = place.z - room.wall_height * parts
+  scaling_keeps_order(first_edge, span - last_edge, parts)
+  prove least_from_eave * parts <= from_eave
+  prove top * span < 2 * room.peak_rise * least_from_eave
+  scaling_keeps_order(top * span, 2 * room.peak_rise * least_from_eave, parts)
+  mul_monotonic(above_walls, top * parts, span)
+  mul_monotonic(least_from_eave * parts, from_eave, 2 * room.peak_rise)
+  prove above_walls * span < 2 * room.peak_rise * from_eave
+  scaling_keeps_order(top, room.beam_rise, parts)
+  prove above_walls < room.beam_rise * parts
+  scaling_keeps_order(top, 0, parts)
 }
 
 // The roof touches only a telescope that has no headroom, and not before the strike.
 pub proof fn a_touch_is_no_sooner_than_the_strike(room: Building, scope: Telescope, shift: Size) {
-  require shift <= room.travel() and touches(room, shift, scope)
-  claim headroom(room, scope) <= 0 and shift <= strikes_at(room, scope)
+  require touches(room, shift, scope)
+  claim headroom(room, scope) <= 0
+  claim if shift <= room.travel() { shift <= strikes_at(room, scope) }
 }
 
 // With no headroom, the roof does meet the parked telescope's box, where it's said to.

@@ -1,6 +1,6 @@
 // A telescope is a tube that turns about its middle, on top of a square pier.
 import json { Json }
-import ./solids { Ball, Block, Point, Radius }
+import ./solids { Ball, Block, Place, Point, Radius }
 
 pub const most_telescopes = 8
 pub const pier_half_width = 15
@@ -75,12 +75,15 @@ pub fn Telescope.pier(self) -> Block {
 
 // The smallest box round the pier and the parked tube.
 pub fn Telescope.parked(self) -> Block {
-  claim every point: Point {
-    if @holds_when_parked(point) { result.holds(point) }
+  claim every place: Place {
+    if @covers_when_parked(place) { result.covers(place) }
   } by {
-    a_disk_fits_its_square(point.x - @x, point.y - @y, @tube_width)
-    a_disk_fits_its_square(point.x - @x, point.z - @pier_height, @tube_width)
-    a_disk_fits_its_square(point.y - @y, point.z - @pier_height, @tube_width)
+    pivot = @pivot().in_parts(place.parts)
+    a_disk_fits_its_square(place.x - pivot.x, place.y - pivot.y, @tube_width * place.parts)
+    a_disk_fits_its_square(place.x - pivot.x, place.z - pivot.z, @tube_width * place.parts)
+    a_disk_fits_its_square(place.y - pivot.y, place.z - pivot.z, @tube_width * place.parts)
+    mul_monotonic(@tube_length, 2 * @tube_length.ceil_div(2), place.parts)
+    mul_monotonic(@tube_width, 2 * @tube_width.ceil_div(2), place.parts)
   }
 
   (half_length, half_width) = (@tube_length.ceil_div(2), @tube_width.ceil_div(2))
@@ -92,18 +95,19 @@ pub fn Telescope.parked(self) -> Block {
   }
 }
 
-// Whether a point is in the pier or in the parked tube, which is a cylinder.
-pub spec fn Telescope.holds_when_parked(self, point: Point) -> Bool {
-  (east, north, up) = (point.x - @x, point.y - @y, point.z - @pier_height)
+// Whether a place is in the pier or in the parked tube, which is a cylinder.
+pub spec fn Telescope.covers_when_parked(self, place: Place) -> Bool {
+  pivot = @pivot().in_parts(place.parts)
+  (length, width) = (@tube_length * place.parts, @tube_width * place.parts)
+  (east, north, up) = (place.x - pivot.x, place.y - pivot.y, place.z - pivot.z)
   (along, off_axis_squared) = match @parking {
     :north_south => (north, east * east + up * up)
     :east_west => (east, north * north + up * up)
     :upright => (up, east * east + north * north)
   }
 
-  @pier().holds(point)
-    or (-@tube_length <= 2 * along <= @tube_length
-      and 4 * off_axis_squared <= @tube_width * @tube_width)
+  @pier().covers(place)
+    or (-length <= 2 * along <= length and 4 * off_axis_squared <= width * width)
 }
 
 // A box that reaches this far each way from the pivot, and on down to the floor.

@@ -13,3 +13,9 @@ test "the parked box follows the way that the tube lies" {
   expect Telescope { ..ibex, parking: :east_west }.parked().high == Point { x: 360, y: 225, z: 165 }
   expect Telescope { ..ibex, parking: :upright }.parked().high == Point { x: 325, y: 225, z: 200 }
 }
+
+test "the parked box rounds a half centimeter up, and is no narrower than the pier" {
+  thin = Telescope { ..ibex, tube_length: 121, tube_width: 11 }
+  expect thin.parked().low == Point { x: 285, y: 139, z: 0 }
+  expect thin.parked().high == Point { x: 315, y: 261, z: 146 }
+}
