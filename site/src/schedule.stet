@@ -1,6 +1,7 @@
 // The final sheet's figures for one telescope, and the same as a spreadsheet.
 import csv
 import fields
+import ./rules/collisions { Obstacle }
 import ./rules/layout { Layout }
 import ./rules/roof
 import ./rules/sky { Percent, Survey }
@@ -30,6 +31,26 @@ pub data Line {
 pub Line is fields.Fields
 
 pub fn Line.new(scope: Telescope, plan: Layout, survey: Survey) -> Line {
+  spec collides = any obstacle: Obstacle { plan.can_strike(scope, obstacle) }
+  spec stops_roof = plan.is_in_roofs_way(scope)
+  claim if plan.telescopes.has(scope) {
+    (result.check == "Passes") == (not collides and not stops_roof)
+      and (result.check == "Collides") == (collides and not stops_roof)
+      and (result.check == "Stops the roof") == (not collides and stops_roof)
+      and (result.check == "Collides, and stops the roof") == (collides and stops_roof)
+  }
+
+  // The builders are given the measurements that were checked.
+  claim result.east.units == scope.x and result.north.units == scope.y
+  claim result.pier.units == scope.pier_height
+  claim result.tube_length.units == scope.tube_length
+    and result.tube_width.units == scope.tube_width
+  claim if plan.telescopes.has(scope) { (result.headroom <= 0) == stops_roof }
+
+  // No direction is lost or counted twice on its way to the sheet.
+  claim result.walls + result.roof + result.neighbors + result.mountains == result.hidden
+  claim result.hidden + result.open == 100
+
   Line {
     id: scope.id,
     letter: scope.letter(),

@@ -1,5 +1,6 @@
 // Puts lengths and findings into words.
 import ./rules/collisions { Obstacle }
+import ./rules/faults { Fault }
 import ./rules/layout { Layout }
 import ./rules/rays { Direction }
 import ./rules/ridge
@@ -17,21 +18,21 @@ pub fn name_of(id: Id, plan: Layout) -> Text {
 
 // A sentence for each reason that a layout fails.
 pub fn problems(plan: Layout) -> List<Text> {
-  var sentences = List<Text>()
-  for scope in plan.telescopes {
-    for obstacle in plan.within_reach(scope) {
-      // Two tubes that overlap flag each other, and once is enough to say so.
-      if obstacle is :tube(id) and id < scope.id { continue }
-      sentences.push(collision(scope, obstacle, plan))
-    }
+  claim result.is_empty() == plan.is_safe()
+  claim result.size == faults.find(plan).size
+  claim every index, fault in faults.find(plan) { result[index] == problem(fault, plan) }
 
-    if not plan.roof_clears(scope) {
+  faults.find(plan).map(fault => problem(fault, plan))
+}
+
+fn problem(fault: Fault, plan: Layout) -> Text {
+  match fault {
+    :collision(scope, obstacle) => collision(scope, obstacle, plan)
+    :roof_strike(scope) => {
       excess = 1 - roof.headroom(plan.room, scope)
-      sentences.push("The roof strikes {scope.name}, which parks {meters(excess)} too high.")
+      "The roof strikes {scope.name}, which parks {meters(excess)} too high."
     }
   }
-
-  sentences
 }
 
 fn collision(scope: Telescope, obstacle: Obstacle, plan: Layout) -> Text {
@@ -44,6 +45,10 @@ fn collision(scope: Telescope, obstacle: Obstacle, plan: Layout) -> Text {
 }
 
 pub fn verdict(plan: Layout) -> Text {
+  claim (result == "Layout passes") == (plan.telescopes.size > 0 and plan.is_safe())
+  claim result.starts_with("Layout fails") == not plan.is_safe()
+  claim plan.is_safe() or result == "Layout fails: {faults.find(plan).size.with_noun("problem")}"
+
   if plan.telescopes.is_empty() { return "Nothing to check yet" }
   if plan.passes() {
     "Layout passes"

@@ -22,3 +22,8 @@ test "a layout has problems exactly when it fails" (room: Building, telescopes: 
   plan = Layout(room, Ridge.level(0), telescopes)
   expect problems(plan).is_empty() == plan.passes()
 }
+
+test "no fault is counted twice" (room: Building, telescopes: List<Telescope>) {
+  found = faults.find(Layout(room, Ridge.level(0), telescopes))
+  expect Set.of(found).size == found.size
+}

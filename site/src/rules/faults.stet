@@ -1,0 +1,68 @@
+// Lists the reasons that a layout fails.
+import ./collisions { Obstacle }
+import ./layout { Layout }
+import ./telescope { Id, Telescope }
+
+pub type Fault = collision(Telescope, Obstacle) | roof_strike(Telescope)
+
+// Two tubes that overlap flag each other, and that's one fault, of the one with the lower id.
+pub spec fn is_in(fault: Fault, plan: Layout) -> Bool {
+  match fault {
+    :collision(scope, :tube(id)) if id < scope.id => false
+    :collision(scope, obstacle) => plan.telescopes.has(scope) and plan.can_strike(scope, obstacle)
+    :roof_strike(scope) => plan.telescopes.has(scope) and plan.is_in_roofs_way(scope)
+  }
+}
+
+pub fn find(plan: Layout) -> List<Fault> {
+  claim every fault: Fault { result.has(fault) == is_in(fault, plan) }
+  claim result.is_empty() == plan.is_safe()
+
+  proof a_safe_layout_is_one_with_no_fault(plan)
+  plan.telescopes.flat_map(scope => of_telescope(scope, plan))
+}
+
+fn of_telescope(scope: Telescope, plan: Layout) -> List<Fault> {
+  claim every fault: Fault {
+    result.has(fault) == match fault {
+      :collision(owner, obstacle) => owner == scope and own_obstacles(scope, plan).has(obstacle)
+      :roof_strike(owner) => owner == scope and not plan.roof_clears(scope)
+    }
+  }
+
+  var found = own_obstacles(scope, plan).map(obstacle => Fault.collision(scope, obstacle))
+  if not plan.roof_clears(scope) { found.push(:roof_strike(scope)) }
+  found
+}
+
+fn own_obstacles(scope: Telescope, plan: Layout) -> List<Obstacle> {
+  claim every obstacle: Obstacle {
+    result.has(obstacle)
+      == (plan.can_strike(scope, obstacle) and not (obstacle is :tube(id) and id < scope.id))
+  }
+
+  plan.within_reach(scope).filter(obstacle => not (obstacle is :tube(id) and id < scope.id))
+}
+
+proof fn a_safe_layout_is_one_with_no_fault(plan: Layout) {
+  claim plan.is_safe() == every fault: Fault { not is_in(fault, plan) }
+
+  prove every scope in plan.telescopes {
+    every other in plan.telescopes {
+      plan.can_strike(scope, :tube(other.id)) == plan.can_strike(other, :tube(scope.id))
+    }
+  }
+
+  prove every scope in plan.telescopes {
+    every obstacle: Obstacle {
+      if plan.can_strike(scope, obstacle) {
+        is_in(:collision(scope, obstacle), plan)
+          or any other in plan.telescopes { is_in(:collision(other, :tube(scope.id)), plan) }
+      }
+    }
+  }
+
+  prove every scope in plan.telescopes {
+    plan.is_in_roofs_way(scope) == is_in(:roof_strike(scope), plan)
+  }
+}
