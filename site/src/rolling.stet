@@ -3,7 +3,7 @@ import ./observing
 import ./planner
 import ./rules/rays { Direction }
 import ./rules/telescope { Parking }
-import ./wording { meters }
+import ./wording
 
 const parking_seconds = 1.0
 const rolling_seconds = 3.0
@@ -27,12 +27,10 @@ pub live shift = F64(@travel) * (1.0 - max(0.0, @elapsed - parking_seconds) / ro
 pub live is_observing = @elapsed == 0.0
 pub live struck = if @is_closing and @elapsed == @end { @in_the_way } else { none }
 
-pub live status = if @struck is some(scope) {
-  "The roof strikes {scope.name} after {meters(@travel - @last_shift)} of its {meters(@travel)}."
-} else if @elapsed != @goal {
+pub live status = if @elapsed != @goal {
   if @is_closing { "Closing…" } else { "Opening…" }
 } else if @is_closing {
-  "The roof is shut, and touched nothing."
+  wording.trial_outcome(planner.current)
 } else {
   "The roof is open."
 }

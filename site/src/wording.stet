@@ -57,6 +57,41 @@ pub fn verdict(plan: Layout) -> Text {
   }
 }
 
+// What's said of the tubes, if there are some and none can strike anything.
+pub fn swing_assurance(plan: Layout) -> Text? {
+  claim (result is none)
+    == (plan.telescopes.is_empty() or any scope in plan.telescopes {
+      any obstacle: Obstacle { plan.can_strike(scope, obstacle) }
+    })
+
+  if plan.telescopes.is_empty() or plan.telescopes.any(scope => not plan.swings_freely(scope)) {
+    return none
+  }
+
+  "Every tube swings freely."
+}
+
+// What's said of the roof, if there are some telescopes and it clears them all.
+pub fn roof_assurance(plan: Layout) -> Text? {
+  claim (result is none)
+    == (plan.telescopes.is_empty() or any scope in plan.telescopes { plan.is_in_roofs_way(scope) })
+
+  headroom = try plan.least_headroom()
+  if plan.first_struck() is not none { return none }
+  "The roof clears every parked telescope by {meters(headroom)} or more."
+}
+
+// What's said once the closing roof has stopped.
+pub fn trial_outcome(plan: Layout) -> Text {
+  claim (result == "The roof is shut, and touched nothing.")
+    == every scope in plan.telescopes { not plan.is_in_roofs_way(scope) }
+
+  scope = plan.first_struck() else return "The roof is shut, and touched nothing."
+  travel = plan.room.travel()
+  rolled = travel - plan.roof_stops_at()
+  "The roof strikes {scope.name} after {meters(rolled)} of its {meters(travel)}."
+}
+
 pub fn direction(aim: Direction) -> Text {
   "{ridge.point_names[ridge.nearest_point(aim.azimuth)]}, {aim.altitude.to_fixed(0)}° up"
 }

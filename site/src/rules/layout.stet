@@ -117,6 +117,16 @@ pub fn Layout.roof_clears(self, scope: Telescope) -> Bool {
   headroom > 0
 }
 
+pub fn Layout.least_headroom(self) -> Int? {
+  claim (result is none) == @telescopes.is_empty()
+  claim if result is some(least) {
+    (any scope in @telescopes { roof.headroom(@room, scope) == least })
+      and every scope in @telescopes { roof.headroom(@room, scope) >= least }
+  }
+
+  @telescopes.map(scope => roof.headroom(@room, scope)).min()
+}
+
 // This is what passing means. It speaks only of shapes, and of none of the checks.
 pub spec fn Layout.is_safe(self) -> Bool {
   every scope in @telescopes {

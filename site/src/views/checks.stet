@@ -1,7 +1,6 @@
 // Whether the layout passes, and why.
 import icons { Icon }
 import ../planner
-import ../rules/roof
 import ../wording
 
 pub view Verdict() {
@@ -12,24 +11,15 @@ pub view Verdict() {
 
 pub view Checks() {
   live plan = planner.current
-  live least_headroom = @plan.telescopes.map(scope => roof.headroom(@plan.room, scope)).min()
+  live assurances = [wording.swing_assurance(@plan), wording.roof_assurance(@plan)]
 
   <ul class="findings">
     for index, problem in wording.problems(@plan) key index {
       <li class="failing"><Icon name={icons.triangle_alert}/>{problem}</li>
     }
-    if @least_headroom is some(headroom) {
-      if @plan.telescopes.all(scope => @plan.swings_freely(scope)) {
-        <li><Icon name={icons.check}/>"Every tube swings freely."</li>
-      }
-      if @plan.first_struck() is none {
-        <li>
-          <Icon name={icons.check}/>
-          "The roof clears every parked telescope by {wording.meters(headroom)} or more."
-        </li>
-      }
-    } else {
-      <li class="hint">"There are no telescopes to check."</li>
+    for index, assurance in @assurances key index {
+      if assurance is some(sentence) { <li><Icon name={icons.check}/>{sentence}</li> }
     }
+    if @plan.telescopes.is_empty() { <li class="hint">"There are no telescopes to check."</li> }
   </ul>
 }
