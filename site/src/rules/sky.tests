@@ -16,6 +16,21 @@ fn survey_first(telescopes: [Telescope], ridge_height: Height = 0) -> Survey {
 
 fn is_about(share: Percent, fraction: F64) -> Bool { (F64(share) - 100.0 * fraction).abs() < 0.1 }
 
+test "the samples are spread evenly over the sky, and every one of them climbs" {
+  // Ten rings and ten sectors cut the sky into a hundred patches of equal area.
+  var counts = List.filled(100, 0)
+  for direction in sample_directions() {
+    toward = direction.toward
+    expect toward.z > 0.0 and (toward.length() - 1.0).abs() < 1e-12
+    bearing = toward.x.atan2(toward.y).to_degrees().floor_mod(360.0)
+    expect (bearing - direction.azimuth).abs() < 1e-6
+    (ring, sector) = ((toward.z * 10.0).floor(), (bearing / 36.0).floor())
+    counts[(ring * 10.0 + sector).to_int() else panic("a direction isn't a number")] += 1
+  }
+
+  expect counts.all(count => 97 <= count <= 103)
+}
+
 test "a pivot that's level with the walls sees the whole sky" {
   expect survey_first([central]).share(:open) == 100
 }
