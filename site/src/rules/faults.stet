@@ -47,6 +47,7 @@ fn own_obstacles(scope: Telescope, plan: Layout) -> List<Obstacle> {
 proof fn a_safe_layout_is_one_with_no_fault(plan: Layout) {
   claim plan.is_safe() == every fault: Fault { not is_in(fault, plan) }
 
+  // An overlap goes both ways, so none is lost by leaving it to the lower id.
   prove every scope in plan.telescopes {
     every other in plan.telescopes {
       plan.can_strike(scope, :tube(other.id)) == plan.can_strike(other, :tube(scope.id))

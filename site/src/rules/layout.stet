@@ -108,11 +108,6 @@ pub fn Layout.roof_clears(self, scope: Telescope) -> Bool {
 
   headroom = roof.headroom(@room, scope)
   proof if @telescopes.has(scope) and headroom <= 0 { roof.no_headroom_is_a_strike(@room, scope) }
-  prove every shift in 0..=@room.travel() {
-    if roof.touches(@room, shift, scope) { headroom <= 0 }
-  } by {
-    roof.a_touch_is_no_sooner_than_the_strike(@room, scope, shift)
-  }
 
   headroom > 0
 }
@@ -214,7 +209,6 @@ pub proof fn the_roof_rolls_through_nothing(
   claim not roof.covers(layout.room, shift, place)
 
   if roof.covers(layout.room, shift, place) {
-    mul_nonnegative(layout.roof_stops_at(), place.parts)
     roof.rounding_is_safe(layout.room, scope, shift, place)
     mul_monotonic(roof.strikes_at(layout.room, scope), layout.roof_stops_at(), place.parts)
   }

@@ -117,13 +117,9 @@ pub proof fn rounding_is_safe(room: Building, scope: Telescope, shift: Int, plac
   claim headroom(room, scope) <= 0
   claim if shift <= room.travel() * place.parts { shift <= strikes_at(room, scope) * place.parts }
 
-  (parked, parts) = (scope.parked(), place.parts)
-  prove parked.covers(place)
+  parked = scope.parked()
   if under_front_gable(room, parked) > 0 {
     only_the_back_gable_is_lower(room, parked, shift, place)
-    scaling_keeps_order(far_edge(room, parked), room.run(), parts)
-  } else {
-    prove shift <= far_edge(room, parked) * parts
   }
 }
 
@@ -140,16 +136,17 @@ proof fn only_the_back_gable_is_lower(room: Building, parked: Block, shift: Int,
   across = if room.rolls_to.is_east_or_west() { place.y } else { place.x }
   from_eave = max(0, min(across, span * parts - across))
   above_walls = place.z - room.wall_height * parts
+
+  // The slope clears the box's top edge, and the place is no higher and no nearer to an eave.
+  prove top * span < 2 * room.peak_rise * least_from_eave
   scaling_keeps_order(first_edge, span - last_edge, parts)
   prove least_from_eave * parts <= from_eave
-  prove top * span < 2 * room.peak_rise * least_from_eave
   scaling_keeps_order(top * span, 2 * room.peak_rise * least_from_eave, parts)
   mul_monotonic(above_walls, top * parts, span)
-  mul_monotonic(least_from_eave * parts, from_eave, 2 * room.peak_rise)
   prove above_walls * span < 2 * room.peak_rise * from_eave
+
+  // The beam clears it too, which leaves only the back gable.
   scaling_keeps_order(top, room.beam_rise, parts)
-  prove above_walls < room.beam_rise * parts
-  scaling_keeps_order(top, 0, parts)
 }
 
 // The roof touches only a telescope that has no headroom, and not before the strike.

@@ -28,7 +28,6 @@ proof fn overlapping_balls_are_near(a: Ball, b: Ball, place: Place) {
   (from, to) = (a.center.in_parts(parts), b.center.in_parts(parts))
   triangle_inequality(step(from, place), step(place, to), a.radius * parts, b.radius * parts)
   prove a.center.distance_squared(b.center) * (parts * parts) <= reach * reach * (parts * parts)
-  scaling_keeps_order(a.center.distance_squared(b.center), reach * reach, parts * parts)
 }
 
 proof fn near_balls_overlap(a: Ball, b: Ball) {
@@ -48,6 +47,7 @@ proof fn near_balls_overlap(a: Ball, b: Ball) {
     }
   }
 
+  // Its distance from each center is that ball's share of the whole line.
   scaling_keeps_order(a.center.distance_squared(b.center), reach * reach, a.radius * a.radius)
   scaling_keeps_order(a.center.distance_squared(b.center), reach * reach, b.radius * b.radius)
   prove a.covers(shared) and b.covers(shared)
@@ -64,11 +64,6 @@ proof fn an_overlap_includes_the_nearest_point(ball: Ball, block: Block, place: 
   squares_keep_order(short.y, long.y)
   squares_keep_order(short.z, long.z)
   prove dot(short, short) == ball.center.distance_squared(nearest) * (parts * parts)
-  scaling_keeps_order(
-    ball.center.distance_squared(nearest),
-    ball.radius * ball.radius,
-    parts * parts,
-  )
 }
 
 pub proof fn a_ball_is_within_its_radius(ball: Ball, place: Place) {
@@ -86,7 +81,7 @@ pub proof fn a_ball_is_within_its_radius(ball: Ball, place: Place) {
   a_side_is_within_the_diagonal(offset.z, offset.x, offset.y, limit)
 }
 
-pub proof fn a_side_is_within_the_diagonal(side: Int, second: Int, third: Int, diagonal: Int) {
+proof fn a_side_is_within_the_diagonal(side: Int, second: Int, third: Int, diagonal: Int) {
   require diagonal >= 0 and side * side + second * second + third * third <= diagonal * diagonal
   claim -diagonal <= side <= diagonal
 }
