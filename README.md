@@ -48,41 +48,60 @@ SPEC.md leaves these open, so check them against the real site.
 
 ## The rules, and how they're kept
 
-The rules are in site/src/rules. Collisions and the roof are worked out in whole centimeters, and a
-"point" below is one on that grid.
+The rules are in site/src/rules. Measurements are in whole centimeters, but a "place" below can be at
+any fraction of one. The proofs are about calls that return, and don't rule out a panic.
 
 **Telescopes whose swept spaces overlap are always flagged.**
-- Proved: if any point is in two telescopes' swept spaces, each is flagged against the other and the
-  layout fails. A swept space reaches from the pivot to the rim of the tube's end. A tube that isn't
-  flagged can't reach a wall, the floor, or a neighbor's pier or swept space.
-- Only tested: that a telescope with room to swing isn't flagged, which wall is named, and the pier's
-  shape, which the claims take from the code.
+- Proved: a telescope is flagged against a neighbor's swept space, a neighbor's pier, a named wall or
+  the floor exactly when some place is both in that and in its own swept space, however thin the
+  overlap. The layout then fails. A swept space reaches from the pivot to the rim of the tube's end,
+  rounded up to the centimeter, and a pier is 30 cm square from the floor to the pivot.
 
 **Every sampled direction is counted once, as open or as blocked by the nearest obstacle.**
 - Proved: a direction is open exactly when it meets none of the listed obstacles, and otherwise goes
-  to one that no other is nearer than. Each share is the count of its directions, and the shares add
-  up to exactly 100%.
-- Only tested: listing the obstacles round a telescope, the distance to each one, and that the
-  samples cover the sky evenly. These use floating point, and are compared with known solid angles
-  and with a slow model that walks along each line of sight.
+  to one that no other is nearer than. The list has the walls, the roof, the mountains, each
+  neighbor's swept space and each pier that rises above the eye, and never the telescope itself.
+  Each share is the count of its directions, and the shares add up to exactly 100%, on the sheet too.
+- Only tested: each listed obstacle's shape and position, the distance to it, and that the samples
+  all point above level and cover the sky evenly. These use floating point. They're compared with
+  known solid angles, and with a slow model that walks along lines of sight from every pier of random
+  layouts. Random uneven ridges are tried just above and below their crests.
 
 **A layout passes only if the roof clears every parked telescope along its whole travel.**
-- Proved: in a layout that passes, no point of a pier or a parked tube is in the roof, wherever the
-  roof has rolled to. A telescope is given no headroom only if the roof does meet its box somewhere on
-  the way, with the slopes rounded down to the centimeter. The limit that's worked out for a pier is
-  the tallest that leaves any headroom, up to 4 m.
-- Only tested: that a sound layout does pass, the roof's span and travel, which the claims take from
-  the code, and where the closing roof stops.
+- Proved: in a layout that passes, no place in a pier or a parked tube is in the roof's slopes or
+  gables, wherever it has rolled to. A layout fails only if a tube can strike something, or the roof
+  meets a parked telescope's box somewhere on the way, with the slopes rounded down to the
+  centimeter.
+- Proved: the closing roof meets no pier or parked tube before the place where it stops. There it's
+  either shut, or (rounded in the same way) against the box of the telescope that it's said to strike.
+  The limit that's worked out for a pier is the tallest that leaves any headroom, up to 4 m.
+- Only tested: that a parked telescope's box is no larger than it has to be, and how many centimeters
+  of headroom there are. Whether there are any is proved.
 
-Nothing that the page draws or says is proved. Page tests read back its figures, its messages and
-some of the coordinates in its flat drawings, and try dragging, undo, files, two tabs and a phone's
-screen. The shapes in the 3D model have been checked only by eye, and no printout has been looked at.
+**What the page says.**
+- Proved: the verdict is "Layout passes" exactly when there's a telescope, no tube can strike anything
+  and the roof meets no parked telescope's box. The list of problems has a sentence for each of those
+  faults and for nothing else. Each of the four entries in the sheet's Check column is given exactly
+  when it's true of that telescope, beside the position, pier and tube that were checked. The page's
+  sentences that the tubes swing freely, that the roof clears and that it shut untouched are each
+  chosen exactly when they're true, though an empty floor gets neither of the first two.
+- Only tested: the wording and figures in those sentences, that no problem is told twice, and the
+  CSV.
+- The proofs stop at the views, so nothing that's drawn is proved, nor that a view shows these words
+  for the current layout. Page tests read back the words, the figures, the marks on failing
+  telescopes, where the roof comes to rest and some of the coordinates in the flat drawings. They
+  also try dragging, undo, files, two tabs and a phone's screen. The shapes in the 3D model have been
+  checked only by eye, and no printout has been looked at.
+
+**Checked at run time:** a layout from a file or from the browser's storage is refused if a
+measurement is out of range, two telescopes share an id, or a pier is outside the room. Every edit is
+proved to keep the ids distinct and the piers indoors.
 
 ## The code
 
 In site/src, planner.stet holds the layout and its history, observing.stet what the telescopes see,
-and rolling.stet the roof's trial run. views/ has the panels and flat drawings, and model/ has the
-3D model.
+and rolling.stet the roof's trial run. wording.stet puts findings into words, and schedule.stet has the
+sheet's rows. views/ has the panels and flat drawings, and model/ has the 3D model.
 
 The page uses Stet's look, data table, tabs, toasts, tooltips, shortcuts, icons, file button, undo and
 gestures. It leaves out extra/zoomable, since a drag on the plan moves a pier and the whole room is

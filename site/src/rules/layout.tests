@@ -56,3 +56,10 @@ test "a file can't bring in a repeated id, or a pier that's outdoors" {
   expect json.try_decode<Layout>(text.replace(`"id":3`, `"id":0`)) is none
   expect json.try_decode<Layout>(text.replace(`"x":600`, `"x":900`)) is none
 }
+
+test "a file can't bring in a measurement that's out of range" {
+  text = json.encode(layout_of([ibex]))
+  expect json.try_decode<Layout>(text.replace(`"tube_length":120`, `"tube_length":30`)) is not none
+  expect json.try_decode<Layout>(text.replace(`"tube_length":120`, `"tube_length":29`)) is none
+  expect json.try_decode<Layout>(text.replace(`"overrun":50`, `"overrun":-1`)) is none
+}
