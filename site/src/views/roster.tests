@@ -74,3 +74,11 @@ test "the floor can be emptied, and started again" {
   tab.click("Add a telescope")
   expect tab.texts(css(".entry .name")) == ["Ibex"]
 }
+
+test "an entry isn't lost when a finger taps another telescope" {
+  tab = open_tab("/")
+  tab.type("Pier height", "2.3")
+  tab.tap(css(".floor-plan .scope-3 .letter"))
+  expect tab.value("Name") == "Pika"
+  expect problems_shown(tab) == ["The roof strikes Ibex, which parks 0.06 m too high."]
+}
