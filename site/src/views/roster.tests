@@ -82,3 +82,31 @@ test "an entry isn't lost when a finger taps another telescope" {
   expect tab.value("Name") == "Pika"
   expect problems_shown(tab) == ["The roof strikes Ibex, which parks 0.06 m too high."]
 }
+
+test "what's typed is kept, however another telescope is chosen" {
+  set_time_limit(120s)
+  (topic, target) = each(
+    ("Floor plan", ".entry.scope-1"),
+    ("Floor plan", ".instrument.scope-1"),
+    ("Floor plan", ".floor-plan .scope-1 .letter"),
+    ("Heights", ".section .scope-1 .letter"),
+  )
+
+  tab = open_tab("/")
+  tab.click(topic)
+  tab.type("Name", "Tahr")
+  if each(true, false) { tab.tap(css(target)) } else { tab.click(css(target)) }
+  expect tab.value("Name") == "Snow Leopard"
+  expect tab.texts(css(".entry .name")) == ["Tahr", "Snow Leopard", "Kiang", "Pika"]
+}
+
+test "a finger can go straight from typing to dragging, and both changes are kept" {
+  (tab, plan) = (open_tab("/"), css(".floor-plan"))
+  tab.resize(1280, 1000)
+  tab.type("From west wall", "4")
+  tab.finger_down(plan, 465.0, 258.0)
+  tab.finger_move(plan, 465.0, 230.0)
+  tab.finger_up()
+  expect tab.is_visible("Ibex, 4.00 m east and 1.70 m north")
+  expect tab.is_visible("Pika, 6.60 m east and 1.90 m north")
+}
