@@ -1,4 +1,5 @@
 // The layout that's being planned. Other files can change it only through the functions here.
+import browser
 import storage
 import extra/undo
 import ./example
@@ -33,6 +34,14 @@ pub fn select(id: Id) {
   // A drag moves the selected telescope, so it mustn't outlast the selection.
   if id != @chosen_id { @drag = none }
   @chosen_id = id
+}
+
+// A finger's press leaves the focus in a field, and selecting another telescope removes that field
+// with whatever was typed in it. So the field is made to hand over its entry first.
+pub fn select_by_press(id: Id) {
+  if document.active_element?.as<HTMLElement>() is some(field) { field.blur() }
+  await next_draw()
+  select(id)
 }
 
 // Saves a layout, as one step that can be undone.

@@ -82,7 +82,7 @@ view Instrument(lens: Camera, scope: Telescope) {
     class.parked={not rolling.is_observing}
     class.struck={rolling.struck?.id == scope.id}
     class.flagged={not planner.current.swings_freely(scope)}
-    on.pointerdown={planner.select(scope.id)}
+    on.pointerdown={await planner.select_by_press(scope.id)}
   >
     <Solid class="pier" lens={lens} prism={prisms.pier(scope)}/>
     <Solid

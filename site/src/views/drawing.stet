@@ -39,7 +39,7 @@ pub view Piece(scope: Telescope, is_flagged: Bool, children: view(), ...g) {
     tabindex="0"
     on.focus={planner.select(scope.id)}
     on.pointerdown={
-      planner.select(scope.id)
+      await planner.select_by_press(scope.id)
       planner.grab(event)
     }
     on.pointermove={}
