@@ -1,4 +1,4 @@
-import test_tabs { css, open_tab }
+import test_tabs { BrowserTab, css, open_tab }
 import ../helpers { enter, pull }
 
 with test_tabs
@@ -63,4 +63,18 @@ test "the person is told if what the browser kept can't be read" {
   expect tab.is_visible(
     "The layout that this browser kept couldn't be read, so this is the example."
   )
+}
+
+// A tab that's frozen, or in the browser's back/forward cache, isn't told of other tabs' saves.
+fn rename_unheard(tab: BrowserTab) {
+  renamed = json.encode(example.high_valley()).replace("Pika", "Vole")
+  tab.store(:local, "layout", renamed, is_heard: false)
+}
+
+test "an edit in a tab that slept doesn't erase what another tab saved meanwhile" {
+  tab = open_tab("/")
+  rename_unheard(tab)
+  enter(tab, "Pier height", "2")
+  tab.reload()
+  expect tab.texts(css(".entry .name")) == ["Ibex", "Snow Leopard", "Kiang", "Vole"]
 }
