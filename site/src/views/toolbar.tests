@@ -78,3 +78,53 @@ test "an edit in a tab that slept doesn't erase what another tab saved meanwhile
   tab.reload()
   expect tab.texts(css(".entry .name")) == ["Ibex", "Snow Leopard", "Kiang", "Vole"]
 }
+
+test "whatever is done in a tab that's behind, it catches up and says so, and can then go on" {
+  set_time_limit(120s)
+  tab = open_tab("/")
+  enter(tab, "Pier height", "2")
+  enter(tab, "Pier height", "2.1")
+  tab.click("Undo")
+  rename_unheard(tab)
+  theirs = tab.stored(:local, "layout")
+
+  control = each(
+    "Undo",
+    "Redo",
+    "Reset",
+    "Add a telescope",
+    "Remove Ibex",
+    "Floor plan",
+    "Building",
+    "Ridge line",
+  )
+  tab.click(control)
+  match control {
+    "Floor plan" => tab.press_in(css(".piece.scope-0"), "left")
+    "Building" => enter(tab, "Wall height", "2.2")
+    "Ridge line" => enter(tab, "E", "12")
+    else => {}
+  }
+
+  expect tab.stored(:local, "layout") == theirs
+  expect tab.is_visible("Another tab has changed the layout, and this is its version. Try again.")
+  expect tab.count(css(".toast")) == 1 and tab.is_disabled("Undo") and tab.is_disabled("Redo")
+  enter(tab, "Name", "Tahr")
+  tab.reload()
+  expect tab.texts(css(".entry .name")) == ["Tahr", "Snow Leopard", "Kiang", "Vole"]
+}
+
+test "editing and undoing go on when the browser's storage is full or damaged" {
+  tab = open_tab("/")
+  if each(true, false) {
+    tab.set_storage_full(true)
+  } else {
+    tab.store(:local, "layout", "damaged")
+  }
+
+  enter(tab, "Name", "Tahr")
+  enter(tab, "From west wall", "4")
+  enter(tab, "From south wall", "1.5")
+  tab.click("Undo")
+  expect tab.is_visible("Tahr, 4.00 m east and 1.70 m north")
+}
