@@ -2,6 +2,7 @@
 import browser
 import storage
 import extra/undo
+import widgets/toasts
 import ./example
 import ./rules/building { Building }
 import ./rules/layout { Layout }
@@ -44,24 +45,44 @@ pub fn select_by_press(id: Id) {
   select(id)
 }
 
-// Saves a layout, as one step that can be undone.
-pub fn commit(take plan: Layout) {
+// Saves a layout, as one step that can be undone. Returns false if another tab got in first.
+pub fn commit(take plan: Layout) -> ignorable Bool {
   @drag = none
-  if plan == @settled { return }
+  if plan == @settled { return true }
   @history.record(@settled)
-  @store.set(plan)
+  save(plan)
 }
 
 pub fn undo_change() {
   @drag = none
   var plan = copy @settled
-  if @history.undo(edit plan) { @store.set(plan) }
+  if @history.undo(edit plan) { save(plan) }
 }
 
 pub fn redo_change() {
   @drag = none
   var plan = copy @settled
-  if @history.redo(edit plan) { @store.set(plan) }
+  if @history.redo(edit plan) { save(plan) }
+}
+
+// A tab that was frozen hasn't heard what others saved meanwhile, and mustn't write over that.
+fn save(plan: Layout) -> ignorable Bool {
+  seen = copy @settled
+  is_saved = @store.change(newest => {
+    if newest != seen { return false }
+    newest = plan
+    true
+  })
+
+  if not is_saved {
+    follow_other_tab()
+    toasts.show(
+      "Another tab has changed the layout, and this is its version. Try again.",
+      kind: :warning,
+    )
+  }
+
+  is_saved
 }
 
 // Finishing a drag or undoing a step would now erase what the other tab did.
@@ -80,8 +101,7 @@ pub fn having(scope: Telescope) -> Layout {
 
 pub fn add_telescope() {
   scope = newcomer.propose(@settled) else return
-  put(scope)
-  select(scope.id)
+  if commit(having(scope)) { select(scope.id) }
 }
 
 pub fn remove_telescope(id: Id) {

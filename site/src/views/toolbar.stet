@@ -12,8 +12,9 @@ action open_file(file: File) {
   queue if running
 
   if await Files.read_text(file) is some(text) and json.try_decode<Layout>(text) is some(plan) {
-    planner.commit(plan)
-    toasts.show("Opened the layout. Undo brings back the last one.")
+    if planner.commit(plan) {
+      toasts.show("Opened the layout. Undo brings back the last one.")
+    }
   } else {
     toasts.show("That file isn't a layout that this page can read.", kind: :error)
   }
@@ -24,8 +25,7 @@ fn save_file() {
 }
 
 fn restore_example() {
-  planner.commit(example.high_valley())
-  toasts.show("This is the example layout.")
+  if planner.commit(example.high_valley()) { toasts.show("This is the example layout.") }
 }
 
 pub view Toolbar() {
