@@ -128,3 +128,12 @@ test "editing and undoing go on when the browser's storage is full or damaged" {
   tab.click("Undo")
   expect tab.is_visible("Tahr, 4.00 m east and 1.70 m north")
 }
+
+test "a file with a misspelled measurement is refused, and not given a made-up one" {
+  tab = open_tab("/")
+  text = json.encode(example.high_valley()).replace(`"pier_height":165`, `"pier_heigth":265`)
+  tab.add_file("edited.json", "application/json", text.bytes)
+  tab.type(css("input[type=file]"), "edited.json")
+  expect tab.value("Pier height") == "1.65"
+  expect tab.is_visible("That file isn't a layout that this page can read.")
+}
