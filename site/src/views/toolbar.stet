@@ -6,12 +6,12 @@ import uploads
 import widgets/toasts
 import ../example
 import ../planner
-import ../rules/layout { Layout }
+import ../rules/layout_file
 
 action open_file(file: File) {
   queue if running
 
-  if await Files.read_text(file) is some(text) and json.try_decode<Layout>(text) is some(plan) {
+  if await Files.read_text(file) is some(text) and layout_file.parse(text) is some(plan) {
     if planner.commit(plan) {
       toasts.show("Opened the layout. Undo brings back the last one.")
     }
