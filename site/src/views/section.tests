@@ -33,3 +33,14 @@ test "there's nothing to fit when no pier is low enough" {
   tab.type("Parks", "Upright")
   expect tab.texts(css(".limit")) == ["No pier is low enough for the roof to clear Ibex."]
 }
+
+test "tabbing past the other telescopes to the button fits the one that was selected" {
+  tab = open_tab("/")
+  tab.click("Heights")
+  for _ in 0..10 {
+    if not tab.is_focused("Fit under the roof") { tab.press("tab") }
+  }
+
+  tab.press("enter")
+  expect tab.value("Name") == "Ibex" and tab.value("Pier height") == "2.20"
+}
