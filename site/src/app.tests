@@ -62,3 +62,24 @@ test "a full layout can be tuned from the keyboard" {
   for _ in 0..10 { tab.press("up") }
   expect tab.value("Pier height") == "1.90"
 }
+
+test "moving the focus through the page changes nothing" {
+  set_time_limit(120s)
+  tab = open_tab("/")
+  tab.click(each("Floor plan", "Heights", "Building", "Ridge line"))
+  tab.click(css(".entry.scope-1"))
+  for _ in 0..50 {
+    if tab.is_focused("Latitude, ° north") { break }
+    tab.press("tab")
+    expect tab.value("Name") == "Snow Leopard"
+  }
+
+  expect tab.is_focused("Latitude, ° north") and tab.is_disabled("Undo")
+}
+
+test "in either drawing, a telescope is selected by a key that presses it or moves it" {
+  tab = open_tab("/")
+  tab.click(each("Floor plan", "Heights"))
+  tab.press_in(css(".piece.scope-2"), each("enter", "space", "up"))
+  expect tab.value("Name") == "Kiang" and tab.is_focused(css(".piece.scope-2"))
+}
