@@ -83,7 +83,7 @@
 /* A piece is one telescope in a flat drawing. */
 .piece { cursor: grab; outline: none }
 .piece:active { cursor: grabbing }
-.piece:focus-visible .swept { stroke: var(--ink) }
+.piece:focus-visible { outline: 2px solid var(--ink); outline-offset: 2px }
 .drawing:has(.piece) { touch-action: none }
 .piece .swept { fill: var(--scope); fill-opacity: 0.09; stroke: var(--scope); stroke-dasharray: 3 4 }
 .piece.selected .swept { fill-opacity: 0.18; stroke-width: 2; stroke-dasharray: none }

@@ -29,15 +29,29 @@ pub view Drawing(height: F64, children: view(), on.drag_by: Offset, ...svg) {
   </svg>
 }
 
-// One telescope in a drawing. Its empty handler for moves makes it keep hold of the pointer.
-pub view Piece(scope: Telescope, is_flagged: Bool, children: view(), ...g) {
+// How far an arrow key moves a piece, in centimeters.
+pub data Nudge { right: Int, up: Int }
+
+// One telescope in a drawing. Its empty handler for moves makes it keep hold of the pointer. The
+// focus alone doesn't select it, since Tab has to pass every piece to get to the sky chart.
+pub view Piece(scope: Telescope, is_flagged: Bool, children: view(), on.nudge: Nudge, ...g) {
+  fn press(event: KeyEvent) {
+    if take_arrow(event) is some((right, up)) {
+      planner.select(scope.id)
+      on.nudge(Nudge { right: right * nudge_size(event), up: up * nudge_size(event) })
+    } else if event.key is "Enter" | " " {
+      event.prevent_default()
+      planner.select(scope.id)
+    }
+  }
+
   <g
     class="piece scope-{scope.id}"
     class.selected={planner.selected?.id == scope.id}
     class.flagged={is_flagged}
     role="button"
     tabindex="0"
-    on.focus={planner.select(scope.id)}
+    on.keydown={press(event)}
     on.pointerdown={
       await planner.select_by_press(scope.id)
       planner.grab(event)
@@ -69,6 +83,6 @@ pub fn take_arrow(event: KeyEvent) -> (Int, Int)? {
   arrow
 }
 
-pub fn nudge_size(event: KeyEvent) -> Int {
+fn nudge_size(event: KeyEvent) -> Int {
   if event.shift { 1 } else { snap_step }
 }

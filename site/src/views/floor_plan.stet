@@ -8,7 +8,7 @@ import ../rules/solids { Block }
 import ../rules/surroundings { on_rails, vector_to }
 import ../rules/telescope { Telescope }
 import ../wording { meters }
-import ./drawing { Drawing, Offset, Piece, width }
+import ./drawing { Drawing, Nudge, Offset, Piece, width }
 
 const height = 370.0
 const margin = 34.0
@@ -43,10 +43,8 @@ fn drag_pier(offset: Offset) {
   planner.preview(planner.having(placed_at(scope, x, y, @room)))
 }
 
-fn nudge_pier(scope: Telescope, event: KeyEvent) {
-  (right, up) = drawing.take_arrow(event) else return
-  step = drawing.nudge_size(event)
-  planner.put(placed_at(scope, scope.x + right * step, scope.y + up * step, @room))
+fn nudge_pier(scope: Telescope, nudge: Nudge) {
+  planner.put(placed_at(scope, scope.x + nudge.right, scope.y + nudge.up, @room))
 }
 
 pub view FloorDrawing() {
@@ -100,7 +98,7 @@ view Pier(scope: Telescope) {
     scope={scope}
     is_flagged={not planner.current.swings_freely(scope)}
     aria-label="{scope.name}, {meters(scope.x)} east and {meters(scope.y)} north"
-    on.keydown={nudge_pier(scope, event)}
+    on.nudge={nudge_pier(scope, value)}
   >
     <circle class="swept" cx={x} cy={y} r={radius}/>
     <path class="pier" d={@frame.footprint(scope.pier())}/>

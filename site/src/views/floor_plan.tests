@@ -68,7 +68,7 @@ test "a second finger doesn't disturb the one that's dragging" {
 test "selecting another telescope in the middle of a drag doesn't hand the drag to it" {
   tab = open_tab("/")
   pull(tab, ".floor-plan", ".scope-0 .letter", 84.0, 0.0)
-  tab.press("tab")
+  tab.press_in(css(".floor-plan .scope-1"), "enter")
   tab.point_at(css(".floor-plan"), 200.0, 100.0)
   tab.pointer_up()
   expect tab.value("Name") == "Snow Leopard" and tab.is_disabled("Undo")

@@ -47,11 +47,6 @@ fn drag_pier(offset: Offset) {
   )
 }
 
-fn nudge_pier(scope: Telescope, event: KeyEvent) {
-  (_, up) = drawing.take_arrow(event) else return
-  planner.put(raised_to(scope, scope.pier_height + up * drawing.nudge_size(event)))
-}
-
 pub view Section() {
   <Drawing
     class="section"
@@ -97,7 +92,7 @@ view Parked(scope: Telescope) {
     scope={scope}
     is_flagged={not planner.current.roof_clears(scope)}
     aria-label="{scope.name}, on a pier of {meters(scope.pier_height)}"
-    on.keydown={nudge_pier(scope, event)}
+    on.nudge={planner.put(raised_to(scope, scope.pier_height + value.up))}
   >
     <path class="pier" d={outline(scope.pier(), 0)}/>
     <path class="tube" d={outline(scope.parked(), underside)}/>

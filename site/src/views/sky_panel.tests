@@ -17,7 +17,7 @@ test "the shares are those of the selected telescope" {
   expect tab.texts(css(".shares .cover"))
     == ["Open sky", "Walls", "Open roof", "Neighbors", "Mountains"]
   expect tab.texts(css(".shares .number")) == ["71.81%", "8.93%", "1.87%", "8.59%", "8.80%"]
-  tab.focus("Pika, 6.60 m east and 1.40 m north")
+  tab.press_in("Pika, 6.60 m east and 1.40 m north", "enter")
   expect tab.texts(css(".shares .number")) == ["64.64%", "19.44%", "3.92%", "6.26%", "5.74%"]
   expect tab.texts(css(".hidden-share")) == ["35.36% hidden"]
 }
