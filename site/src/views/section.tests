@@ -44,3 +44,15 @@ test "tabbing past the other telescopes to the button fits the one that was sele
   tab.press("enter")
   expect tab.value("Name") == "Ibex" and tab.value("Pier height") == "2.20"
 }
+
+test "the selected telescope can be dragged up, though another stands in line with it" {
+  tab = open_tab("/")
+  enter(tab, "From south wall", "1.4")
+  enter(tab, "Pier height", "1.5")
+  tab.click("Heights")
+  tab.point_at(css(".section"), 236.0, 111.0)
+  tab.pointer_down()
+  tab.point_at(css(".section"), 236.0, 98.0)
+  tab.pointer_up()
+  expect tab.value("Name") == "Ibex" and tab.value("Pier height") == "1.70"
+}
