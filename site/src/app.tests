@@ -1,10 +1,10 @@
 import json
 import test_tabs { css, open_tab }
-import ./helpers { enter }
+import ./helpers { enter, pull }
 import ./rules/building { Building }
 import ./rules/layout { Layout }
 import ./rules/ridge { Height, Ridge }
-import ./rules/telescope { Telescope }
+import ./rules/telescope { Id, Telescope }
 
 with test_tabs
 
@@ -82,4 +82,32 @@ test "in either drawing, a telescope is selected by a key that presses it or mov
   tab.click(each("Floor plan", "Heights"))
   tab.press_in(css(".piece.scope-2"), each("enter", "space", "up"))
   expect tab.value("Name") == "Kiang" and tab.is_focused(css(".piece.scope-2"))
+}
+
+test "where telescopes are drawn over each other, a drag moves the selected one and no other" {
+  set_time_limit(120s)
+  stacked = List.filled_by(3, id => Telescope { id: Id(id), name: "Yak", x: 400, y: 270 })
+  (topic, drawing, y) = each(("Floor plan", ".floor-plan", 185.0), ("Heights", ".section", 118.0))
+  chosen = each(0..3)
+
+  tab = open_tab("/")
+  tab.store(:local, "layout", json.encode(Layout(Building {}, Ridge.level(0), stacked)))
+  tab.click(css(".entry.scope-{chosen}"))
+  tab.click(topic)
+  tab.point_at(css(drawing), 320.0, y)
+  tab.pointer_down()
+  tab.point_at(css(drawing), 320.0, y - 20.0)
+  tab.pointer_up()
+
+  saved = json.decode<Layout>(tab.stored(:local, "layout") else "")
+  expect saved.telescopes.filter(scope => not stacked.has(scope)).map(scope => Int(scope.id))
+    == [chosen]
+}
+
+test "a telescope that a press selects keeps the pointer outside its drawing, and gets the keys" {
+  tab = open_tab("/")
+  pull(tab, ".floor-plan", ".scope-1 .letter", -260.0, 0.0)
+  tab.pointer_up()
+  tab.press("right")
+  expect tab.is_visible("Snow Leopard, 0.20 m east and 3.30 m north")
 }
