@@ -29,6 +29,10 @@ pub view Drawing(height: F64, children: view(), on.drag_by: Offset, ...svg) {
   </svg>
 }
 
+// The telescopes in the order to draw them. The selected one is on top, so that it gets a press
+// where several overlap.
+pub live stacked = planner.current.telescopes.sorted_by(scope => planner.selected?.id == scope.id)
+
 // How far an arrow key moves a piece, in centimeters.
 pub data Nudge { right: Int, up: Int }
 

@@ -56,7 +56,7 @@ pub view FloorDrawing() {
   >
     <Room/>
     <Roof/>
-    for scope in planner.current.telescopes { <Pier scope={scope}/> }
+    for scope in drawing.stacked { <Pier scope={scope}/> }
   </Drawing>
 }
 

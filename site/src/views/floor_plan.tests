@@ -19,7 +19,7 @@ test "an overlap is flagged while the pier is still being dragged" {
   tab = open_tab("/")
   pull(tab, ".floor-plan", ".scope-0 .letter", 84.0, 0.0)
   expect problems_shown(tab) == ["Ibex and Pika can swing into each other."]
-  expect tab.texts(css(".floor-plan .flagged .name")) == ["Ibex", "Pika"]
+  expect tab.texts(css(".floor-plan .flagged .name")) == ["Pika", "Ibex"]
   tab.pointer_up()
   tab.point_at(css(".floor-plan"), 5.0, 5.0)
   expect tab.is_visible("Ibex, 5.70 m east and 1.70 m north")

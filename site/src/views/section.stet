@@ -55,7 +55,7 @@ pub view Section() {
     on.drag_by={drag_pier(value)}
   >
     <Shell/>
-    for scope in planner.current.telescopes { <Parked scope={scope}/> }
+    for scope in drawing.stacked { <Parked scope={scope}/> }
   </Drawing>
 }
 
