@@ -61,3 +61,12 @@ test "an empty sheet doesn't claim to pass" {
   expect tab.texts(css(".sheet .verdict")) == ["Nothing to check yet"]
     and tab.is_disabled("Download CSV")
 }
+
+test "the spreadsheet is marked as UTF-8, which Excel needs for a dash or a name in Tibetan" {
+  tab = open_tab("/")
+  enter(tab, "Name", "སྐྱིན")
+  tab.click("Final sheet")
+  tab.click("Download CSV")
+  text = tab.downloads()[0].body
+  expect text.starts_with("\u{feff}Pier,") and text.contains("A,སྐྱིན,4.20,")
+}
