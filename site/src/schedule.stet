@@ -110,5 +110,6 @@ pub fn to_csv(lines: [Line]) -> Text {
     writer.write_row(line.cells().map(((_, figure)) => figure))
   }
 
-  writer.take_text()
+  // Without this byte-order mark, Excel garbles whatever isn't ASCII.
+  "\u{feff}{writer.take_text()}"
 }
