@@ -1,4 +1,4 @@
-import test_tabs { css, open_tab }
+import test_tabs { BrowserTab, css, open_tab }
 import ../helpers { count_dots, enter }
 
 with test_tabs
@@ -69,4 +69,19 @@ test "the spreadsheet is marked as UTF-8, which Excel needs for a dash or a name
   tab.click("Download CSV")
   text = tab.downloads()[0].body
   expect text.starts_with("\u{feff}Pier,") and text.contains("A,སྐྱིན,4.20,")
+}
+
+// A4 has room for 718 pixels between margins of a centimeter, and Letter for more.
+fn fits_on_paper(tab: BrowserTab) -> Bool {
+  tab.click("Final sheet")
+  tab.resize(718, 1040)
+  tab.set_printing(true)
+  tab.bounding_boxes(css(".sheet :is(th, td, p, li, figure)"))
+    .all(box => box.x + box.width <= 718.0)
+}
+
+test "a long name doesn't push the Check column off the paper" {
+  tab = open_tab("/")
+  enter(tab, "Name", "W".repeat(24))
+  expect fits_on_paper(tab)
 }
