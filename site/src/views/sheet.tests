@@ -1,5 +1,9 @@
+import json
 import test_tabs { BrowserTab, css, open_tab }
+import ../example
 import ../helpers { count_dots, enter }
+import ../rules/building { Building }
+import ../rules/telescope { Name, Telescope }
 
 with test_tabs
 
@@ -84,4 +88,27 @@ test "a long name doesn't push the Check column off the paper" {
   tab = open_tab("/")
   enter(tab, "Name", "W".repeat(24))
   expect fits_on_paper(tab)
+}
+
+test "the fullest sheet fits on paper, with every figure and every name at its widest" {
+  set_time_limit(120s)
+  name = Name(each("W".repeat(24), "GROWTH_INDIA_WIDEFIELD_2", "Himalayan Chandra Tel. 2"))
+  widest = Telescope {
+    id: 0,
+    name,
+    x: 2985,
+    y: 2985,
+    pier_height: 400,
+    tube_length: 400,
+    tube_width: 120,
+    parking: :east_west,
+  }
+
+  var plan = example.high_valley()
+  plan.rebuild(Building { ..plan.room, length: 3000, width: 3000 })
+  for id in 0..8 { plan.put(Telescope { ..widest, id }) }
+
+  tab = open_tab("/")
+  tab.store(:local, "layout", json.encode(plan))
+  expect fits_on_paper(tab) and tab.count(css("figure")) == 8
 }
