@@ -36,4 +36,7 @@ figure { margin: 0; text-align: center; overflow-wrap: anywhere }
 @media print {
   .sheet { padding: 0; print-color-adjust: exact }
   .exports { display: none }
+
+  /* Paper can't be scrolled, so a long name has to break. */
+  .who { overflow-wrap: anywhere }
 }
