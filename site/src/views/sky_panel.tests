@@ -42,3 +42,9 @@ test "each neighbor has a patch in its own color, and together they make the nei
   tab = open_tab("/")
   expect [1, 2, 3].sum(id => count_dots(tab, ".patch.scope-{id}")) == 859
 }
+
+test "with Shift, the arrow keys aim by a degree, as finely as the reading is given" {
+  tab = open_tab("/")
+  tab.press_in("Sky chart", "shift+down")
+  expect tab.texts(css(".reading")) == ["WSW, 49° up: open sky"]
+}
