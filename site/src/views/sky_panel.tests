@@ -48,3 +48,13 @@ test "with Shift, the arrow keys aim by a degree, as finely as the reading is gi
   tab.press_in("Sky chart", "shift+down")
   expect tab.texts(css(".reading")) == ["WSW, 49° up: open sky"]
 }
+
+test "each arrow key can stop at every whole degree between two of its long steps" {
+  (arrow, right, up) = each(("left", -1, 0), ("right", 1, 0), ("up", 0, 1), ("down", 0, -1))
+  tab = open_tab("/")
+  for degrees in 1..5 {
+    tab.press_in("Sky chart", "shift+{arrow}")
+    spot = chart.spot_of(Direction(F64(245 + right * degrees), F64(50 + up * degrees)))
+    expect tab.attribute(css(".crosshair"), "transform") == "translate({chart.coordinates(spot)})"
+  }
+}
