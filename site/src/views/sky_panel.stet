@@ -19,8 +19,9 @@ fn aim_by_pointer(event: PointerEvent) {
 
 fn aim_by_key(event: KeyEvent) {
   (right, up) = drawing.take_arrow(event) else return
-  altitude = (observing.aim.altitude + F64(up) * degrees_per_key).clamp(0.0, 90.0)
-  observing.aim_at(Direction(observing.aim.azimuth + F64(right) * degrees_per_key, altitude))
+  step = if event.shift { 1.0 } else { degrees_per_key }
+  altitude = (observing.aim.altitude + F64(up) * step).clamp(0.0, 90.0)
+  observing.aim_at(Direction(observing.aim.azimuth + F64(right) * step, altitude))
 }
 
 pub view SkyPanel() {
