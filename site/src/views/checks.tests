@@ -36,3 +36,23 @@ test "nothing is said to be sound on an empty floor" {
   for _ in 0..4 { tab.click(css(".remove")) }
   expect tab.texts(css(".findings li")) == ["There are no telescopes to check."]
 }
+
+// These tubes reach 16 cm, and so miss each other, while the piers' corners overlap by 3 cm.
+test "two piers can't share any floor, however short their tubes are" {
+  tab = open_tab("/")
+  for id in [0, 3] {
+    tab.click(css(".entry.scope-{id}"))
+    enter(tab, "Tube length", "0.3")
+    enter(tab, "Tube width", "0.1")
+  }
+
+  enter(tab, "From west wall", "4.47")
+  enter(tab, "From south wall", "1.97")
+  expect tab.texts(css(".verdict")) == ["Layout fails: 1 problem"]
+  expect tab.texts(css(".findings .failing")) == ["The piers of Ibex and Pika touch or overlap."]
+  expect tab.texts(css(".entry:has(.flag) .name")) == ["Ibex", "Pika"]
+  expect tab.texts(css(".floor-plan .flagged .name")) == ["Ibex", "Pika"]
+  expect tab.texts(css(".instrument.flagged")) == ["D", "A"]
+  tab.click("Final sheet")
+  expect tab.texts(css("td.wrap")) == ["Collides", "Passes", "Passes", "Collides"]
+}
