@@ -222,3 +222,14 @@ pub proof fn overlaps_are_flagged(layout: Layout, first: Size, second: Size, pla
   claim layout.within_reach(layout.telescopes[first]).has(:tube(layout.telescopes[second].id))
   claim not layout.passes()
 }
+
+// A layout that passes can be built: no place is in two of its piers.
+pub proof fn passing_piers_are_apart(
+  layout: Layout,
+  first: Telescope,
+  second: Telescope,
+  place: Place,
+) {
+  require layout.passes() and layout.telescopes.has(first) and layout.telescopes.has(second)
+  claim first == second or not (first.pier().covers(place) and second.pier().covers(place))
+}
