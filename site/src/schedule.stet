@@ -31,7 +31,8 @@ pub data Line {
 pub Line is fields.Fields
 
 pub fn Line.new(scope: Telescope, plan: Layout, survey: Survey) -> Line {
-  spec collides = any obstacle: Obstacle { plan.can_strike(scope, obstacle) }
+  spec collides = (any obstacle: Obstacle { plan.can_strike(scope, obstacle) })
+    or any id: Id { plan.piers_meet(scope, id) }
   spec stops_roof = plan.is_in_roofs_way(scope)
   claim if plan.telescopes.has(scope) {
     (result.check == "Passes") == (not collides and not stops_roof)
@@ -62,7 +63,7 @@ pub fn Line.new(scope: Telescope, plan: Layout, survey: Survey) -> Line {
     tube_width: Meters.units(scope.tube_width),
     parking: scope.parking.label,
     headroom: Meters.units(roof.headroom(plan.room, scope)),
-    check: outcome(plan.swings_freely(scope), plan.roof_clears(scope)),
+    check: outcome(plan.collides(scope), plan.roof_clears(scope)),
     walls: survey.share(:walls),
     roof: survey.share(:roof),
     neighbors: survey.share(:neighbors),
@@ -72,11 +73,11 @@ pub fn Line.new(scope: Telescope, plan: Layout, survey: Survey) -> Line {
   }
 }
 
-table outcome(swings_freely: Bool, roof_clears: Bool) -> Str {
-  true  | true  => "Passes"
-  false | true  => "Collides"
-  true  | false => "Stops the roof"
-  false | false => "Collides, and stops the roof"
+table outcome(collides: Bool, roof_clears: Bool) -> Str {
+  false | true  => "Passes"
+  true  | true  => "Collides"
+  false | false => "Stops the roof"
+  true  | false => "Collides, and stops the roof"
 }
 
 fn Line.cells(self) -> List<(Text, Text)> {

@@ -28,6 +28,7 @@ pub fn problems(plan: Layout) -> List<Text> {
 fn problem(fault: Fault, plan: Layout) -> Text {
   match fault {
     :collision(scope, obstacle) => collision(scope, obstacle, plan)
+    :piers_meet(scope, id) => "The piers of {scope.name} and {name_of(id, plan)} touch or overlap."
     :roof_strike(scope) => {
       excess = 1 - roof.headroom(plan.room, scope)
       "The roof strikes {scope.name}, which parks {meters(excess)} too high."

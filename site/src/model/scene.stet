@@ -81,7 +81,7 @@ view Instrument(lens: Camera, scope: Telescope) {
     class.selected={planner.selected?.id == scope.id}
     class.parked={not rolling.is_observing}
     class.struck={rolling.struck?.id == scope.id}
-    class.flagged={not planner.current.swings_freely(scope)}
+    class.flagged={planner.current.collides(scope)}
     on.pointerdown={await planner.select_by_press(scope.id)}
   >
     <Solid class="pier" lens={lens} prism={prisms.pier(scope)}/>

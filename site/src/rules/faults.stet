@@ -3,13 +3,15 @@ import ./collisions { Obstacle }
 import ./layout { Layout }
 import ./telescope { Id, Telescope }
 
-pub type Fault = collision(Telescope, Obstacle) | roof_strike(Telescope)
+pub type Fault = collision(Telescope, Obstacle) | piers_meet(Telescope, Id) | roof_strike(Telescope)
 
-// Two tubes that overlap flag each other, and that's one fault, of the one with the lower id.
+// Two tubes or two piers that overlap are one fault, of the telescope with the lower id.
 pub spec fn is_in(fault: Fault, plan: Layout) -> Bool {
   match fault {
     :collision(scope, :tube(id)) if id < scope.id => false
     :collision(scope, obstacle) => plan.telescopes.has(scope) and plan.can_strike(scope, obstacle)
+    :piers_meet(scope, id) =>
+      scope.id < id and plan.telescopes.has(scope) and plan.piers_meet(scope, id)
     :roof_strike(scope) => plan.telescopes.has(scope) and plan.is_in_roofs_way(scope)
   }
 }
@@ -26,11 +28,16 @@ fn of_telescope(scope: Telescope, plan: Layout) -> List<Fault> {
   claim every fault: Fault {
     result.has(fault) == match fault {
       :collision(owner, obstacle) => owner == scope and own_obstacles(scope, plan).has(obstacle)
+      :piers_meet(owner, id) =>
+        owner == scope and scope.id < id and plan.piers_against(scope).has(id)
       :roof_strike(owner) => owner == scope and not plan.roof_clears(scope)
     }
   }
 
   var found = own_obstacles(scope, plan).map(obstacle => Fault.collision(scope, obstacle))
+  found += plan.piers_against(scope)
+    .filter(id => scope.id < id)
+    .map(id => Fault.piers_meet(scope, id))
   if not plan.roof_clears(scope) { found.push(:roof_strike(scope)) }
   found
 }
@@ -59,6 +66,15 @@ proof fn a_safe_layout_is_one_with_no_fault(plan: Layout) {
       if plan.can_strike(scope, obstacle) {
         is_in(:collision(scope, obstacle), plan)
           or any other in plan.telescopes { is_in(:collision(other, :tube(scope.id)), plan) }
+      }
+    }
+  }
+
+  prove every scope in plan.telescopes {
+    every id: Id {
+      if plan.piers_meet(scope, id) {
+        is_in(:piers_meet(scope, id), plan)
+          or any other in plan.telescopes { is_in(:piers_meet(other, scope.id), plan) }
       }
     }
   }

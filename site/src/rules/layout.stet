@@ -98,6 +98,30 @@ pub fn Layout.swings_freely(self, scope: Telescope) -> Bool {
   @within_reach(scope).is_empty()
 }
 
+// Whether a telescope's pier meets that of the neighbor with this id.
+pub spec fn Layout.piers_meet(self, scope: Telescope, id: Id) -> Bool {
+  id != scope.id
+    and any other in @telescopes { other.id == id and scope.pier().meets(other.pier()) }
+}
+
+// A pier's corners stick out of a short tube's swept space, so piers need a check of their own.
+pub fn Layout.piers_against(self, scope: Telescope) -> List<Id> {
+  claim every id: Id { result.has(id) == @piers_meet(scope, id) }
+
+  @telescopes
+    .filter(other => other.id != scope.id and scope.pier().meets(other.pier()))
+    .map(other => other.id)
+}
+
+// Whether the tube can strike something, or the pier meets another.
+pub fn Layout.collides(self, scope: Telescope) -> Bool {
+  claim result
+    == ((any obstacle: Obstacle { @can_strike(scope, obstacle) })
+      or any id: Id { @piers_meet(scope, id) })
+
+  not (@swings_freely(scope) and @piers_against(scope).is_empty())
+}
+
 // Whether the roof meets the box round a parked telescope, anywhere between open and shut.
 pub spec fn Layout.is_in_roofs_way(self, scope: Telescope) -> Bool {
   any shift in 0..=@room.travel() { roof.touches(@room, shift, scope) }
@@ -125,14 +149,16 @@ pub fn Layout.least_headroom(self) -> Int? {
 // This is what passing means. It speaks only of shapes, and of none of the checks.
 pub spec fn Layout.is_safe(self) -> Bool {
   every scope in @telescopes {
-    not @is_in_roofs_way(scope) and every obstacle: Obstacle { not @can_strike(scope, obstacle) }
+    not @is_in_roofs_way(scope)
+      and (every obstacle: Obstacle { not @can_strike(scope, obstacle) })
+      and every id: Id { not @piers_meet(scope, id) }
   }
 }
 
 pub fn Layout.passes(self) -> Bool {
   claim result == @is_safe()
 
-  @telescopes.all(scope => @swings_freely(scope) and @roof_clears(scope))
+  @telescopes.all(scope => not @collides(scope) and @roof_clears(scope))
 }
 
 // The first telescope that the closing roof strikes, if there is one.

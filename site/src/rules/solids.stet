@@ -78,6 +78,21 @@ pub fn Ball.meets_block(self, block: Block) -> Bool {
   @holds(nearest)
 }
 
+pub fn Block.meets(self, other: Block) -> Bool {
+  claim result == any place: Place { @covers(place) and other.covers(place) }
+
+  // If they share anything, this is its lowest corner.
+  corner = Point {
+    x: max(@low.x, other.low.x),
+    y: max(@low.y, other.low.y),
+    z: max(@low.z, other.low.z),
+  }
+
+  prove @covers(corner.in_parts(1)) == @holds(corner)
+    and other.covers(corner.in_parts(1)) == other.holds(corner)
+  @holds(corner) and other.holds(corner)
+}
+
 fn Block.nearest_to(self, target: Point) -> Point {
   claim @holds(result)
   claim every point: Point {

@@ -96,7 +96,7 @@ view Pier(scope: Telescope) {
 
   <Piece
     scope={scope}
-    is_flagged={not planner.current.swings_freely(scope)}
+    is_flagged={planner.current.collides(scope)}
     aria-label="{scope.name}, {meters(scope.x)} east and {meters(scope.y)} north"
     on.nudge={nudge_pier(scope, value)}
   >

@@ -52,7 +52,7 @@ view Entry(scope: Telescope) {
   >
     <span class="token">{scope.letter()}</span>
     <span class="name">{scope.name}</span>
-    if not (planner.settled.swings_freely(scope) and planner.settled.roof_clears(scope)) {
+    if planner.settled.collides(scope) or not planner.settled.roof_clears(scope) {
       <span class="flag" role="img" aria-label="Has a problem">
         <Icon name={icons.triangle_alert}/>
       </span>
