@@ -27,3 +27,22 @@ test "no fault is counted twice" (room: Building, telescopes: List<Telescope>) {
   found = faults.find(Layout(room, Ridge.level(0), telescopes))
   expect Set.of(found).size == found.size
 }
+
+// The tube parks 5 cm above the walls, and ends 5 cm from where the back gable comes to rest.
+test "the roof isn't said to miss a tube by more than it does" {
+  scope = Telescope {
+    id: 0,
+    name: "Ibex",
+    x: 695,
+    y: 270,
+    pier_height: 180,
+    tube_length: 200,
+    tube_width: 50,
+    parking: :east_west,
+  }
+
+  expect Layout(Building {}, Ridge.level(0), [Telescope { ..scope, x: 700 }]).first_struck()
+    is not none
+  expect roof_assurance(Layout(Building {}, Ridge.level(0), [scope]))
+    == "The roof clears every parked telescope, with 0.35 m or more of headroom."
+}
