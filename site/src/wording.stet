@@ -77,6 +77,12 @@ pub fn roof_assurance(plan: Layout) -> Text? {
   claim (result is none)
     == (plan.telescopes.is_empty() or any scope in plan.telescopes { plan.is_in_roofs_way(scope) })
 
+  // The figure is the least headroom, and is given as that. The roof may pass nearer at the side.
+  claim if result is some(sentence) {
+    plan.least_headroom() is some(least)
+      and sentence.ends_with(" {meters(least)} or more of headroom.")
+  }
+
   headroom = try plan.least_headroom()
   if plan.first_struck() is not none { return none }
   "The roof clears every parked telescope by {meters(headroom)} or more."

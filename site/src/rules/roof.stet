@@ -111,6 +111,19 @@ pub fn tallest_pier(room: Building, scope: Telescope, spare: u8 = 1) -> PierHeig
   PierHeight.of(min(scope.pier_height + headroom(room, scope) - spare, highest_pier))
 }
 
+// Headroom is measured straight up. It's exactly how far a pier would have to rise for the roof to
+// meet its telescope, and says nothing of how near the roof comes from the side.
+pub proof fn headroom_is_the_rise_to_a_strike(room: Building, scope: Telescope, raised: Telescope) {
+  require scope.x <= room.length and scope.y <= room.width
+  require raised == Telescope { ..scope, pier_height: raised.pier_height }
+  claim (any shift in 0..=room.travel() { touches(room, shift, raised) })
+    == (raised.pier_height - scope.pier_height >= headroom(room, scope))
+
+  prove headroom(room, raised) == headroom(room, scope) - (raised.pier_height - scope.pier_height)
+
+  if headroom(room, raised) <= 0 { no_headroom_is_a_strike(room, raised) }
+}
+
 // Rounding hides no strike, and makes none later.
 pub proof fn rounding_is_safe(room: Building, scope: Telescope, shift: Int, place: Place) {
   require shift >= 0 and covers(room, shift, place) and scope.covers_when_parked(place)
