@@ -85,7 +85,7 @@ pub fn roof_assurance(plan: Layout) -> Text? {
 
   headroom = try plan.least_headroom()
   if plan.first_struck() is not none { return none }
-  "The roof clears every parked telescope by {meters(headroom)} or more."
+  "The roof clears every parked telescope, with {meters(headroom)} or more of headroom."
 }
 
 // What's said once the closing roof has stopped.

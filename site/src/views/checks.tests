@@ -13,7 +13,7 @@ test "a collision marks both telescopes, and only the roof is said to be sound" 
   expect tab.texts(css(".verdict.failing")) == ["Layout fails: 1 problem"]
   expect tab.texts(css(".findings li")) == [
     "Ibex and Pika can swing into each other.",
-    "The roof clears every parked telescope by 0.35 m or more.",
+    "The roof clears every parked telescope, with 0.35 m or more of headroom.",
   ]
   expect tab.texts(css(".entry:has(.flag) .name")) == ["Ibex", "Pika"]
 }
@@ -22,8 +22,10 @@ test "the last centimeter of headroom decides, and then only the tubes are said 
   tab = open_tab("/")
   enter(tab, "Pier height", "2.24")
   expect tab.texts(css(".verdict")) == ["Layout passes"]
-  expect tab.texts(css(".findings li"))
-    == ["Every tube swings freely.", "The roof clears every parked telescope by 0.01 m or more."]
+  expect tab.texts(css(".findings li")) == [
+    "Every tube swings freely.",
+    "The roof clears every parked telescope, with 0.01 m or more of headroom.",
+  ]
   enter(tab, "Pier height", "2.25")
   expect tab.texts(css(".verdict.failing")) == ["Layout fails: 1 problem"]
   expect tab.texts(css(".findings li"))
