@@ -110,3 +110,10 @@ test "a finger can go straight from typing to dragging, and both changes are kep
   expect tab.is_visible("Ibex, 4.00 m east and 1.70 m north")
   expect tab.is_visible("Pika, 6.60 m east and 1.90 m north")
 }
+
+test "a new telescope isn't given a name that's in use" {
+  tab = open_tab("/")
+  enter(tab, "Name", "Yak")
+  tab.click("Add a telescope")
+  expect tab.texts(css(".entry .name")) == ["Yak", "Snow Leopard", "Kiang", "Pika", "Ibex"]
+}
