@@ -10,6 +10,15 @@ const search_step = 20
 
 // Returns none if every id is taken.
 pub fn propose(plan: Layout) -> Telescope? {
+  claim (result is none) == every id in 0..most_telescopes {
+    any scope in plan.telescopes { scope.id == id }
+  }
+
+  // It can't replace a telescope that's there, or be mistaken for one.
+  claim if result is some(added) {
+    every scope in plan.telescopes { scope.id != added.id and scope.name != added.name }
+  }
+
   for id in 0..most_telescopes {
     if plan.find(id) is none {
       return in_roomiest_place(Telescope { id: Id(id), name: names[id], x: 0, y: 0 }, plan)
@@ -20,6 +29,8 @@ pub fn propose(plan: Layout) -> Telescope? {
 }
 
 fn in_roomiest_place(scope: Telescope, plan: Layout) -> Telescope {
+  claim result.id == scope.id and result.name == scope.name
+
   var best = scope
   for x in 0..plan.room.length by search_step {
     for y in 0..plan.room.width by search_step {
