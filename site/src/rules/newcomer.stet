@@ -21,7 +21,9 @@ pub fn propose(plan: Layout) -> Telescope? {
 
   for id in 0..most_telescopes {
     if plan.find(id) is none {
-      return in_roomiest_place(Telescope { id: Id(id), name: names[id], x: 0, y: 0 }, plan)
+      name = names.first_where(it => plan.telescopes.all(scope => scope.name != it))
+        else panic("there are as many names as ids")
+      return in_roomiest_place(Telescope { id: Id(id), name, x: 0, y: 0 }, plan)
     }
   }
 
