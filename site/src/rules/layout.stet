@@ -41,6 +41,10 @@ fn stands_in(scope: Telescope, room: Building) -> Bool {
 
 // The telescope, with its pier as near to this place as the walls allow.
 pub fn placed_at(scope: Telescope, x: Int, y: Int, room: Building) -> Telescope {
+  claim result == Telescope { ..scope, x: result.x, y: result.y }
+  claim result.x == max(15, min(x, room.length - 15))
+    and result.y == max(15, min(y, room.width - 15))
+
   Telescope {
     ..scope,
     x: x.clamp(pier_half_width, room.length - pier_half_width),
@@ -52,6 +56,13 @@ pub fn Layout.find(self, id: Id) -> Telescope? { @telescopes.first_where(scope =
 
 // Adds a telescope, or replaces the one that has its id.
 pub fn Layout.put(edit self, scope: Telescope) {
+  claim @telescopes.has(placed_at(scope, scope.x, scope.y, @room))
+  claim every other: Telescope {
+    other.id == scope.id or @telescopes.has(other) == (old @telescopes).has(other)
+  }
+
+  claim @room == old @room and @skyline == old @skyline and @latitude == old @latitude
+
   placed = placed_at(scope, scope.x, scope.y, @room)
   if @telescopes.find_where(other => other.id == scope.id) is some(index) {
     @telescopes[index] = placed
@@ -61,12 +72,25 @@ pub fn Layout.put(edit self, scope: Telescope) {
 }
 
 pub fn Layout.remove(edit self, id: Id) {
+  claim every scope: Telescope {
+    @telescopes.has(scope) == (scope.id != id and (old @telescopes).has(scope))
+  }
+
+  claim @room == old @room and @skyline == old @skyline and @latitude == old @latitude
+
   index = @telescopes.find_where(scope => scope.id == id) else return
   _ = @telescopes.remove(index)
 }
 
 // A wall that moves in pushes piers ahead of it.
 pub fn Layout.rebuild(edit self, room: Building) {
+  claim @telescopes.size == (old @telescopes).size
+  claim every index, scope in old @telescopes {
+    @telescopes[index] == placed_at(scope, scope.x, scope.y, room)
+  }
+
+  claim @room == room and @skyline == old @skyline and @latitude == old @latitude
+
   @telescopes = @telescopes.map(scope => placed_at(scope, scope.x, scope.y, room))
   @room = room
 }
