@@ -43,10 +43,17 @@ pub fn Line.new(scope: Telescope, plan: Layout, survey: Survey) -> Line {
 
   // The builders are given the measurements that were checked.
   claim result.east.units == scope.x and result.north.units == scope.y
+  claim result.name == scope.name and result.parking == scope.parking.label
+  claim result.headroom.units == roof.headroom(plan.room, scope)
   claim result.pier.units == scope.pier_height
   claim result.tube_length.units == scope.tube_length
     and result.tube_width.units == scope.tube_width
   claim if plan.telescopes.has(scope) { (result.headroom <= 0) == stops_roof }
+
+  // Each share is under its own heading.
+  claim result.walls == survey.share(:walls) and result.roof == survey.share(:roof)
+  claim result.neighbors == survey.share(:neighbors)
+    and result.mountains == survey.share(:mountains)
 
   // No direction is lost or counted twice on its way to the sheet.
   claim result.walls + result.roof + result.neighbors + result.mountains == result.hidden

@@ -29,6 +29,14 @@ pub fn seen_from(scope: Telescope, layout: Layout) -> List<Obstacle> {
     }
   }
 
+  // There's nothing else, so no sky is lost to something that isn't there.
+  claim every index in 3..result.size {
+    any other in layout.telescopes {
+      identical(result[index], swept_space_of(other, pivot))
+        or identical(result[index], pier_of(other, pivot))
+    }
+  }
+
   // A telescope is never in its own way.
   claim every obstacle in result { obstacle.blocker != :neighbor(scope.id) }
 
