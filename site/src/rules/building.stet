@@ -36,11 +36,15 @@ pub fn Side.is_east_or_west(self) -> Bool { self is :east | :west }
 
 // The roof's size from eave to eave.
 pub fn Building.span(self) -> WallLength {
+  claim result == if @rolls_to is :north | :south { @length } else { @width }
+
   if @rolls_to.is_east_or_west() { @width } else { @length }
 }
 
 // The roof's size from gable to gable.
 pub fn Building.run(self) -> WallLength {
+  claim result == if @rolls_to is :north | :south { @width } else { @length }
+
   if @rolls_to.is_east_or_west() { @length } else { @width }
 }
 

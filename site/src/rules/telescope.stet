@@ -86,6 +86,14 @@ pub fn Telescope.parked(self) -> Block {
     mul_monotonic(@tube_width, 2 * @tube_width.ceil_div(2), place.parts)
   }
 
+  // Each side is within half a centimeter of the pier or the tube, and so is the top.
+  spec east = max(30, if @parking == :east_west { Int(@tube_length) } else { @tube_width })
+  spec north = max(30, if @parking == :north_south { Int(@tube_length) } else { @tube_width })
+  spec up = if @parking == :upright { Int(@tube_length) } else { @tube_width }
+  claim 2 * max(result.high.x - @x, @x - result.low.x) <= east + 1
+  claim 2 * max(result.high.y - @y, @y - result.low.y) <= north + 1
+  claim 2 * (result.high.z - @pier_height) <= up + 1
+
   (half_length, half_width) = (@tube_length.ceil_div(2), @tube_width.ceil_div(2))
   girth = max(half_width, pier_half_width)
   match @parking {
