@@ -56,7 +56,7 @@ fn to_ball(toward: Vector, center: Vector, radius: F64) -> Distance? {
   closest = center.dot(toward)
   half_chord_squared = closest * closest - tangent_squared
   if closest < 0.0 or half_chord_squared < 0.0 { return none }
-  Distance.of(max(closest - half_chord_squared.sqrt(), 0.0))
+  Distance(max(closest - half_chord_squared.sqrt(), 0.0))
 }
 
 // The line is inside the shape from the last side that it enters to the first that it leaves.
@@ -75,12 +75,12 @@ fn to_convex(toward: Vector, sides: [HalfSpace]) -> Distance? {
     if enters > leaves { return none }
   }
 
-  Distance.of(enters)
+  Distance(enters)
 }
 
 fn to_enclosure(toward: Vector, low: Vector, high: Vector) -> Distance? {
   distance = min(to_either(toward.x, low.x, high.x), to_either(toward.y, low.y, high.y))
-  if distance * toward.z <= high.z { Distance.of(distance) } else { none }
+  if distance * toward.z <= high.z { Distance(distance) } else { none }
 }
 
 fn to_either(rate: F64, low: F64, high: F64) -> F64 {
