@@ -16,15 +16,21 @@ It's written in Stet, whose pages are experimental. It has been tried only in Ch
 1. Under **Building** and **Ridge line**, enter the room, its roof, and the mountains' height at
    sixteen points of the compass.
 2. Add telescopes, enter their tubes, and drag their piers about the **Floor plan**. A swept space
-   turns red if it can strike something.
+   turns red if it can strike something, or its pier meets another.
 3. Under **Heights**, raise a pier and watch its sky open up, until the roof can't close.
    **Close the roof** tries that in the model, and stops at whatever it strikes.
 4. Point at the sky chart to aim the telescopes and learn what's in the way. Choose a target below
    it to see for how many hours it's in view.
 5. **Final sheet** gives the positions and the hidden shares, to print or to download as CSV.
 
-The arrow keys move a pier by 5 cm, or by 1 cm with Shift. Escape drops a drag, Ctrl+Z undoes and
-Ctrl+Shift+Z redoes. The browser keeps the layout, and **Save** and **Open** pass it on as a file.
+In a drawing, Enter or Space selects a pier, and the arrow keys move it by 5 cm, or by 1 cm with
+Shift. On the sky chart they aim by 5° or 1°. Escape drops a drag. Outside a field, Ctrl+Z undoes and
+Ctrl+Shift+Z redoes.
+
+The browser keeps one layout, which all its tabs share. If a tab has missed another's changes, its
+next edit is refused, and it shows the newer layout. Undo lasts until the page is reloaded or another
+tab makes a change, and a browser that's killed can lose the last minute's edits. So use **Save** to
+keep a layout as a file, which **Open** reads.
 
 ## What it assumes
 
@@ -32,9 +38,12 @@ SPEC.md leaves these open, so check them against the real site.
 
 - **A tube turns about its middle,** on a pier that's 30 cm square, and may point anywhere. So its
   swept space is a ball. For a German mount, or a tube with a camera or a dew shield, enter a length
-  and a width that enclose everything that moves.
+  and a width that enclose everything that moves. A tube isn't checked against its own pier.
 - **Touching is a collision,** and no safety margin is added. A layout also fails if a tube can reach
-  a neighbor's pier, the floor or the line of a wall, even above that wall's top.
+  a neighbor's pier, the floor or the line of a wall, even above that wall's top, or if two piers
+  meet.
+- **Headroom is measured straight up,** and a centimeter of it passes. A slope or the back gable may
+  come nearer than that from the side.
 - **The room is square to the compass,** and its pitched roof rolls along its peak. The gable that
   crosses the room comes down to a beam. The one at the back comes down to the walls, so it strikes a
   tube that parks over the end wall. A parked telescope is judged by the box round it.
@@ -44,7 +53,7 @@ SPEC.md leaves these open, so check them against the real site.
 - **Shares are of the whole sky above level,** sampled in 10,000 directions of equal area. Mountains
   behind a wall count as wall. A target's hours include daylight.
 - **There are up to eight telescopes,** in a room of up to 30 m each way. A field says what its
-  limits are when an entry is outside them.
+  limits are when an entry is outside them. Staff may give two telescopes the same name.
 
 ## The rules, and how they're kept
 
@@ -56,12 +65,14 @@ any fraction of one. The proofs are about calls that return, and don't rule out 
   the floor exactly when some place is both in that and in its own swept space, however thin the
   overlap. The layout then fails. A swept space reaches from the pivot to the rim of the tube's end,
   rounded up to the centimeter, and a pier is 30 cm square from the floor to the pivot.
+- Proved: two piers are flagged exactly when some place is in both, and the layout then fails.
 
 **Every sampled direction is counted once, as open or as blocked by the nearest obstacle.**
 - Proved: a direction is open exactly when it meets none of the listed obstacles, and otherwise goes
   to one that no other is nearer than. The list has the walls, the roof, the mountains, each
-  neighbor's swept space and each pier that rises above the eye, and never the telescope itself.
-  Each share is the count of its directions, and the shares add up to exactly 100%, on the sheet too.
+  neighbor's swept space and each pier that rises above the eye, and never the telescope itself or
+  anything that isn't in the layout. Each share is the count of its directions, and the shares add up
+  to exactly 100%. A row of the sheet has the same shares as the survey that it's made from.
 - Only tested: each listed obstacle's shape and position, the distance to it, and that the samples
   all point above level and cover the sky evenly. These use floating point. They're compared with
   known solid angles, and with a slow model that walks along lines of sight from every pier of random
@@ -75,27 +86,35 @@ any fraction of one. The proofs are about calls that return, and don't rule out 
 - Proved: the closing roof meets no pier or parked tube before the place where it stops. There it's
   either shut, or (rounded in the same way) against the box of the telescope that it's said to strike.
   The limit that's worked out for a pier is the tallest that leaves any headroom, up to 4 m.
-- Only tested: that a parked telescope's box is no larger than it has to be, and how many centimeters
-  of headroom there are. Whether there are any is proved.
+- Proved: headroom is exactly how far a pier has to rise for the roof to meet that box, for piers of
+  0.40 to 4 m. The box's top and sides are within half a centimeter of the tube or the pier.
 
 **What the page says.**
-- Proved: the verdict is "Layout passes" exactly when there's a telescope, no tube can strike anything
-  and the roof meets no parked telescope's box. The list of problems has a sentence for each of those
-  faults and for nothing else. Each of the four entries in the sheet's Check column is given exactly
-  when it's true of that telescope, beside the position, pier and tube that were checked. The page's
-  sentences that the tubes swing freely, that the roof clears and that it shut untouched are each
-  chosen exactly when they're true, though an empty floor gets neither of the first two.
-- Only tested: the wording and figures in those sentences, that no problem is told twice, and the
-  CSV.
+- Proved: the verdict is "Layout passes" exactly when there's a telescope, no tube can strike
+  anything, no piers meet and the roof meets no parked telescope's box. The list of problems has a
+  sentence for each of those faults and for nothing else. Each of the four entries in the sheet's Check
+  column is given exactly when it's true of that telescope, beside the name, position, pier, tube and
+  parking that were checked, and its headroom. The page's sentences that the tubes swing freely, that
+  the roof clears and that it shut untouched are each chosen exactly when they're true, though an
+  empty floor gets neither of the first two. The second gives the least headroom.
+- Only tested: the rest of the wording and figures in those sentences, that no problem is told twice,
+  that each row is made from its own telescope's survey, and the CSV, which hasn't been opened in a
+  spreadsheet.
 - The proofs stop at the views, so nothing that's drawn is proved, nor that a view shows these words
   for the current layout. Page tests read back the words, the figures, the marks on failing
   telescopes, where the roof comes to rest and some of the coordinates in the flat drawings. They
-  also try dragging, undo, files, two tabs and a phone's screen. The shapes in the 3D model have been
-  checked only by eye, and no printout has been looked at.
+  also try dragging, touch, the keyboard, undo, files, two tabs, a phone's screen and the sheet's width
+  on A4. The 3D model's tubes, roof and walls are tested against their measurements, but how they're
+  painted has been checked mostly by eye. Nobody has looked at where a printout's pages break.
 
 **Checked at run time:** a layout from a file or from the browser's storage is refused if a
-measurement is out of range, two telescopes share an id, or a pier is outside the room. Every edit is
-proved to keep the ids distinct and the piers indoors.
+measurement is out of range, two telescopes share an id, or a pier is outside the room. A file is
+also refused if it leaves out anything but the latitude, which is then Hanle's.
+
+**Edits** are proved to keep the ids distinct and the piers indoors. Changing or removing a telescope
+is proved to leave all else alone, and changing the room to move piers only as far as its walls need.
+A new telescope is proved to have an id and a name of its own. That the controls ask for the right
+edits is only tested.
 
 ## The code
 
