@@ -137,3 +137,12 @@ test "a file with a misspelled measurement is refused, and not given a made-up o
   expect tab.value("Pier height") == "1.65"
   expect tab.is_visible("That file isn't a layout that this page can read.")
 }
+
+test "a layout that's open is saved again, if the browser's copy has been wiped or damaged unheard" {
+  tab = open_tab("/")
+  enter(tab, "Name", "Tahr")
+  tab.store(:local, "layout", if each(true, false) { "damaged" } else { none }, is_heard: false)
+  enter(tab, "From west wall", "4")
+  tab.reload()
+  expect tab.is_visible("Tahr, 4.00 m east and 1.70 m north")
+}
