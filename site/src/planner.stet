@@ -69,7 +69,8 @@ pub fn redo_change() {
 fn save(plan: Layout) -> ignorable Bool {
   seen = copy @settled
   is_saved = @store.change(newest => {
-    if newest != seen { return false }
+    // Storage that's been wiped reads as the example, which is nobody's work.
+    if newest != seen and newest != example.high_valley() { return false }
     newest = plan
     true
   })
