@@ -1,4 +1,4 @@
-import test_tabs { BrowserTab, css, open_tab }
+import test_tabs { BrowserTab, css, open_tab, wait }
 import ../helpers { enter, pull }
 
 with test_tabs
@@ -145,4 +145,66 @@ test "a layout that's open is saved again, if the browser's copy has been wiped 
   enter(tab, "From west wall", "4")
   tab.reload()
   expect tab.is_visible("Tahr, 4.00 m east and 1.70 m north")
+}
+
+fn is_asking(tab: BrowserTab) -> Bool { tab.count(css("dialog")) == 1 }
+
+fn open_text(tab: BrowserTab, text: Str) {
+  tab.add_file("chosen.json", "application/json", text.bytes)
+  tab.type(css("input[type=file]"), "chosen.json")
+}
+
+test "Reset asks first, and going ahead is one step to undo" {
+  tab = open_tab("/")
+  enter(tab, "Name", "Tahr")
+  tab.click("Reset")
+  expect is_asking(tab)
+  expect tab.has_text(css("dialog"), "The present layout will be replaced. Save keeps a copy")
+  tab.click("Cancel")
+  tab.reload()
+  expect tab.value("Name") == "Tahr"
+  tab.click("Reset")
+  tab.click("Replace")
+  expect tab.value("Name") == "Ibex"
+  tab.click("Undo")
+  expect tab.value("Name") == "Tahr" and tab.is_disabled("Undo")
+}
+
+test "Open asks only if a good file would replace some work" {
+  tab = open_tab("/")
+  enter(tab, "Name", "Tahr")
+  tab.click("Save")
+  saved = tab.downloads()[0].text()
+  tab.click("Reset")
+  tab.click("Replace")
+  for _ in 0..2 {
+    open_text(tab, saved)
+    expect not is_asking(tab) and tab.value("Name") == "Tahr"
+  }
+
+  enter(tab, "Pier height", "2")
+  open_text(tab, "[1, 2]")
+  expect not is_asking(tab) and tab.is_visible("That file isn't a layout that this page can read.")
+  open_text(tab, saved)
+  expect tab.has_text(css("dialog"), "The present layout will be replaced. Save keeps a copy")
+  tab.press("escape")
+  expect not is_asking(tab) and tab.value("Pier height") == "2.00"
+  open_text(tab, saved)
+  tab.click("Replace")
+  expect tab.value("Pier height") == "1.65"
+}
+
+const withdrawn =
+  "Another tab changed the layout while you were being asked, so nothing was replaced."
+
+test "another tab's change withdraws the question, and the reason waits to be read" {
+  (first, second) = (open_tab("/"), open_tab("/"))
+  enter(first, "Name", "Tahr")
+  first.click("Reset")
+  enter(second, "Pier height", "2")
+  wait(1m)
+  expect not is_asking(first) and first.is_visible(withdrawn)
+  for tab in [first, second] {
+    expect tab.value("Name") == "Tahr" and tab.value("Pier height") == "2.00"
+  }
 }
