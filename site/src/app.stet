@@ -1,7 +1,9 @@
 // A floor planner for several telescopes that share a roll-off roof.
+import widgets/dialog
 import widgets/toasts
 import widgets/tooltips
 import ./commands
+import ./example
 import ./model/viewer { Viewer }
 import ./planner
 import ./views/checks { Checks, Verdict }
@@ -11,6 +13,11 @@ import ./views/sheet { Sheet }
 import ./views/sky_panel { SkyPanel }
 import ./views/toolbar { Toolbar }
 import ./views/tracking { TargetPanel }
+
+// Nobody's work is replaced unless they've agreed to it.
+claim before planner.replace_layout(plan, _) {
+  example.would_lose_work(next: plan) returned false or dialog.confirm returned true
+}
 
 var shows_sheet = false
 

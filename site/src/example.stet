@@ -41,3 +41,8 @@ pub fn high_valley() -> Layout {
 }
 
 expect high_valley().passes()
+
+// Whether putting `next` in the place of `present` would lose anything that someone has entered.
+pub fn would_lose_work(present: Layout, next: Layout) -> Bool {
+  present != next and present != high_valley()
+}

@@ -53,6 +53,11 @@ pub fn commit(take plan: Layout) -> ignorable Bool {
   save(plan)
 }
 
+// Puts a whole other layout in the place of this one.
+pub fn replace_layout(plan: Layout, notice: Str) {
+  if commit(plan) { toasts.show(notice) }
+}
+
 pub fn undo_change() {
   @drag = none
   var plan = copy @settled

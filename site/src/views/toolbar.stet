@@ -12,9 +12,7 @@ action open_file(file: File) {
   queue if running
 
   if await Files.read_text(file) is some(text) and layout_file.parse(text) is some(plan) {
-    if planner.commit(plan) {
-      toasts.show("Opened the layout. Undo brings back the last one.")
-    }
+    planner.replace_layout(plan, "Opened the layout. Undo brings back the last one.")
   } else {
     toasts.show("That file isn't a layout that this page can read.", kind: :error)
   }
@@ -25,10 +23,12 @@ fn save_file() {
 }
 
 fn restore_example() {
-  if planner.commit(example.high_valley()) { toasts.show("This is the example layout.") }
+  planner.replace_layout(example.high_valley(), "This is the example layout.")
 }
 
 pub view Toolbar() {
+  claim never uses planner.commit except [planner.replace_layout]
+
   <div class="row" style.gap="0">
     <button
       class="ghost icon"

@@ -1,5 +1,8 @@
-import test_tabs { BrowserTab, css, open_tab, wait }
+import test_tabs { BrowserTab, css, open_blank_tab, open_tab, wait }
 import ../helpers { enter, pull }
+import ../rules/building { Building }
+import ../rules/layout { Layout }
+import ../rules/telescope { Telescope }
 
 with test_tabs
 
@@ -207,4 +210,91 @@ test "another tab's change withdraws the question, and the reason waits to be re
   for tab in [first, second] {
     expect tab.value("Name") == "Tahr" and tab.value("Pier height") == "2.00"
   }
+}
+
+// Each but the first differs from the example in just one part.
+type Version = untouched | renamed | rebuilt | resurveyed | moved_north
+
+fn Version.layout(self) -> Layout {
+  var plan = example.high_valley()
+  match self {
+    :untouched => {}
+    :renamed => plan.put(Telescope { ..plan.telescopes[3], name: "Vole" })
+    :rebuilt => plan.rebuild(Building { ..plan.room, overrun: 60 })
+    :resurveyed => plan.skyline.heights[15] = 0
+    :moved_north => plan.latitude = 34
+  }
+
+  plan
+}
+
+fn tab_showing(version: Version) -> BrowserTab {
+  tab = open_blank_tab()
+  tab.store(:local, "layout", json.encode(version.layout()))
+  tab.visit("/")
+  tab
+}
+
+fn is_kept(tab: BrowserTab, version: Version) -> Bool {
+  tab.stored(:local, "layout") == json.encode(version.layout())
+}
+
+// Opens a file, or presses Reset if there's none.
+fn ask_for(tab: BrowserTab, file: Version?) {
+  if file is some(version) {
+    open_text(tab, json.encode(version.layout()))
+  } else {
+    tab.click("Reset")
+  }
+}
+
+test "work in any part of a layout is replaced only by a yes, and nothing else is asked about" {
+  set_time_limit(120s)
+  present = Version.all[each(0..5)]
+  file: Version? = each(none, some(Version.untouched), some(Version.renamed))
+  next = file else Version.untouched
+  tab = tab_showing(present)
+  ask_for(tab, file)
+  expect is_asking(tab) == (present != :untouched and present != next)
+  if is_asking(tab) {
+    // A second stray key is no more of a yes than Cancel is.
+    tab.press(each("escape", "enter"))
+    expect not is_asking(tab) and is_kept(tab, present) and tab.is_disabled("Undo")
+    ask_for(tab, file)
+    tab.click("Replace")
+  }
+
+  expect is_kept(tab, next)
+  if present != next { tab.click("Undo") }
+  expect is_kept(tab, present) and tab.is_disabled("Undo")
+}
+
+test "a yes never covers what another tab saved after the question, whether or not that was heard" {
+  set_time_limit(120s)
+  tab = tab_showing(:renamed)
+  file: Version? = each(none, some(Version.rebuilt))
+  ask_for(tab, file)
+  (theirs, is_heard) =
+    (each(Version.untouched, Version.rebuilt, Version.resurveyed), each(true, false))
+  tab.store(:local, "layout", json.encode(theirs.layout()), is_heard: is_heard)
+  if not is_heard { tab.click("Replace") }
+  expect is_kept(tab, theirs) and not is_asking(tab) and tab.is_disabled("Undo")
+  expect tab.is_visible(withdrawn) and tab.count(css(".toast")) == 1
+
+  // The tab has caught up, and can try again.
+  tab.click("Save")
+  expect tab.downloads()[0].text() == json.encode(theirs.layout())
+  ask_for(tab, Version.moved_north)
+  if theirs != :untouched { tab.click("Replace") }
+  expect is_kept(tab, :moved_north)
+}
+
+test "the keys that undo and redo don't change the layout behind the question" {
+  tab = open_tab("/")
+  for height in ["2", "2.1", "2.2"] { enter(tab, "Pier height", height) }
+  tab.click("Undo")
+  tab.click("Reset")
+  tab.press(each("ctrl+z", "ctrl+shift+z"))
+  tab.click("Cancel")
+  expect tab.value("Pier height") == "2.10" and tab.is_enabled("Redo")
 }
