@@ -32,6 +32,11 @@ next edit is refused, and it shows the newer layout. Undo lasts until the page i
 tab makes a change, and a browser that's killed can lose the last minute's edits. So use **Save** to
 keep a layout as a file, which **Open** reads.
 
+**Reset** and **Open** ask before they replace a layout, unless it's the example or is the same as its
+replacement. A bad file is refused at once. Cancel and Escape change nothing, and going ahead is one
+step to undo. If another tab changes the layout meanwhile, the question goes, nothing is replaced, and
+a notice says why until it's dismissed.
+
 ## What it assumes
 
 SPEC.md leaves these open, so check them against the real site.
@@ -107,6 +112,12 @@ any fraction of one. The proofs are about calls that return, and don't rule out 
   on A4. The 3D model's tubes, roof and walls are tested against their measurements, but how they're
   painted has been checked mostly by eye. Nobody has looked at where a printout's pages break.
 
+**Reset and Open never replace anyone's work without their agreeing to it.**
+- Proved: they replace a layout only after a yes, or after a check has found that no work would be
+  lost.
+- Only tested: that check and the layout that it's given, the question's words, and giving way to
+  another tab.
+
 **Checked at run time:** a layout from a file or from the browser's storage is refused if a
 measurement is out of range, two telescopes share an id, or a pier is outside the room. A file is
 also refused if it leaves out anything but the latitude, which is then Hanle's.
@@ -122,7 +133,7 @@ In site/src, planner.stet holds the layout and its history, observing.stet what 
 and rolling.stet the roof's trial run. wording.stet puts findings into words, and schedule.stet has the
 sheet's rows. views/ has the panels and flat drawings, and model/ has the 3D model.
 
-The page uses Stet's look, data table, tabs, toasts, tooltips, shortcuts, icons, file button, undo and
-gestures. It leaves out extra/zoomable, since a drag on the plan moves a pier and the whole room is
-always shown, and extra/panes, since the columns have to stack on a phone. There's no dialog, because
-every change can be undone, and there are too few commands to need a menu.
+The page uses Stet's look, data table, tabs, dialog, toasts, tooltips, shortcuts, icons, file button,
+undo and gestures. It leaves out extra/zoomable, since a drag on the plan moves a pier and the whole
+room is always shown, and extra/panes, since the columns have to stack on a phone. There are too few
+commands to need a menu.

@@ -50,6 +50,7 @@ view Page() {
       </p>
     }
     if @shows_sheet { <Sheet/> } else { <Workbench/> }
+    <dialog.ConfirmDialog/>
     <toasts.ToastList/>
     <tooltips.Tooltips/>
   </div>

@@ -2,6 +2,7 @@
 import browser
 import storage
 import extra/undo
+import widgets/dialog
 import widgets/toasts
 import ./example
 import ./rules/building { Building }
@@ -9,15 +10,18 @@ import ./rules/layout { Layout }
 import ./rules/newcomer
 import ./rules/telescope { Id, Telescope }
 
+const storage_key = "layout"
+
 // A press that moves fewer pixels than this is a click, and changes nothing.
 const click_slack = 4.0
 
 // A drag works on a draft, so that it can be dropped if it's interrupted.
 data Drag { pointer: Int, from_x: F64, from_y: F64, draft: Layout? = none }
 
-live store = storage.slot("layout", example.high_valley(), on.outside_change: follow_other_tab())
+live store = storage.slot(storage_key, example.high_valley(), on.outside_change: follow_other_tab())
 var history = undo.History<Layout>.new()
 var drag: Drag? = none
+var is_asking = false
 
 pub live can_undo = @history.can_undo()
 pub live can_redo = @history.can_redo()
@@ -53,8 +57,34 @@ pub fn commit(take plan: Layout) -> ignorable Bool {
   save(plan)
 }
 
-// Puts a whole other layout in the place of this one.
-pub fn replace_layout(plan: Layout, notice: Str) {
+// Puts a whole other layout in the place of this one, but asks first if that would lose any work.
+pub action offer_layout(plan: Layout, question: Text, notice: Text) {
+  queue if running
+
+  if example.would_lose_work(@settled, plan) {
+    asked_about = Storage.get(:local, storage_key)
+    @is_asking = true
+    agreed = await dialog.confirm(
+      question,
+      detail: "The present layout will be replaced. Save keeps a copy of it, so cancel and press that first if you want one.",
+      accept: "Replace",
+      is_destructive: true,
+    )
+
+    // A tab that was frozen may not have heard of a change yet.
+    if agreed and Storage.get(:local, storage_key) != asked_about {
+      @store.read_again()
+      return follow_other_tab()
+    }
+
+    @is_asking = false
+    if not agreed { return }
+  }
+
+  replace_layout(plan, notice)
+}
+
+fn replace_layout(plan: Layout, notice: Str) {
   if commit(plan) { toasts.show(notice) }
 }
 
@@ -91,10 +121,21 @@ fn save(plan: Layout) -> ignorable Bool {
   is_saved
 }
 
-// Finishing a drag or undoing a step would now erase what the other tab did.
+// Finishing a drag, undoing a step or saying yes would now erase what the other tab did.
 fn follow_other_tab() {
   @drag = none
   @history.clear()
+  if @is_asking {
+    @is_asking = false
+
+    // The person is likely to be in the other tab, so this stays until it's dismissed.
+    toasts.show(
+      "Another tab changed the layout while you were being asked, so nothing was replaced.",
+      kind: :warning,
+      duration: 0s,
+    )
+    offer_layout.stop()
+  }
 }
 
 pub fn put(scope: Telescope) { commit(having(scope)) }

@@ -12,7 +12,11 @@ action open_file(file: File) {
   queue if running
 
   if await Files.read_text(file) is some(text) and layout_file.parse(text) is some(plan) {
-    planner.replace_layout(plan, "Opened the layout. Undo brings back the last one.")
+    planner.offer_layout(
+      plan,
+      "Open this file?",
+      "Opened the layout. Undo brings back the last one.",
+    )
   } else {
     toasts.show("That file isn't a layout that this page can read.", kind: :error)
   }
@@ -23,11 +27,15 @@ fn save_file() {
 }
 
 fn restore_example() {
-  planner.replace_layout(example.high_valley(), "This is the example layout.")
+  planner.offer_layout(
+    example.high_valley(),
+    "Reset to the example?",
+    "This is the example layout.",
+  )
 }
 
 pub view Toolbar() {
-  claim never uses planner.commit except [planner.replace_layout]
+  claim never uses planner.commit except [planner.offer_layout]
 
   <div class="row" style.gap="0">
     <button

@@ -22,6 +22,7 @@ test "a reset can be undone, and the layout outlasts a reload" {
   tab = open_tab("/")
   tab.click("Remove Ibex")
   tab.click("Reset")
+  tab.click("Replace")
   tab.click("Reset")
   expect tab.count(css(".entry")) == 4
   tab.click("Undo")
@@ -50,6 +51,7 @@ test "a saved file opens as it was, and any other is refused" {
   enter(tab, "Name", "Tahr")
   tab.click("Save")
   tab.click("Reset")
+  tab.click("Replace")
   tab.add_file("notes.json", "application/json", "[1, 2]".bytes)
   tab.type(css("input[type=file]"), "notes.json")
   expect tab.is_visible("That file isn't a layout that this page can read.")
@@ -103,6 +105,7 @@ test "whatever is done in a tab that's behind, it catches up and says so, and ca
   )
   tab.click(control)
   match control {
+    "Reset" => tab.click("Replace")
     "Floor plan" => tab.press_in(css(".piece.scope-0"), "left")
     "Building" => enter(tab, "Wall height", "2.2")
     "Ridge line" => enter(tab, "E", "12")
@@ -185,7 +188,7 @@ test "Open asks only if a good file would replace some work" {
     expect not is_asking(tab) and tab.value("Name") == "Tahr"
   }
 
-  enter(tab, "Pier height", "2")
+  enter(tab, "Pier height", "2.00")
   open_text(tab, "[1, 2]")
   expect not is_asking(tab) and tab.is_visible("That file isn't a layout that this page can read.")
   open_text(tab, saved)
@@ -204,7 +207,7 @@ test "another tab's change withdraws the question, and the reason waits to be re
   (first, second) = (open_tab("/"), open_tab("/"))
   enter(first, "Name", "Tahr")
   first.click("Reset")
-  enter(second, "Pier height", "2")
+  enter(second, "Pier height", "2.00")
   wait(1m)
   expect not is_asking(first) and first.is_visible(withdrawn)
   for tab in [first, second] {
