@@ -1,6 +1,6 @@
 import json
-import test_tabs { css, open_tab }
-import ./helpers { enter, pull }
+import test_tabs { css, open_tab, wait }
+import ./helpers { enter, problems_shown, pull }
 import ./rules/building { Building }
 import ./rules/layout { Layout }
 import ./rules/ridge { Height, Ridge }
@@ -112,4 +112,39 @@ test "a telescope that a press selects keeps the pointer outside its drawing, an
   tab.pointer_up()
   tab.press("right")
   expect tab.is_visible("Snow Leopard, 0.20 m east and 3.30 m north")
+}
+
+test "a name that's shared is given with its letter, until it's no longer shared" {
+  tab = open_tab("/")
+  tab.set_frame_rate(5)
+  enter(tab, "Name", "Kiang")
+  enter(tab, "Pier height", "2.3")
+  tab.click("Close the roof")
+  wait(5s)
+  for name in ["Kiang (A)", "Kiang"] {
+    if name == "Kiang" {
+      tab.click(css(".entry.scope-2"))
+      tab.click("Remove Kiang (C)")
+    }
+
+    expect problems_shown(tab) == ["The roof strikes {name}, which parks 0.06 m too high."]
+    expect tab.texts(css(".sky h2")) == ["The sky from {name}"]
+    expect tab.is_visible("The roof strikes {name} after 4.15 m of its 8.50 m.")
+  }
+}
+
+test "namesakes that collide are told apart, and the files keep their names as typed" {
+  tab = open_tab("/")
+  enter(tab, "Name", "Kiang")
+  enter(tab, "From west wall", "5.6")
+  enter(tab, "From south wall", "2.6")
+  expect problems_shown(tab) == ["Kiang (A) and Kiang (C) can swing into each other."]
+  expect tab.value("Name") == "Kiang"
+  tab.click("Final sheet")
+  tab.click("Download CSV")
+  rows = tab.downloads()[0].text().lines().map(row => Text(row))
+  expect rows[1].starts_with("A,Kiang,5.60,2.60,") and rows[3].starts_with("C,Kiang,5.60,3.80,")
+  tab.click("Save")
+  expect json.decode<Layout>(tab.downloads()[1].text()).telescopes.map(scope => Text(scope.name))
+    == ["Kiang", "Snow Leopard", "Kiang", "Pika"]
 }
