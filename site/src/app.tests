@@ -1,5 +1,5 @@
 import json
-import test_tabs { css, open_tab, wait }
+import test_tabs { BrowserTab, css, open_tab, wait }
 import ./helpers { enter, problems_shown, pull }
 import ./rules/building { Building }
 import ./rules/layout { Layout }
@@ -147,4 +147,57 @@ test "namesakes that collide are told apart, and the files keep their names as t
   tab.click("Save")
   expect json.decode<Layout>(tab.downloads()[1].text()).telescopes.map(scope => Text(scope.name))
     == ["Kiang", "Snow Leopard", "Kiang", "Pika"]
+}
+
+// The example, with these names for A and C. C is selected, and the chart is aimed at A.
+fn showing_names(first: Str, third: Str, browser: Str) -> BrowserTab {
+  tab = open_tab("/", browser: browser)
+  enter(tab, "Name", first)
+  tab.click(css(".entry.scope-2"))
+  enter(tab, "Name", third)
+  for _ in 0..9 { tab.press_in("Sky chart", "down") }
+  for _ in 0..6 { tab.press("left") }
+  tab
+}
+
+test "every screen reads as if a shared name had been typed with its letter, unless that's beside it" {
+  set_time_limit(120s)
+  shared = showing_names("Yak", "Yak", "first")
+  lettered = showing_names("Yak (A)", "Yak (C)", "second")
+  expect shared.texts(css(".reading strong")) == ["blocked by Yak (A)"]
+  if each(true, false) {
+    // No pier is low enough for this tube, which is said in other words.
+    for tab in [shared, lettered] {
+      enter(tab, "Tube length", "4")
+      tab.type("Parks", "Upright")
+    }
+  }
+
+  for topic in ["Floor plan"] + topics {
+    for tab in [shared, lettered] { tab.click(topic) }
+    var expected = lettered.screen().replace(`Name: "Yak (C)"`, `Name: "Yak"`)
+    for letter in ["A", "C"] {
+      for beside in ["{letter} Yak", "{letter} · Yak"] {
+        expected = expected.replace("{beside} ({letter})", beside)
+      }
+    }
+
+    expect shared.screen() == expected
+
+    // A screen leaves out what's inside a drawing.
+    for piece in [css(".piece.scope-0"), css(".piece.scope-2")] {
+      if shared.count(piece) > 0 {
+        expect shared.attribute(piece, "aria-label") == lettered.attribute(piece, "aria-label")
+      }
+    }
+
+    expect shared.count(css(".piece .name", showing: "(")) == 0
+  }
+}
+
+test "the button that removes a namesake shows its letter, however long the name is" {
+  name = each("W".repeat(24), Text("Himalayan Chandra Tel. 2"))
+  tab = showing_names(name, name, "tab")
+  expect tab.is_visible("Remove {name} (C)")
+  expect not tab.overflows_horizontally(css(".telescopes, .remove, .remove span"))
 }

@@ -16,6 +16,21 @@ pub fn name_of(id: Id, plan: Layout) -> Text {
   plan.find(id)?.name else panic("no telescope has this id")
 }
 
+// Namesakes are never called the same, and any other telescope is called just what was typed.
+pub proof fn namesakes_are_told_apart(plan: Layout, scope: Telescope) {
+  require plan.telescopes.has(scope)
+
+  spec called = name_of(scope.id, plan)
+  claim every other in plan.telescopes {
+    if other.id != scope.id and other.name == scope.name {
+      called == "{scope.name} ({scope.letter()})" and called != name_of(other.id, plan)
+    }
+  }
+
+  claim called == scope.name
+    or any other in plan.telescopes { other.id != scope.id and other.name == scope.name }
+}
+
 // A sentence for each reason that a layout fails.
 pub fn problems(plan: Layout) -> List<Text> {
   claim result.is_empty() == plan.is_safe()

@@ -1,5 +1,6 @@
 import ./rules/building { Building }
 import ./rules/ridge { Ridge }
+import ./rules/telescope { Name }
 
 test "each kind of problem is told once" {
   plan = Layout(Building {}, Ridge.level(0), [
@@ -45,4 +46,26 @@ test "the roof isn't said to miss a tube by more than it does" {
     is not none
   expect roof_assurance(Layout(Building {}, Ridge.level(0), [scope]))
     == "The roof clears every parked telescope, with 0.35 m or more of headroom."
+}
+
+// A name that differs only in its case isn't shared.
+const few_names: List<Name> = ["Yak", "yak", "Crane"]
+
+test "every sentence reads as if a shared name had been typed with its letter" (
+  room: Building,
+  telescopes: List<Telescope>,
+) {
+  named = telescopes.map(scope => Telescope { ..scope, name: few_names[scope.x % 3] })
+  plan = Layout(room, Ridge.level(0), named)
+  var lettered = copy plan
+  for scope in plan.telescopes {
+    if plan.telescopes.count(other => other.name == scope.name) > 1 {
+      lettered.put(Telescope { ..scope, name: Name("{scope.name} ({scope.letter()})") })
+    }
+  }
+
+  expect problems(plan) == problems(lettered) and trial_outcome(plan) == trial_outcome(lettered)
+  for scope in lettered.telescopes {
+    expect sight(:neighbor(scope.id), plan) == "blocked by {scope.name}"
+  }
 }
