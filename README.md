@@ -58,7 +58,12 @@ SPEC.md leaves these open, so check them against the real site.
 - **Shares are of the whole sky above level,** sampled in 10,000 directions of equal area. Mountains
   behind a wall count as wall. A target's hours include daylight.
 - **There are up to eight telescopes,** in a room of up to 30 m each way. A field says what its
-  limits are when an entry is outside them. Staff may give two telescopes the same name.
+  limits are when an entry is outside them.
+- **Two telescopes may have the same name.** While a name is exactly the same as another's, its letter
+  is added, as in "Kiang (A)", in every sentence, heading, button and screen reader's label. Nothing is
+  added where the letter is already shown: in the list, on the floor plan, and in the sheet's tables
+  and captions. The Name field, the saved file and the CSV keep the name as typed. So a name that's
+  typed as "Kiang (A)" can read the same as a lettered one.
 
 ## The rules, and how they're kept
 
@@ -102,9 +107,11 @@ any fraction of one. The proofs are about calls that return, and don't rule out 
   parking that were checked, and its headroom. The page's sentences that the tubes swing freely, that
   the roof clears and that it shut untouched are each chosen exactly when they're true, though an
   empty floor gets neither of the first two. The second gives the least headroom.
-- Only tested: the rest of the wording and figures in those sentences, that no problem is told twice,
-  that each row is made from its own telescope's survey, and the CSV, which hasn't been opened in a
-  spreadsheet.
+- Proved: the label for a telescope has its letter added exactly when its name is shared, and two that
+  share a name never get the same label.
+- Only tested: the rest of the wording and figures in those sentences, that the sentences and screens
+  use that label, that no problem is told twice, that each row is made from its own telescope's survey,
+  and the CSV, which hasn't been opened in a spreadsheet.
 - The proofs stop at the views, so nothing that's drawn is proved, nor that a view shows these words
   for the current layout. Page tests read back the words, the figures, the marks on failing
   telescopes, where the roof comes to rest and some of the coordinates in the flat drawings. They

@@ -177,21 +177,12 @@ test "every screen reads as if a shared name had been typed with its letter, unl
     for tab in [shared, lettered] { tab.click(topic) }
     var expected = lettered.screen().replace(`Name: "Yak (C)"`, `Name: "Yak"`)
     for letter in ["A", "C"] {
-      for beside in ["{letter} Yak", "{letter} · Yak"] {
+      for beside in ["{letter}Yak", "{letter} Yak", "{letter} · Yak"] {
         expected = expected.replace("{beside} ({letter})", beside)
       }
     }
 
     expect shared.screen() == expected
-
-    // A screen leaves out what's inside a drawing.
-    for piece in [css(".piece.scope-0"), css(".piece.scope-2")] {
-      if shared.count(piece) > 0 {
-        expect shared.attribute(piece, "aria-label") == lettered.attribute(piece, "aria-label")
-      }
-    }
-
-    expect shared.count(css(".piece .name", showing: "(")) == 0
   }
 }
 

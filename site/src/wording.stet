@@ -12,18 +12,24 @@ pub type Meters = Decimal(2)
 
 pub fn meters(centimeters: Int) -> Text { "{Meters.units(centimeters)} m" }
 
-pub fn name_of(id: Id, plan: Layout) -> Text {
-  plan.find(id)?.name else panic("no telescope has this id")
+// What to call a telescope, wherever its letter isn't already shown.
+pub fn label(scope: Telescope, plan: Layout) -> Text {
+  is_shared = plan.telescopes.any(other => other.id != scope.id and other.name == scope.name)
+  if is_shared { "{scope.name} ({scope.letter()})" } else { scope.name }
+}
+
+fn label_of(id: Id, plan: Layout) -> Text {
+  label(plan.find(id) else panic("no telescope has this id"), plan)
 }
 
 // Namesakes are never called the same, and any other telescope is called just what was typed.
 pub proof fn namesakes_are_told_apart(plan: Layout, scope: Telescope) {
   require plan.telescopes.has(scope)
 
-  spec called = name_of(scope.id, plan)
+  spec called = label(scope, plan)
   claim every other in plan.telescopes {
     if other.id != scope.id and other.name == scope.name {
-      called == "{scope.name} ({scope.letter()})" and called != name_of(other.id, plan)
+      called == "{scope.name} ({scope.letter()})" and called != label(other, plan)
     }
   }
 
@@ -43,20 +49,21 @@ pub fn problems(plan: Layout) -> List<Text> {
 fn problem(fault: Fault, plan: Layout) -> Text {
   match fault {
     :collision(scope, obstacle) => collision(scope, obstacle, plan)
-    :piers_meet(scope, id) => "The piers of {scope.name} and {name_of(id, plan)} touch or overlap."
+    :piers_meet(scope, id) =>
+      "The piers of {label(scope, plan)} and {label_of(id, plan)} touch or overlap."
     :roof_strike(scope) => {
       excess = 1 - roof.headroom(plan.room, scope)
-      "The roof strikes {scope.name}, which parks {meters(excess)} too high."
+      "The roof strikes {label(scope, plan)}, which parks {meters(excess)} too high."
     }
   }
 }
 
 fn collision(scope: Telescope, obstacle: Obstacle, plan: Layout) -> Text {
   match obstacle {
-    :tube(id) => "{scope.name} and {name_of(id, plan)} can swing into each other."
-    :pier(id) => "{scope.name} can swing into the pier of {name_of(id, plan)}."
-    :wall(side) => "{scope.name} can swing as far as the {side.name} wall."
-    :floor => "{scope.name} can swing into the floor."
+    :tube(id) => "{label(scope, plan)} and {label_of(id, plan)} can swing into each other."
+    :pier(id) => "{label(scope, plan)} can swing into the pier of {label_of(id, plan)}."
+    :wall(side) => "{label(scope, plan)} can swing as far as the {side.name} wall."
+    :floor => "{label(scope, plan)} can swing into the floor."
   }
 }
 
@@ -111,7 +118,7 @@ pub fn trial_outcome(plan: Layout) -> Text {
   scope = plan.first_struck() else return "The roof is shut, and touched nothing."
   travel = plan.room.travel()
   rolled = travel - plan.roof_stops_at()
-  "The roof strikes {scope.name} after {meters(rolled)} of its {meters(travel)}."
+  "The roof strikes {label(scope, plan)} after {meters(rolled)} of its {meters(travel)}."
 }
 
 pub fn direction(aim: Direction) -> Text {
@@ -123,7 +130,7 @@ pub fn sight(blocker: Blocker?, plan: Layout) -> Text {
   match nearest {
     :walls => "blocked by a wall"
     :roof => "blocked by the open roof"
-    :neighbor(id) => "blocked by {name_of(id, plan)}"
+    :neighbor(id) => "blocked by {label_of(id, plan)}"
     :mountains => "blocked by the mountains"
   }
 }

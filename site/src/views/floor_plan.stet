@@ -97,7 +97,7 @@ view Pier(scope: Telescope) {
   <Piece
     scope={scope}
     is_flagged={planner.current.collides(scope)}
-    aria-label="{scope.name}, {meters(scope.x)} east and {meters(scope.y)} north"
+    aria-label="{wording.label(scope, planner.current)}, {meters(scope.x)} east and {meters(scope.y)} north"
     on.nudge={nudge_pier(scope, value)}
   >
     <circle class="swept" cx={x} cy={y} r={radius}/>

@@ -5,6 +5,7 @@ import widgets/toasts
 import ../observing
 import ../planner
 import ../rules/telescope { Name, Parking, Telescope, pier_half_width }
+import ../wording
 import ./meters_field { MetersField }
 
 pub view Roster() {
@@ -120,6 +121,6 @@ view Measurements(scope: Telescope) {
     </label>
   </div>
   <button class="small ghost remove" on.click={planner.remove_telescope(scope.id)}>
-    <Icon name={icons.trash_2}/><span class="name">"Remove {scope.name}"</span>
+    <Icon name={icons.trash_2}/><span>"Remove {wording.label(scope, planner.current)}"</span>
   </button>
 }

@@ -91,7 +91,7 @@ view Parked(scope: Telescope) {
   <Piece
     scope={scope}
     is_flagged={not planner.current.roof_clears(scope)}
-    aria-label="{scope.name}, on a pier of {meters(scope.pier_height)}"
+    aria-label="{wording.label(scope, planner.current)}, on a pier of {meters(scope.pier_height)}"
     on.nudge={planner.put(raised_to(scope, scope.pier_height + value.up))}
   >
     <path class="pier" d={outline(scope.pier(), 0)}/>

@@ -63,7 +63,11 @@ pub view Sheet() {
     <div class="charts">
       for (scope, survey) in @surveyed key scope.id {
         <figure>
-          <SkyChart survey={survey} role="img" aria-label="The sky from {scope.name}"/>
+          <SkyChart
+            survey={survey}
+            role="img"
+            aria-label="The sky from {wording.label(scope, @plan)}"
+          />
           <figcaption>"{scope.letter()} · {scope.name}"</figcaption>
         </figure>
       }

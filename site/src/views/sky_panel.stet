@@ -28,7 +28,7 @@ pub view SkyPanel() {
   <section class="panel">
     if planner.selected is some(scope) {
       <header>
-        <h2>"The sky from {scope.name}"</h2>
+        <h2>"The sky from {wording.label(scope, planner.current)}"</h2>
         <p class="hidden-share scope-{scope.id}">
           <strong>"{observing.selected_survey.hidden()}%"</strong>" hidden"
         </p>

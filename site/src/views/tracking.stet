@@ -5,6 +5,7 @@ import ../observing
 import ../planner
 import ../rules/ridge { Degrees }
 import ../rules/targets { Target }
+import ../wording
 
 var target = Target.galactic_center
 
@@ -54,7 +55,7 @@ pub view TargetPanel() {
       if @passage.is_empty() {
         "It never rises here."
       } else {
-        "It's up for {hours(@passage.size)} a day, and {scope.name} has a clear line to it for "
+        "It's up for {hours(@passage.size)} a day, and {wording.label(scope, planner.current)} has a clear line to it for "
         <strong>{hours(@passage.count(minute => minute.is_in_view))}</strong>
         "."
       }

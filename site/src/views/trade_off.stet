@@ -75,14 +75,14 @@ pub view TradeOff(scope: Telescope) {
 }
 
 view Limit(scope: Telescope) {
-  room = planner.current.room
+  (room, name) = (planner.current.room, wording.label(scope, planner.current))
 
   <div class="limit">
     <p class="hint">
       if roof.tallest_pier(room, scope) is some(tallest) {
-        "Drag a telescope up or down. The roof clears {scope.name} on a pier of up to {meters(tallest)}."
+        "Drag a telescope up or down. The roof clears {name} on a pier of up to {meters(tallest)}."
       } else {
-        "No pier is low enough for the roof to clear {scope.name}."
+        "No pier is low enough for the roof to clear {name}."
       }
     </p>
     if roof.tallest_pier(room, scope, spare: spare_headroom) is some(pier_height) {
