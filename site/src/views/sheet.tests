@@ -1,5 +1,5 @@
 import json
-import test_tabs { BrowserTab, css, open_tab }
+import test_tabs { BrowserTab, css, open_tab, wait }
 import ../example
 import ../helpers { count_dots, enter }
 import ../rules/building { Building }
@@ -111,4 +111,17 @@ test "the fullest sheet fits on paper, with every figure and every name at its w
   tab = open_tab("/")
   tab.store(:local, "layout", json.encode(plan))
   expect fits_on_paper(tab) and tab.count(css("figure")) == 8
+}
+
+// The open roof starts 8.50 m from the west wall, which is drawn at 96.3, and 5.40 m is 302 units.
+test "the sheet shows the roof open, and leaves the planner's shut" {
+  tab = open_tab("/")
+  tab.set_frame_rate(5)
+  tab.click("Close the roof")
+  wait(5s)
+  tab.click("Final sheet")
+  expect tab.count(css(".sheet .roof[d^='M571.7 ']")) == 2
+  tab.click("Back to the planner")
+  expect tab.is_visible("The roof is shut, and touched nothing.")
+  expect tab.count(css(".floor-plan .roof[d^='M96.3 ']")) == 2
 }
