@@ -125,3 +125,50 @@ test "the sheet shows the roof open, and leaves the planner's shut" {
   expect tab.is_visible("The roof is shut, and touched nothing.")
   expect tab.count(css(".floor-plan .roof[d^='M96.3 ']")) == 2
 }
+
+// The class and the outline of an element, and of everything in it, in order.
+fn drawn(tab: BrowserTab, selector: Str) -> List<Text> {
+  var found = ["class", "d"].filter_map(name => tab.attribute(css(selector), name))
+  for position in 1..=tab.count(css("{selector} > *")) {
+    found += drawn(tab, "{selector} > :nth-child({position})")
+  }
+
+  found
+}
+
+fn sheet_of(tab: BrowserTab) -> (List<Text>, Int, List<Text>) {
+  tab.click("Final sheet")
+  (tab.texts(css(".sheet")), tab.count(css(".sheet *")), drawn(tab, ".sheet .floor-plan"))
+}
+
+// All that the page remembers, apart from the layout.
+type Habit = select | start_closing | close_roof | aim | turn_model | trace | change_topic | sort
+
+test "a layout's sheet is the same as on a first visit, whatever was done before it" {
+  set_time_limit(120s)
+  tab = open_tab("/")
+  tab.set_frame_rate(5)
+  enter(tab, "Pier height", "2.3")
+  enter(tab, "From west wall", "6.1")
+  first_visit = sheet_of(open_tab("/"))
+  for habit in Habit.all {
+    match habit {
+      :select => tab.click(css(".entry.scope-3"))
+      :start_closing => {
+        tab.click("Close the roof")
+        wait(1500ms)
+      }
+      :close_roof => wait(5s)
+      :aim => tab.press_in("Sky chart", "down")
+      :turn_model => tab.press_in("Model of the observatory", "left")
+      :trace => tab.type("Trace the path of", "Polaris")
+      :change_topic => tab.click("Heights")
+      :sort => for control in ["Final sheet", "Headroom", "Walls", "Back to the planner"] {
+        tab.click(control)
+      }
+    }
+
+    expect sheet_of(tab) == first_visit
+    tab.click("Back to the planner")
+  }
+}
