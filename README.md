@@ -21,7 +21,8 @@ It's written in Stet, whose pages are experimental. It has been tried only in Ch
    **Close the roof** tries that in the model, and stops at whatever it strikes.
 4. Point at the sky chart to aim the telescopes and learn what's in the way. Choose a target below
    it to see for how many hours it's in view.
-5. **Final sheet** gives the positions and the hidden shares, to print or to download as CSV.
+5. **Final sheet** gives the positions and the hidden shares, to print or to download as CSV. It
+   always shows the roof open, and leaves the planner's trial as it was.
 
 In a drawing, Enter or Space selects a pier, and the arrow keys move it by 5 cm, or by 1 cm with
 Shift. On the sky chart they aim by 5° or 1°. Escape drops a drag. Outside a field, Ctrl+Z undoes and
@@ -124,6 +125,10 @@ any fraction of one. The proofs are about calls that return, and don't rule out 
   lost.
 - Only tested: that check and the layout that it's given, the question's words, and giving way to
   another tab.
+
+**The same layout always gives the same sheet.** This is only tested, after a trial of the roof, a
+change of selection and each other thing that the page remembers. Clicking a heading sorts that table's
+rows, but only until the sheet is left.
 
 **Checked at run time:** a layout from a file or from the browser's storage is refused if a
 measurement is out of range, two telescopes share an id, or a pier is outside the room. A file is

@@ -1,6 +1,6 @@
 // What the drawings that can be dragged have in common.
 import ../planner
-import ../rules/telescope { Telescope }
+import ../rules/telescope { Id, Telescope }
 
 pub const width = 640.0
 
@@ -31,14 +31,23 @@ pub view Drawing(height: F64, children: view(), on.drag_by: Offset, ...svg) {
 
 // The telescopes in the order to draw them. The selected one is on top, so that it gets a press
 // where several overlap.
-pub live stacked = planner.current.telescopes.sorted_by(scope => planner.selected?.id == scope.id)
+pub fn stacked(selected: Id?) -> List<Telescope> {
+  planner.current.telescopes.sorted_by(scope => selected == scope.id)
+}
 
 // How far an arrow key moves a piece, in centimeters.
 pub data Nudge { right: Int, up: Int }
 
 // One telescope in a drawing. Its empty handler for moves makes it keep hold of the pointer. The
 // focus alone doesn't select it, since Tab has to pass every piece to get to the sky chart.
-pub view Piece(scope: Telescope, is_flagged: Bool, children: view(), on.nudge: Nudge, ...g) {
+pub view Piece(
+  scope: Telescope,
+  is_selected: Bool,
+  is_flagged: Bool,
+  children: view(),
+  on.nudge: Nudge,
+  ...g,
+) {
   fn press(event: KeyEvent) {
     if take_arrow(event) is some((right, up)) {
       planner.select(scope.id)
@@ -51,7 +60,7 @@ pub view Piece(scope: Telescope, is_flagged: Bool, children: view(), on.nudge: N
 
   <g
     class="piece scope-{scope.id}"
-    class.selected={planner.selected?.id == scope.id}
+    class.selected={is_selected}
     class.flagged={is_flagged}
     role="button"
     tabindex="0"

@@ -6,7 +6,7 @@ import ../rules/layout { placed_at }
 import ../rules/rays { Vector }
 import ../rules/solids { Block }
 import ../rules/surroundings { on_rails, vector_to }
-import ../rules/telescope { Telescope }
+import ../rules/telescope { Id, Telescope }
 import ../wording { meters }
 import ./drawing { Drawing, Nudge, Offset, Piece, width }
 
@@ -47,7 +47,8 @@ fn nudge_pier(scope: Telescope, nudge: Nudge) {
   planner.put(placed_at(scope, scope.x + nudge.right, scope.y + nudge.up, @room))
 }
 
-pub view FloorDrawing() {
+// `roof_shift` is how far the roof has rolled from being shut.
+pub view FloorDrawing(roof_shift: F64, selected: Id?) {
   <Drawing
     class="floor-plan"
     height={height}
@@ -55,8 +56,10 @@ pub view FloorDrawing() {
     on.drag_by={drag_pier(value)}
   >
     <Room/>
-    <Roof/>
-    for scope in drawing.stacked { <Pier scope={scope}/> }
+    <Roof shift={roof_shift}/>
+    for scope in drawing.stacked(selected) {
+      <Pier scope={scope} is_selected={selected == scope.id}/>
+    }
   </Drawing>
 }
 
@@ -65,7 +68,7 @@ pub view FloorPlan() {
     "Drag a pier, or click it and use the arrow keys. Each circle is the space that a tube sweeps. "
     "Two circles can cross safely if their tubes swing at different heights."
   </p>
-  <FloorDrawing/>
+  <FloorDrawing roof_shift={rolling.shift} selected={planner.selected?.id}/>
 }
 
 view Room() {
@@ -82,20 +85,21 @@ view Room() {
   </text>
 }
 
-view Roof() {
-  (near, span) = (rolling.shift, F64(@room.span()))
-  peak = on_rails(@room, near + F64(@room.run()), span / 2.0, 0.0)
+view Roof(shift: F64) {
+  span = F64(@room.span())
+  peak = on_rails(@room, shift + F64(@room.run()), span / 2.0, 0.0)
 
-  <path class="roof" d={@frame.rectangle(on_rails(@room, near, 0.0, 0.0), peak)}/>
-  <path class="roof" d={@frame.rectangle(on_rails(@room, near, span, 0.0), peak)}/>
+  <path class="roof" d={@frame.rectangle(on_rails(@room, shift, 0.0, 0.0), peak)}/>
+  <path class="roof" d={@frame.rectangle(on_rails(@room, shift, span, 0.0), peak)}/>
 }
 
-view Pier(scope: Telescope) {
+view Pier(scope: Telescope, is_selected: Bool) {
   (x, y) = (@frame.x(F64(scope.x)), @frame.y(F64(scope.y)))
   radius = (F64(scope.reach()) * @frame.scale).round_to(1)
 
   <Piece
     scope={scope}
+    is_selected={is_selected}
     is_flagged={planner.current.collides(scope)}
     aria-label="{wording.label(scope, planner.current)}, {meters(scope.x)} east and {meters(scope.y)} north"
     on.nudge={nudge_pier(scope, value)}

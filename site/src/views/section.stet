@@ -55,7 +55,7 @@ pub view Section() {
     on.drag_by={drag_pier(value)}
   >
     <Shell/>
-    for scope in drawing.stacked { <Parked scope={scope}/> }
+    for scope in drawing.stacked(planner.selected?.id) { <Parked scope={scope}/> }
   </Drawing>
 }
 
@@ -90,6 +90,7 @@ view Parked(scope: Telescope) {
 
   <Piece
     scope={scope}
+    is_selected={planner.selected?.id == scope.id}
     is_flagged={not planner.current.roof_clears(scope)}
     aria-label="{wording.label(scope, planner.current)}, on a pier of {meters(scope.pier_height)}"
     on.nudge={planner.put(raised_to(scope, scope.pier_height + value.up))}

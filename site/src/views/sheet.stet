@@ -51,7 +51,7 @@ pub view Sheet() {
       </div>
     </header>
     <div class="overview">
-      <div inert><FloorDrawing/></div>
+      <div inert><FloorDrawing roof_shift={F64(@plan.room.travel())} selected={none}/></div>
       <div class="stack"><Site/><Checks/></div>
     </div>
     <Figures title="Positions" lines={@lines} columns={position_columns}>
