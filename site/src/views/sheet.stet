@@ -113,9 +113,9 @@ view Figures(title: Str, lines: List<Line>, columns: List<Column>, children: vie
           "name" => <span class="who">
             <span class="token scope-{line.id}">{line.letter}</span>" {line.name}"
           </span>
-          "tube_length" => "{line.tube_length} × {line.tube_width}"
+          "tube_length" => <span>"{line.tube_length} × {line.tube_width}"</span>
           "hidden" => <strong>"{line.hidden}"</strong>
-          else => "{@figures.cell_text(line, field)}"
+          else => <span>"{@figures.cell_text(line, field)}"</span>
         }
       }
     </data_table.Table>

@@ -1,5 +1,5 @@
 import json
-import test_tabs { BrowserTab, css, open_tab, wait }
+import test_tabs { BoundingBox, BrowserTab, css, open_tab, wait }
 import ../example
 import ../helpers { count_dots, enter }
 import ../rules/building { Building }
@@ -76,10 +76,14 @@ test "the spreadsheet is marked as UTF-8, which Excel needs for a dash or a name
 }
 
 // A4 has room for 718 pixels between margins of a centimeter, and Letter for more.
-fn fits_on_paper(tab: BrowserTab) -> Bool {
+fn print_on_a4(tab: BrowserTab) {
   tab.click("Final sheet")
   tab.resize(718, 1040)
   tab.set_printing(true)
+}
+
+fn fits_on_paper(tab: BrowserTab) -> Bool {
+  print_on_a4(tab)
   tab.bounding_boxes(css(".sheet :is(th, td, p, li, figure)"))
     .all(box => box.x + box.width <= 718.0)
 }
@@ -171,4 +175,32 @@ test "a layout's sheet is the same as on a first visit, whatever was done before
     expect sheet_of(tab) == first_visit
     tab.click("Back to the planner")
   }
+}
+
+fn right_edge(box: BoundingBox) -> F64 { box.x + box.width }
+
+test "on A4, Headroom is over its figures" {
+  tab = open_tab("/")
+  print_on_a4(tab)
+  heading = tab.bounding_box(css("th span", text: "Headroom"))
+  figure = tab.bounding_box(css("td span", text: "0.60"))
+  expect (right_edge(heading) - right_edge(figure)).abs() < 1.0
+}
+
+// That's about four spaces, and there's one on each side of a tube's "×".
+const least_gap = 14.0
+
+test "on A4, a tube's size doesn't run into how it parks" {
+  tab = open_tab("/")
+  print_on_a4(tab)
+  tube = tab.bounding_box(css("td span", text: "1.20 × 0.30"))
+  parks = tab.bounding_box(css("tr:has(.scope-0) td span", text: "Level, N–S"))
+  expect parks.x - right_edge(tube) >= least_gap
+}
+
+test "a line can't break between a point and its angle, or between a length and its unit" {
+  tab = open_tab("/")
+  tab.click("Final sheet")
+  expect tab.has_text(css(".ridge"), "ENE\u{a0}11.0°")
+  expect tab.has_text(css(".building"), "8.00\u{a0}m")
 }
