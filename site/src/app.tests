@@ -192,3 +192,25 @@ test "the button that removes a namesake shows its letter, however long the name
   expect tab.is_visible("Remove {name} (C)")
   expect not tab.overflows_horizontally(css(".telescopes, .remove, .remove span"))
 }
+
+test "no screen has a length that a line could break from its unit" {
+  tab = open_tab("/")
+  tab.set_frame_rate(5)
+  enter(tab, "Pier height", each("2.2", "2.3"))
+  tab.click("Close the roof")
+  wait(5s)
+  enter(tab, "Tube width", "9")
+  for topic in ["Floor plan"] + topics {
+    tab.click(topic)
+
+    // `texts` makes every kind of space a plain one, and `has_text` doesn't.
+    words = tab.texts(css("body")).join(" ").words().map(word => Text(word))
+    for at in 1..words.size {
+      if words[at][..] is "m" | "m." | "m," and words[at - 1].to_float() is not none {
+        expect not tab.has_text(css("body"), "{words[at - 1]} m")
+      }
+    }
+
+    expect tab.has_text(css(".toast"), "from 0.06\u{a0}m")
+  }
+}

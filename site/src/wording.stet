@@ -10,7 +10,12 @@ import ./rules/telescope { Id, Telescope }
 
 pub type Meters = Decimal(2)
 
-pub fn meters(centimeters: Int) -> Text { "{Meters.units(centimeters)} m" }
+pub fn meters(centimeters: Int) -> Text {
+  // It has no space where a line could break.
+  claim not result.has(' ')
+
+  "{Meters.units(centimeters)} m"
+}
 
 // What to call a telescope, wherever its letter isn't already shown.
 pub fn label(scope: Telescope, plan: Layout) -> Text {

@@ -94,9 +94,7 @@ test "a long name doesn't push the Check column off the paper" {
   expect fits_on_paper(tab)
 }
 
-test "the fullest sheet fits on paper, with every figure and every name at its widest" {
-  set_time_limit(120s)
-  name = Name(each("W".repeat(24), "GROWTH_INDIA_WIDEFIELD_2", "Himalayan Chandra Tel. 2"))
+fn open_fullest(name: Name) -> BrowserTab {
   widest = Telescope {
     id: 0,
     name,
@@ -114,6 +112,13 @@ test "the fullest sheet fits on paper, with every figure and every name at its w
 
   tab = open_tab("/")
   tab.store(:local, "layout", json.encode(plan))
+  tab
+}
+
+test "the fullest sheet fits on paper, with every figure and every name at its widest" {
+  set_time_limit(120s)
+  name = Name(each("W".repeat(24), "GROWTH_INDIA_WIDEFIELD_2", "Himalayan Chandra Tel. 2"))
+  tab = open_fullest(name)
   expect fits_on_paper(tab) and tab.count(css("figure")) == 8
 }
 
@@ -196,6 +201,48 @@ test "on A4, a tube's size doesn't run into how it parks" {
   tube = tab.bounding_box(css("td span", text: "1.20 × 0.30"))
   parks = tab.bounding_box(css("tr:has(.scope-0) td span", text: "Level, N–S"))
   expect parks.x - right_edge(tube) >= least_gap
+}
+
+fn expect_tidy_columns(tab: BrowserTab, table: Str) {
+  titles = tab.texts(css("{table} thead th span"))
+  headings = tab.bounding_boxes(css("{table} thead th span"))
+  cells = tab.bounding_boxes(css("{table} tbody tr > * > *"))
+  for row in (headings + cells).chunks(headings.size) {
+    for index, box in row {
+      offset = if titles[index] is "Telescope" | "Parks" | "Check" {
+        box.x - headings[index].x
+      } else {
+        right_edge(box) - right_edge(headings[index])
+      }
+
+      expect offset.abs() < 1.0
+      if index > 0 { expect box.x - right_edge(row[index - 1]) >= least_gap }
+    }
+  }
+}
+
+test "every heading is over its column and the columns are apart, on any screen and on paper" {
+  set_time_limit(120s)
+  tab = if each(true, false) { open_tab("/") } else { open_fullest(Name("W".repeat(24))) }
+  tab.click("Final sheet")
+  tab.click("Walls")
+  for (width, is_printing) in [
+    (1280, false), (718, false), (360, false), (718, true), (1047, true),
+  ] {
+    tab.resize(width, 1040)
+    tab.set_printing(is_printing)
+    for position in 1..=2 {
+      expect_tidy_columns(tab, ".sheet section:nth-of-type({position})")
+    }
+  }
+}
+
+test "every point of the ridge line is tied to its angle" {
+  tab = open_tab("/")
+  tab.click("Final sheet")
+  for point, angle in example.high_valley().skyline.heights {
+    expect tab.has_text(css(".ridge"), " {ridge.point_names[point]}\u{a0}{angle}°")
+  }
 }
 
 test "a line can't break between a point and its angle, or between a length and its unit" {
