@@ -129,7 +129,7 @@ test "a name that's shared is given with its letter, until it's no longer shared
 
     expect problems_shown(tab) == ["The roof strikes {name}, which parks 0.06 m too high."]
     expect tab.texts(css(".sky h2")) == ["The sky from {name}"]
-    expect tab.is_visible("The roof strikes {name} after 4.15 m of its 8.50 m.")
+    expect tab.is_visible("The roof strikes {name} after 4.15\u{a0}m of its 8.50\u{a0}m.")
   }
 }
 

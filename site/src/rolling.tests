@@ -33,7 +33,7 @@ test "a shut roof goes back to a pier that's raised into its way, and on once th
   tab = start_closing()
   wait(5s)
   enter(tab, "Pier height", "2.3")
-  expect tab.is_visible("The roof strikes Ibex after 4.15 m of its 8.50 m.")
+  expect tab.is_visible("The roof strikes Ibex after 4.15\u{a0}m of its 8.50\u{a0}m.")
   expect tab.texts(css(".instrument.struck")) == ["A"]
   expect tab.count(css(".floor-plan .roof[d^='M339.6 ']")) == 2
   wait(5s)

@@ -14,8 +14,11 @@ pub fn meters(centimeters: Int) -> Text {
   // It has no space where a line could break.
   claim not result.has(' ')
 
-  "{Meters.units(centimeters)} m"
+  "{Meters.units(centimeters)}\u{a0}m"
 }
+
+// A length for a screen reader's label, which has no lines to break.
+pub fn spoken_meters(centimeters: Int) -> Text { "{Meters.units(centimeters)} m" }
 
 // What to call a telescope, wherever its letter isn't already shown.
 pub fn label(scope: Telescope, plan: Layout) -> Text {

@@ -13,7 +13,7 @@ test "each kind of problem is told once" {
     "Ibex can swing into the pier of Yak.",
     "Ibex can swing as far as the west wall.",
     "Ibex can swing into the floor.",
-    "The roof strikes Yak, which parks 0.06 m too high.",
+    "The roof strikes Yak, which parks 0.06\u{a0}m too high.",
     "Pika and Yak can swing into each other.",
   ]
   expect verdict(plan) == "Layout fails: 5 problems"
@@ -45,7 +45,7 @@ test "the roof isn't said to miss a tube by more than it does" {
   expect Layout(Building {}, Ridge.level(0), [Telescope { ..scope, x: 700 }]).first_struck()
     is not none
   expect roof_assurance(Layout(Building {}, Ridge.level(0), [scope]))
-    == "The roof clears every parked telescope, with 0.35 m or more of headroom."
+    == "The roof clears every parked telescope, with 0.35\u{a0}m or more of headroom."
 }
 
 // A name that differs only in its case isn't shared.

@@ -7,7 +7,7 @@ import ../rules/rays { Vector }
 import ../rules/solids { Block }
 import ../rules/surroundings { on_rails, vector_to }
 import ../rules/telescope { Id, Telescope }
-import ../wording { meters }
+import ../wording { meters, spoken_meters }
 import ./drawing { Drawing, Nudge, Offset, Piece, width }
 
 const height = 370.0
@@ -101,7 +101,7 @@ view Pier(scope: Telescope, is_selected: Bool) {
     scope={scope}
     is_selected={is_selected}
     is_flagged={planner.current.collides(scope)}
-    aria-label="{wording.label(scope, planner.current)}, {meters(scope.x)} east and {meters(scope.y)} north"
+    aria-label="{wording.label(scope, planner.current)}, {spoken_meters(scope.x)} east and {spoken_meters(scope.y)} north"
     on.nudge={nudge_pier(scope, value)}
   >
     <circle class="swept" cx={x} cy={y} r={radius}/>

@@ -46,7 +46,7 @@ test "a refused entry is explained, and the field goes back" {
   tab = open_tab("/")
   enter(tab, "Pier height", "165")
   enter(tab, "Name", "  ")
-  expect tab.is_visible("“Pier height” has to be from 0.40 m to 4.00 m.")
+  expect tab.is_visible("“Pier height” has to be from 0.40\u{a0}m to 4.00\u{a0}m.")
   expect tab.is_visible("A name needs 1 to 24 characters.")
   expect tab.value("Pier height") == "1.65" and tab.value("Name") == "Ibex"
 }

@@ -4,7 +4,7 @@ import ../rules/layout { Layout }
 import ../rules/roof
 import ../rules/solids { Block }
 import ../rules/telescope { Telescope, highest_pier, lowest_pier }
-import ../wording { meters }
+import ../wording { meters, spoken_meters }
 import ./drawing { Drawing, Offset, Piece, width }
 
 const height = 215.0
@@ -92,7 +92,7 @@ view Parked(scope: Telescope) {
     scope={scope}
     is_selected={planner.selected?.id == scope.id}
     is_flagged={not planner.current.roof_clears(scope)}
-    aria-label="{wording.label(scope, planner.current)}, on a pier of {meters(scope.pier_height)}"
+    aria-label="{wording.label(scope, planner.current)}, on a pier of {spoken_meters(scope.pier_height)}"
     on.nudge={planner.put(raised_to(scope, scope.pier_height + value.up))}
   >
     <path class="pier" d={outline(scope.pier(), 0)}/>

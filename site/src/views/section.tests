@@ -19,7 +19,7 @@ test "a telescope that's dragged up into the gable is flagged" {
 test "fitting a pier under the roof leaves 5 cm, and lands on the curve" {
   tab = open_tab("/")
   tab.click("Heights")
-  expect tab.has_text(css(".limit"), "The roof clears Ibex on a pier of up to 2.24 m.")
+  expect tab.has_text(css(".limit"), "The roof clears Ibex on a pier of up to 2.24\u{a0}m.")
   expect tab.attribute(css(".forbidden"), "x") == "336.2"
   tab.click("Fit under the roof")
   expect tab.value("Pier height") == "2.20" and tab.texts(css(".now")) == ["74.78% open sky"]

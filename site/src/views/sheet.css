@@ -23,9 +23,11 @@ section, figure { break-inside: avoid }
 .charts { display: grid; grid-template-columns: repeat(4, 1fr); gap: 0.8rem }
 figure { margin: 0; text-align: center; overflow-wrap: anywhere }
 
-/* This keeps every column on a sheet of paper. */
+/* This keeps every column on a sheet of paper. Words that follow a figure get a wider gap. */
 @media print, (width < 56rem) {
-  .sheet :global(:is(th, td)) { padding-inline: 0.3rem; font-size: 0.78rem }
+  .sheet :global(:is(th, td)) { padding-inline: 0.5rem; font-size: 0.78rem }
+  .sheet :global(.numeric + :not(.numeric)) { padding-inline-start: 1.25rem }
+  .sheet :global(td.wrap) { min-width: 7rem }
 }
 
 @media screen and (width < 44rem) {
@@ -37,6 +39,10 @@ figure { margin: 0; text-align: center; overflow-wrap: anywhere }
   .sheet { padding: 0; print-color-adjust: exact }
   .exports { display: none }
 
-  /* Paper can't be scrolled, so a long name has to break. */
+  /* On paper, a heading's arrow for sorting would come after it, and push it off its figures. */
+  .sheet :global(th svg) { display: none }
+
+  /* Paper can't be scrolled, so a long name has to break. "Level, E–W" mustn't. */
   .who { overflow-wrap: anywhere }
+  .sheet :global(.numeric + :not(.wrap)) { white-space: nowrap }
 }

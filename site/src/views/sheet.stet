@@ -90,7 +90,7 @@ view Site() {
     "Ridge line: "
     {
       List
-        .filled_by(ridge.point_count, point => "{ridge.point_names[point]} {heights[point]}°")
+        .filled_by(ridge.point_count, point => "{ridge.point_names[point]}\u{a0}{heights[point]}°")
         .join(", ")
     }
   </p>

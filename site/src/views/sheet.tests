@@ -17,7 +17,7 @@ test "the sheet gives each position and hidden share" {
   expect tab.texts(css(".building")) == [
     "The room is 8.00 m by 5.40 m, with walls 2.00 m high. The roof's peak is 1.10 m above the walls, and its beam 0.40 m. It rolls 8.50 m to the east.",
   ]
-  expect tab.has_text(css(".ridge"), "W 15.0°, WNW 24.0°")
+  expect tab.has_text(css(".ridge"), "W\u{a0}15.0°, WNW\u{a0}24.0°")
   expect tab.texts(css("figcaption")) == ["A · Ibex", "B · Snow Leopard", "C · Kiang", "D · Pika"]
   expect count_dots(tab, "figure:last-child .cover-walls") == 1944
 }
@@ -216,6 +216,7 @@ fn expect_tidy_columns(tab: BrowserTab, table: Str) {
       }
 
       expect offset.abs() < 1.0
+      expect titles[index] is "Telescope" | "Check" or box.height < 1.5 * headings[index].height
       if index > 0 { expect box.x - right_edge(row[index - 1]) >= least_gap }
     }
   }

@@ -88,7 +88,7 @@ view Limit(scope: Telescope) {
     if roof.tallest_pier(room, scope, spare: spare_headroom) is some(pier_height) {
       <button
         class="small"
-        data-tip="The tallest pier that leaves {spare_headroom} cm to spare"
+        data-tip="The tallest pier that leaves {spare_headroom}\u{a0}cm to spare"
         on.click={planner.put(Telescope { ..scope, pier_height })}
       >
         "Fit under the roof"
