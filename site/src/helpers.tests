@@ -24,3 +24,10 @@ pub fn count_dots(tab: BrowserTab, selector: Str) -> Int {
   path = tab.attribute(css(selector), "d") else panic("the path isn't drawn")
   path.bytes.count(byte => byte == 'M')
 }
+
+// The numbers in an attribute of a shape, such as a path's coordinates.
+pub fn numbers_in(tab: BrowserTab, target: Str, attribute: Str) -> List<F64> {
+  var text = tab.attribute(target, attribute) else panic("the shape has no {attribute}")
+  for command in ["M", "L", "H", "V", "Z"] { text = text.replace(command, " ") }
+  text.words().map(word => word.to_float() else panic("{word} isn't a number"))
+}
