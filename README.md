@@ -115,11 +115,15 @@ any fraction of one. The proofs are about calls that return, and don't rule out 
   and the CSV, which hasn't been opened in a spreadsheet.
 - The proofs stop at the views, so nothing that's drawn is proved, nor that a view shows these words
   for the current layout. Page tests read back the words, the figures, the marks on failing
-  telescopes, where the roof comes to rest and some of the coordinates in the flat drawings. They
-  also try dragging, touch, the keyboard, undo, files, two tabs, a phone's screen and the sheet on A4:
-  that it fits, that each heading lines up with its column, that the columns are apart, and that a length
-  stays with its "m" and a point of the ridge line with its angle. The 3D model's tubes, roof and walls are tested against their measurements, but how they're
-  painted has been checked mostly by eye. Nobody has looked at where a printout's pages break.
+  telescopes, where the roof comes to rest and some of the coordinates in the flat drawings. Under
+  Heights, those include the walls' labels, each pier's place, the slopes and the gable. They also try
+  dragging, touch, the keyboard, undo, files, two tabs and a phone's screen.
+- On A4, tests check that the sheet fits, that each heading lines up with its column and that the
+  columns are apart. They also check that a length stays with its "m", and a point of the ridge line
+  with its angle. Nobody has looked at where a printout's pages break.
+- The 3D model's tubes, roof and walls are tested against their measurements, and its swept spaces'
+  sizes and places against the building that's drawn round them. How they're painted has been checked
+  mostly by eye.
 
 **Reset and Open never replace anyone's work without their agreeing to it.**
 - Proved: they replace a layout only after a yes, or after a check has found that no work would be
