@@ -35,7 +35,12 @@ fn restore_example() {
 }
 
 pub view Toolbar() {
-  claim never uses planner.commit except [planner.offer_layout]
+  // No button here can get round the claim on `replace_layout`, in app.stet.
+  claim never uses Storage.set except [
+    planner.replace_layout,
+    planner.undo_change,
+    planner.redo_change,
+  ]
 
   <div class="row" style.gap="0">
     <button
