@@ -301,3 +301,14 @@ test "the keys that undo and redo don't change the layout behind the question" {
   tab.click("Cancel")
   expect tab.value("Pier height") == "2.10" and tab.is_enabled("Redo")
 }
+
+// A field keeps the focus while a file is read, and in some browsers when a button is tapped.
+test "an entry that's handed over as the question appears isn't taken for another tab's change" {
+  tab = tab_showing(:renamed)
+  tab.type("Name", "Tahr")
+  tab.fire_event("Reset", "click")
+  tab.click("Replace")
+  expect is_kept(tab, :untouched) and not tab.is_visible(withdrawn)
+  tab.click("Undo")
+  expect tab.value("Name") == "Tahr"
+}
