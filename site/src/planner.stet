@@ -1,5 +1,6 @@
 // The layout that's being planned. Other files can change it only through the functions here.
 import browser
+import json
 import storage
 import extra/undo
 import widgets/dialog
@@ -71,8 +72,10 @@ pub action offer_layout(plan: Layout, question: Text, notice: Text) {
       is_destructive: true,
     )
 
-    // A tab that was frozen may not have heard of a change yet.
-    if agreed and Storage.get(:local, storage_key) != asked_about {
+    // A tab that was frozen may not have heard of a change yet. This tab may have saved too, since
+    // a field hands over its entry when the question takes the focus.
+    newest = Storage.get(:local, storage_key)
+    if agreed and newest != asked_about and newest != json.encode(@settled) {
       @store.read_again()
       return follow_other_tab()
     }
