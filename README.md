@@ -15,14 +15,15 @@ It's written in Stet, whose pages are experimental. It has been tried only in Ch
 
 1. Under **Building** and **Ridge line**, enter the room, its roof, and the mountains' height at
    sixteen points of the compass.
-2. Add telescopes, enter their tubes, and drag their piers about the **Floor plan**. A swept space
-   turns red if it can strike something, or its pier meets another.
+2. Add telescopes, enter their tubes and mounts, and drag their piers about the **Floor plan**. A
+   swept space turns red if it can strike something, or its pier meets another.
 3. Under **Heights**, raise a pier and watch its sky open up, until the roof can't close.
    **Close the roof** tries that in the model, and stops at whatever it strikes.
 4. Point at the sky chart to aim the telescopes and learn what's in the way. Choose a target below
    it to see for how many hours it's in view.
-5. **Final sheet** gives the positions and the hidden shares, to print or to download as CSV. It
-   always shows the roof open, and leaves the planner's trial as it was.
+5. **Final sheet** gives the positions, the equipment, the concrete's heights and the hidden shares,
+   to print or to download as CSV. It always shows the roof open, and leaves the planner's trial as it
+   was.
 
 In a drawing, Enter or Space selects a pier, and the arrow keys move it by 5 cm, or by 1 cm with
 Shift. On the sky chart they aim by 5° or 1°. Escape drops a drag. Outside a field, Ctrl+Z undoes and
@@ -38,13 +39,34 @@ replacement. A bad file is refused at once. Cancel and Escape change nothing, an
 step to undo. If another tab changes the layout meanwhile, the question goes, nothing is replaced, and
 a notice says why until it's dismissed.
 
+A layout from before there were mounts, whether stored or in a file, opens with forks and nothing
+added. N–S becomes north, and E–W east.
+
+## Tubes and mounts
+
+- **Dew shield** and **Camera** lengthen the tube's front and back, at its full width. The bare tube
+  is held at its middle.
+- **A fork** holds that middle at the pivot. **A German mount** holds the tube to one side, and
+  **Saddle** is from the pivot to the tube's near side. **Counterweight** is from the pivot to the far
+  end of a cylinder 20 cm across, which is opposite the tube and square to it. A fork remembers those
+  entries and **Tube parks on**, but doesn't show or count them.
+- **The swept space** is a ball round the pivot. It reaches the farthest point of anything that moves,
+  rounded up to the centimeter.
+- **Parks** says where the front points. A German mount parks with its shaft level and running
+  east–west, so it can't point east or west. Choosing German turns those to north, in the same step.
+- **Pier height** is to the pivot, and all of it is an obstacle. The concrete is that less the **Mount
+  height**. If that's below zero, the layout fails, and the telescope is marked in the list and under
+  Heights. **Fit under the roof** isn't offered if it would cause that.
+- **In the model,** an aimed German mount's shaft is square to the tube and to the celestial pole, and
+  the counterweight is never the higher end. If the shaft is level, the tube is on its parking side.
+
 ## What it assumes
 
 SPEC.md leaves these open, so check them against the real site.
 
-- **A tube turns about its middle,** on a pier that's 30 cm square, and may point anywhere. So its
-  swept space is a ball. For a German mount, or a tube with a camera or a dew shield, enter a length
-  and a width that enclose everything that moves. A tube isn't checked against its own pier.
+- **A telescope turns about one pivot,** on a pier that's 30 cm square, and may point anywhere. So its
+  swept space is a ball. A tube or a counterweight isn't checked against its own pier.
+- **A telescope parks level or upright.** Tilted parking, such as at the pole, isn't covered.
 - **Touching is a collision,** and no safety margin is added. A layout also fails if a tube can reach
   a neighbor's pier, the floor or the line of a wall, even above that wall's top, or if two piers
   meet.
@@ -52,9 +74,11 @@ SPEC.md leaves these open, so check them against the real site.
   come nearer than that from the side.
 - **The room is square to the compass,** and its pitched roof rolls along its peak. The gable that
   crosses the room comes down to a beam. The one at the back comes down to the walls, so it strikes a
-  tube that parks over the end wall. A parked telescope is judged by the box round it.
-- **The sky is seen from the pivot, with the roof open.** The width of the aperture is ignored. A
-  neighbor blocks with its pier and all of its swept space, which is the worst case.
+  tube that parks over the end wall. A parked telescope is judged by one box round its pier and all
+  its parts, with each side rounded outward to the centimeter.
+- **The sky is seen from the pivot, with the roof open.** That goes for a German mount too, though its
+  tube is off to one side. The width of the aperture is ignored. A neighbor blocks with its pier and
+  all of its swept space, which is the worst case.
 - **The ridge's height is an angle,** which is the same from every pier.
 - **Shares are of the whole sky above level,** sampled in 10,000 directions of equal area. Mountains
   behind a wall count as wall. A target's hours include daylight.
@@ -136,8 +160,10 @@ change of selection and each other thing that the page remembers. Clicking a hea
 rows, but only until the sheet is left.
 
 **Checked at run time:** a layout from a file or from the browser's storage is refused if a
-measurement is out of range, two telescopes share an id, or a pier is outside the room. A file is
-also refused if it leaves out anything but the latitude, which is then Hanle's.
+measurement is out of range, two telescopes share an id, a pier is outside the room, or a German mount
+parks east or west. A file is also refused if it leaves out anything but the latitude, which is then
+Hanle's. A telescope from before there were mounts, which has no `stet_version`, is the exception: it
+has to give none of the newer entries.
 
 **Edits** are proved to keep the ids distinct and the piers indoors. Changing or removing a telescope
 is proved to leave all else alone, and changing the room to move piers only as far as its walls need.
