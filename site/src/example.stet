@@ -16,7 +16,7 @@ pub fn high_valley() -> Layout {
       pier_height: 180,
       tube_length: 200,
       tube_width: 50,
-      parking: :east_west,
+      parking: :east,
     },
     Telescope {
       id: 2,
@@ -26,7 +26,7 @@ pub fn high_valley() -> Layout {
       pier_height: 170,
       tube_length: 150,
       tube_width: 36,
-      parking: :east_west,
+      parking: :east,
     },
     Telescope {
       id: 3,

@@ -1,3 +1,4 @@
+import csv
 import test_tabs { BrowserTab, css }
 
 // Presses a piece of a drawing and moves it by some of the drawing's units, without letting go.
@@ -30,4 +31,22 @@ pub fn numbers_in(tab: BrowserTab, target: Str, attribute: Str) -> List<F64> {
   var text = tab.attribute(target, attribute) else panic("the shape has no {attribute}")
   for command in ["M", "L", "H", "V", "Z"] { text = text.replace(command, " ") }
   text.words().map(word => word.to_float() else panic("{word} isn't a number"))
+}
+
+pub fn open_text(tab: BrowserTab, text: Str) {
+  tab.add_file("chosen.json", "application/json", text.bytes)
+  tab.type(css("input[type=file]"), "chosen.json")
+}
+
+// The cells under one heading of the CSV. The sheet has to be showing.
+pub fn csv_column(tab: BrowserTab, heading: Str) -> List<Text> {
+  tab.click("Download CSV")
+  file = tab.downloads().last() else panic("nothing was downloaded")
+  text = file.text()
+  var reader = csv.named_reader(text, ','), cells = List<Text>()
+  while reader.next() {
+    cells.push(reader.get(heading) else panic("there's no {heading}"))
+  }
+
+  cells
 }

@@ -53,14 +53,15 @@ task roll {
 pub fn tube_direction(parking: Parking) -> Direction {
   aim = observing.aim
   (azimuth, altitude) = match parking {
-    :north_south => ((aim.azimuth / 180.0).round() * 180.0, 0.0)
-    :east_west => (if aim.azimuth < 180.0 { 90.0 } else { 270.0 }, 0.0)
+    :north => (0.0, 0.0)
+    :south => (180.0, 0.0)
+    :east => (90.0, 0.0)
+    :west => (270.0, 0.0)
     :upright => (aim.azimuth, 90.0)
   }
 
+  // It turns the shorter way round.
+  turn = (azimuth - aim.azimuth + 180.0).floor_mod(360.0) - 180.0
   done = min(1.0, @elapsed / parking_seconds)
-  Direction(
-    aim.azimuth + (azimuth - aim.azimuth) * done,
-    aim.altitude + (altitude - aim.altitude) * done,
-  )
+  Direction(aim.azimuth + turn * done, aim.altitude + (altitude - aim.altitude) * done)
 }

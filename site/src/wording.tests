@@ -39,7 +39,7 @@ test "the roof isn't said to miss a tube by more than it does" {
     pier_height: 180,
     tube_length: 200,
     tube_width: 50,
-    parking: :east_west,
+    parking: :east,
   }
 
   expect Layout(Building {}, Ridge.level(0), [Telescope { ..scope, x: 700 }]).first_struck()

@@ -26,7 +26,7 @@ pub type Layout {
   }
   claim every scope in @telescopes { stands_in(scope, @room) }
 
-pub Layout is Json
+pub Layout is Json { is_saved = true }
 
 pub fn Layout.new(room: Building, skyline: Ridge, telescopes: [Telescope] = []) -> Layout {
   var layout = Layout { room, skyline, telescopes: [] }

@@ -19,14 +19,7 @@ test "the closing roof strikes the tall telescope that's nearest to it" {
 
 test "the closing roof gets to the end of a long tube before a pier that's nearer" {
   short = Telescope { ..yak, x: 450, y: 150, pier_height: 230 }
-  long = Telescope {
-    ..ibex,
-    x: 400,
-    y: 380,
-    pier_height: 230,
-    tube_length: 200,
-    parking: :east_west,
-  }
+  long = Telescope { ..ibex, x: 400, y: 380, pier_height: 230, tube_length: 200, parking: :east }
 
   layout = if each(true, false) { layout_of([short, long]) } else { layout_of([long, short]) }
   expect layout.first_struck() == long and layout.roof_stops_at() == 500

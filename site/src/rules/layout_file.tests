@@ -12,9 +12,20 @@ test "any layout that's saved opens as it was" (
   expect parse(json.encode(plan)) == plan
 }
 
+const old_example: Str = embed "old_layouts/example.json"
+
+test "any older file opens, with each of its telescopes" (telescopes: List<TelescopeV1>) {
+  room = Building { length: 3000, width: 3000 }
+  for scope in telescopes {
+    indoors = TelescopeV1 { ..scope, x: scope.x.clamp(15, 2985), y: scope.y.clamp(15, 2985) }
+    text = json.fill(`{"room": ?, "telescopes": [?], "skyline": ?}`, room, indoors, Ridge.level(0))
+    expect parse(text) == Layout(room, Ridge.level(0), [indoors.upgraded()])
+  }
+}
+
 // The first layouts had no latitude, and no check depends on it.
 test "a file has to give everything but the latitude" {
-  text = json.encode(example.high_valley())
+  text = each(json.encode(example.high_valley()), Text(old_example))
   pieces = text.split_text(`":`).list().map(piece => Text(piece))
   for index in 0..pieces.size - 1 {
     var misspelled = copy pieces

@@ -17,7 +17,7 @@ test "a telescope that fits under the shut roof is still struck by the gable on 
 test "near either eave, the slope over the end of the tube sets the headroom" {
   expect headroom(room, Telescope { ..ibex, y: 100 }) == 55
   expect headroom(room, Telescope { ..ibex, y: 320 }) == 45
-  expect headroom(room, Telescope { ..ibex, y: 100, parking: :east_west }) == 75
+  expect headroom(room, Telescope { ..ibex, y: 100, parking: :east }) == 75
 }
 
 test "the slopes turn with the way that the roof rolls" {
@@ -38,7 +38,7 @@ test "the gable arrives at the side that faces the open roof" {
 }
 
 test "over the wall that the roof rolls to, the back gable sets the headroom" {
-  lengthwise = Telescope { ..ibex, pier_height: 200, parking: :east_west }
+  lengthwise = Telescope { ..ibex, pier_height: 200, parking: :east }
   expect headroom(room, Telescope { ..lengthwise, x: 739 }) == 25
   expect headroom(room, Telescope { ..lengthwise, x: 740 }) == -15
   expect headroom(room, Telescope { ..lengthwise, x: 30 }) == 25
@@ -46,7 +46,7 @@ test "over the wall that the roof rolls to, the back gable sets the headroom" {
 }
 
 test "the back gable strikes only what the front one has passed over" {
-  overhanging = Telescope { ..ibex, x: 770, parking: :east_west }
+  overhanging = Telescope { ..ibex, x: 770, parking: :east }
   expect strikes_at(room, Telescope { ..overhanging, pier_height: 224 }) == 30
   expect strikes_at(room, Telescope { ..overhanging, pier_height: 225 }) == 830
 }

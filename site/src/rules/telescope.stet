@@ -1,5 +1,6 @@
 // A telescope is a tube that turns about its middle, on top of a square pier.
 import json { Json }
+import ./old_telescope { TelescopeV1 }
 import ./solids { Ball, Block, Place, Point, Radius }
 
 pub const most_telescopes = 8
@@ -21,9 +22,12 @@ pub type PierHeight = Int where lowest_pier <= it <= highest_pier
 pub type TubeLength = Int where shortest_tube <= it <= longest_tube
 pub type TubeWidth = Int where thinnest_tube <= it <= thickest_tube
 
+// Where the front of a parked tube points.
 pub table Parking | label: Str {
-  north_south     | "Level, N–S"
-  east_west       | "Level, E–W"
+  north           | "North"
+  south           | "South"
+  east            | "East"
+  west            | "West"
   upright         | "Upright"
 }
 
@@ -38,10 +42,13 @@ pub data Telescope {
   pier_height: PierHeight = 140,
   tube_length: TubeLength = 120,
   tube_width: TubeWidth = 30,
-  parking: Parking = :north_south,
+  parking: Parking = :north,
 }
 
-pub Telescope is Json
+pub Telescope is Json {
+  version = 2
+  fn upgrade(take old: TelescopeV1) -> Telescope { old.upgraded() }
+}
 
 pub fn Telescope.letter(self) -> Text { "{Char(u8('A' + @id))}" }
 
@@ -87,8 +94,8 @@ pub fn Telescope.parked(self) -> Block {
   }
 
   // Each side is within half a centimeter of the pier or the tube, and so is the top.
-  spec east = max(30, if @parking == :east_west { Int(@tube_length) } else { @tube_width })
-  spec north = max(30, if @parking == :north_south { Int(@tube_length) } else { @tube_width })
+  spec east = max(30, if @parking is :east | :west { Int(@tube_length) } else { @tube_width })
+  spec north = max(30, if @parking is :north | :south { Int(@tube_length) } else { @tube_width })
   spec up = if @parking == :upright { Int(@tube_length) } else { @tube_width }
   claim 2 * max(result.high.x - @x, @x - result.low.x) <= east + 1
   claim 2 * max(result.high.y - @y, @y - result.low.y) <= north + 1
@@ -97,8 +104,8 @@ pub fn Telescope.parked(self) -> Block {
   (half_length, half_width) = (@tube_length.ceil_div(2), @tube_width.ceil_div(2))
   girth = max(half_width, pier_half_width)
   match @parking {
-    :north_south => @column(girth, half_length, half_width)
-    :east_west => @column(half_length, girth, half_width)
+    :north | :south => @column(girth, half_length, half_width)
+    :east | :west => @column(half_length, girth, half_width)
     :upright => @column(girth, girth, half_length)
   }
 }
@@ -109,8 +116,8 @@ pub spec fn Telescope.covers_when_parked(self, place: Place) -> Bool {
   (length, width) = (@tube_length * place.parts, @tube_width * place.parts)
   (east, north, up) = (place.x - pivot.x, place.y - pivot.y, place.z - pivot.z)
   (along, off_axis_squared) = match @parking {
-    :north_south => (north, east * east + up * up)
-    :east_west => (east, north * north + up * up)
+    :north | :south => (north, east * east + up * up)
+    :east | :west => (east, north * north + up * up)
     :upright => (up, east * east + north * north)
   }
 

@@ -10,7 +10,7 @@ test "the reach is half the tube's diagonal, rounded up" {
 test "the parked box follows the way that the tube lies" {
   expect ibex.parked().low == Point { x: 275, y: 140, z: 0 }
   expect ibex.parked().high == Point { x: 325, y: 260, z: 165 }
-  expect Telescope { ..ibex, parking: :east_west }.parked().high == Point { x: 360, y: 225, z: 165 }
+  expect Telescope { ..ibex, parking: :east }.parked().high == Point { x: 360, y: 225, z: 165 }
   expect Telescope { ..ibex, parking: :upright }.parked().high == Point { x: 325, y: 225, z: 200 }
 }
 

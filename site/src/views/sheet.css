@@ -42,7 +42,7 @@ figure { margin: 0; text-align: center; overflow-wrap: anywhere }
   /* On paper, a heading's arrow for sorting would come after it, and push it off its figures. */
   .sheet :global(th svg) { display: none }
 
-  /* Paper can't be scrolled, so a long name has to break. "Level, E–W" mustn't. */
+  /* Paper can't be scrolled, so a long name has to break. How it parks mustn't. */
   .who { overflow-wrap: anywhere }
   .sheet :global(.numeric + :not(.wrap)) { white-space: nowrap }
 }

@@ -55,7 +55,7 @@ pub view Sheet() {
       <div class="stack"><Site/><Checks/></div>
     </div>
     <Figures title="Positions" lines={@lines} columns={position_columns}>
-      "In meters, from the inside southwest corner to the middle of each pier. A pier's height is to the tube's pivot."
+      "In meters, from the inside southwest corner to the middle of each pier. A pier's height is to the pivot, and Parks is where the tube's front points."
     </Figures>
     <Figures title="Hidden shares" lines={@lines} columns={share_columns}>
       "In percent of the sky above level. Each direction is counted once, for the nearest thing that blocks it."

@@ -11,7 +11,7 @@ test "the sheet gives each position and hidden share" {
   tab = open_tab("/")
   tab.click("Final sheet")
   expect tab.texts(css("tr:has(.scope-1) :is(th, td)")) == [
-    "B Snow Leopard", "2.30", "3.30", "1.80", "2.00 × 0.50", "Level, E–W", "0.35", "Passes",
+    "B Snow Leopard", "2.30", "3.30", "1.80", "2.00 × 0.50", "East", "0.35", "Passes",
     "B Snow Leopard", "5.85", "0.68", "2.30", "16.67", "25.50", "74.50",
   ]
   expect tab.texts(css(".building")) == [
@@ -55,7 +55,7 @@ test "the spreadsheet has the same figures" {
   rows = tab.downloads()[0].body.utf8_lossy().lines().map(row => Text(row.trim()))
   expect rows.size == 5 and rows[0].ends_with("Mountains (%),Hidden (%),Open sky (%)")
   expect rows[3]
-    == `C,Kiang,5.60,3.80,1.70,1.50,0.36,"Level, E–W",0.52,Passes,9.16,3.45,4.54,11.28,28.43,71.57`
+    == `C,Kiang,5.60,3.80,1.70,1.50,0.36,East,0.52,Passes,9.16,3.45,4.54,11.28,28.43,71.57`
 }
 
 test "an empty sheet doesn't claim to pass" {
@@ -103,7 +103,7 @@ fn open_fullest(name: Name) -> BrowserTab {
     pier_height: 400,
     tube_length: 400,
     tube_width: 120,
-    parking: :east_west,
+    parking: :east,
   }
 
   var plan = example.high_valley()
@@ -199,7 +199,7 @@ test "on A4, a tube's size doesn't run into how it parks" {
   tab = open_tab("/")
   print_on_a4(tab)
   tube = tab.bounding_box(css("td span", text: "1.20 × 0.30"))
-  parks = tab.bounding_box(css("tr:has(.scope-0) td span", text: "Level, N–S"))
+  parks = tab.bounding_box(css("tr:has(.scope-0) td span", text: "North"))
   expect parks.x - right_edge(tube) >= least_gap
 }
 

@@ -1,5 +1,5 @@
 import test_tabs { BrowserTab, css, open_blank_tab, open_tab, wait }
-import ../helpers { enter, pull }
+import ../helpers { enter, open_text, pull }
 import ../rules/building { Building }
 import ../rules/layout { Layout }
 import ../rules/telescope { Telescope }
@@ -154,11 +154,6 @@ test "a layout that's open is saved again, if the browser's copy has been wiped 
 }
 
 fn is_asking(tab: BrowserTab) -> Bool { tab.count(css("dialog")) == 1 }
-
-fn open_text(tab: BrowserTab, text: Str) {
-  tab.add_file("chosen.json", "application/json", text.bytes)
-  tab.type(css("input[type=file]"), "chosen.json")
-}
 
 test "Reset asks first, and going ahead is one step to undo" {
   tab = open_tab("/")

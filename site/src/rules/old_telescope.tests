@@ -1,0 +1,39 @@
+import test_tabs { BrowserTab, css, open_blank_tab }
+import ../helpers { csv_column, open_text }
+
+with test_tabs
+
+// These are in the format from before there were mounts, and the figures below are that page's.
+const old_example: Str = embed "old_layouts/example.json"
+const odd_sizes: Str = embed "old_layouts/odd_sizes.json"
+
+fn showing(text: Str, is_file: Bool) -> BrowserTab {
+  tab = open_blank_tab()
+  if not is_file { tab.store(:local, "layout", text) }
+  tab.visit("/")
+  if is_file {
+    open_text(tab, text)
+    expect tab.is_visible("Opened the layout. Undo brings back the last one.")
+  }
+
+  expect tab.count(css("dialog, .alert")) == 0
+  tab.click("Final sheet")
+  tab
+}
+
+test "the example opens as it used to be saved, and is still taken for the example" {
+  tab = showing(old_example, each(true, false))
+  expect csv_column(tab, "Parks") == ["North", "East", "East", "North"]
+  expect csv_column(tab, "Headroom (m)") == ["0.60", "0.35", "0.52", "0.79"]
+  tab.click("Reset")
+  expect tab.count(css("dialog")) == 0 and tab.is_disabled("Undo")
+}
+
+test "an older layout keeps its verdict, its headroom and its shares" {
+  tab = showing(odd_sizes, each(true, false))
+  expect tab.texts(css(".findings .failing")) == ["Bharal can swing as far as the south wall."]
+  expect csv_column(tab, "Parks") == ["East", "Upright", "North", "North"]
+  expect csv_column(tab, "Headroom (m)") == ["0.39", "0.01", "0.01", "0.07"]
+  expect csv_column(tab, "Neighbors (%)") == ["5.45", "1.32", "3.25", "0.87"]
+  expect csv_column(tab, "Hidden (%)") == ["36.39", "25.75", "42.64", "25.20"]
+}
