@@ -50,3 +50,18 @@ pub fn csv_column(tab: BrowserTab, heading: Str) -> List<Text> {
 
   cells
 }
+
+pub fn equip_ibex(tab: BrowserTab) {
+  enter(tab, "Dew shield", "0.30")
+  enter(tab, "Camera", "0.10")
+}
+
+pub fn radius_shown(tab: BrowserTab) -> Text { tab.texts(css(".worked-out strong"))[0] }
+
+// Reads one telescope's cell from the CSV, and comes back to the planner.
+pub fn figure_for(tab: BrowserTab, id: Int, heading: Str) -> Text {
+  tab.click("Final sheet")
+  cells = csv_column(tab, heading)
+  tab.click("Back to the planner")
+  cells[id]
+}

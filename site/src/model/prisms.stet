@@ -86,8 +86,8 @@ pub fn pier(scope: Telescope) -> Prism {
 pub fn tube(scope: Telescope, aim: Direction) -> Prism {
   sideways = Direction(aim.azimuth + 90.0, 0.0).toward * (F64(scope.tube_width) / 2.0)
   upward = sideways.cross(aim.toward)
-  length = aim.toward * F64(scope.tube_length)
-  back = vector_to(scope.pivot()) - length * 0.5
+  length = aim.toward * F64(scope.camera + scope.tube_length + scope.dew_shield)
+  back = vector_to(scope.pivot()) - aim.toward * (F64(scope.tube_length) / 2.0 + F64(scope.camera))
   rim = List.filled_by(tube_sides, index => {
     angle = tau * F64(index) / F64(tube_sides)
     back + sideways * angle.cos() + upward * angle.sin()

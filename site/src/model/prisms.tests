@@ -11,10 +11,16 @@ test "a tube is drawn at its size, along its aim and inside its swept space" (
 ) {
   aim = Direction(F64(azimuth), F64(altitude % 91))
   drawn = tube(scope, aim)
-  expect (drawn.middle() - vector_to(scope.pivot())).length() < rounding
-  for corner in corners(drawn) {
+  expect (drawn.middle() - vector_to(scope.pivot())).cross(aim.toward).length() < rounding
+  for index, corner in corners(drawn) {
     offset = corner - vector_to(scope.pivot())
-    expect is_near(2.0 * offset.dot(aim.toward).abs(), F64(scope.tube_length))
+    end = if index < drawn.first.size {
+      -scope.tube_length - 2 * scope.camera
+    } else {
+      scope.tube_length + 2 * scope.dew_shield
+    }
+
+    expect is_near(2.0 * offset.dot(aim.toward), F64(end))
     expect is_near(2.0 * offset.cross(aim.toward).length(), F64(scope.tube_width))
     expect offset.length() < F64(scope.reach()) + rounding
   }

@@ -23,6 +23,20 @@ test "any older file opens, with each of its telescopes" (telescopes: List<Teles
   }
 }
 
+test "an older telescope is refused if it gives a newer entry, which would be lost" {
+  entry = each(`"dew_shield":30`, `"camera":10`)
+  expect parse(old_example.replace(`"x":420`, `"x":420,` + entry)) is none
+}
+
+test "a newer telescope can't be passed off as an older one" {
+  var plan = example.high_valley()
+  plan.put(Telescope { ..plan.telescopes[0], camera: 10, parking: :upright })
+  for version in ["", `"stet_version":1,`] {
+    text = json.encode(plan).replace(`"stet_version":2,"id":0`, version + `"id":0`)
+    expect parse(text) is none
+  }
+}
+
 // The first layouts had no latitude, and no check depends on it.
 test "a file has to give everything but the latitude" {
   text = each(json.encode(example.high_valley()), Text(old_example))

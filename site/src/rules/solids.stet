@@ -93,6 +93,15 @@ pub fn Block.meets(self, other: Block) -> Bool {
   @holds(corner) and other.holds(corner)
 }
 
+// The smallest box round both.
+pub fn Block.joined(self, other: Block) -> Block {
+  (low, high) = (other.low, other.high)
+  Block {
+    low: Point { x: min(@low.x, low.x), y: min(@low.y, low.y), z: min(@low.z, low.z) },
+    high: Point { x: max(@high.x, high.x), y: max(@high.y, high.y), z: max(@high.z, high.z) },
+  }
+}
+
 fn Block.nearest_to(self, target: Point) -> Point {
   claim @holds(result)
   claim every point: Point {

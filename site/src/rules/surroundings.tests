@@ -89,9 +89,15 @@ fn gap_to_open_roof(room: Building, point: Vector) -> F64 {
 
 fn gap_to_telescope(scope: Telescope, point: Vector) -> F64 {
   offset = point - vec3(F64(scope.x), F64(scope.y), F64(scope.pier_height))
-  diagonal = F64(scope.tube_length * scope.tube_length + scope.tube_width * scope.tube_width).sqrt()
   to_pier = max(max(offset.x.abs(), offset.y.abs()) - 15.0, offset.z)
-  min(offset.length() - (diagonal / 2.0).ceil(), to_pier)
+  min(offset.length() - farthest_point(scope).ceil(), to_pier)
+}
+
+fn farthest_point(scope: Telescope) -> F64 {
+  (half_length, half_width) = (F64(scope.tube_length) / 2.0, F64(scope.tube_width) / 2.0)
+  front = vec3(half_length + F64(scope.dew_shield), half_width, 0.0)
+  back = vec3(half_length + F64(scope.camera), half_width, 0.0)
+  max(front.length(), back.length())
 }
 
 // Only floating point's rounding is allowed for. This is in centimeters.
@@ -142,6 +148,8 @@ fn scattered_layout(edit rng: Rng) -> Layout {
       pier_height: pick(edit rng, 40, 400),
       tube_length: pick(edit rng, 30, if id % 2 == 0 { 80 } else { 400 }),
       tube_width: pick(edit rng, 6, if id % 4 < 2 { 20 } else { 120 }),
+      dew_shield: if rng.chance(0.3) { pick(edit rng, 0, 100) } else { 0 },
+      camera: if rng.chance(0.3) { pick(edit rng, 0, 100) } else { 0 },
     })
   }
 

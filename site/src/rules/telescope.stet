@@ -12,6 +12,7 @@ pub const shortest_tube = 30
 pub const longest_tube = 400
 pub const thinnest_tube = 6
 pub const thickest_tube = 120
+pub const longest_extension = 100
 pub const longest_name = 24
 
 // An id also picks a telescope's letter and color.
@@ -21,6 +22,7 @@ pub type Position = Int where 0 <= it <= 3000
 pub type PierHeight = Int where lowest_pier <= it <= highest_pier
 pub type TubeLength = Int where shortest_tube <= it <= longest_tube
 pub type TubeWidth = Int where thinnest_tube <= it <= thickest_tube
+pub type Extension = Int where 0 <= it <= longest_extension
 
 // Where the front of a parked tube points.
 pub table Parking | label: Str {
@@ -43,6 +45,9 @@ pub data Telescope {
   tube_length: TubeLength = 120,
   tube_width: TubeWidth = 30,
   parking: Parking = :north,
+  // These lengthen the front and the back of the tube, at its full width.
+  dew_shield: Extension = 0,
+  camera: Extension = 0,
 }
 
 pub Telescope is Json {
@@ -54,12 +59,16 @@ pub fn Telescope.letter(self) -> Text { "{Char(u8('A' + @id))}" }
 
 pub fn Telescope.pivot(self) -> Point { Point { x: @x, y: @y, z: @pier_height } }
 
-// How far the rim of the tube's end is from the pivot, rounded up.
+// How far the farthest point of anything that moves is from the pivot, rounded up.
 pub fn Telescope.reach(self) -> Radius {
-  spec diagonal_squared = @tube_length * @tube_length + @tube_width * @tube_width
-  claim 4 * (result - 1) * (result - 1) < diagonal_squared <= 4 * result * result
+  // That's on the rim of one of the tube's ends. These are in half centimeters.
+  spec front = @tube_length + 2 * @dew_shield
+  spec back = @tube_length + 2 * @camera
+  spec farthest_squared = max(front * front, back * back) + @tube_width * @tube_width
+  claim 4 * (result - 1) * (result - 1) < farthest_squared <= 4 * result * result
 
-  (@tube_length * @tube_length + @tube_width * @tube_width - 1).isqrt() / 2 + 1
+  along = @tube_length + 2 * max(@dew_shield, @camera)
+  (along * along + @tube_width * @tube_width - 1).isqrt() / 2 + 1
 }
 
 // All the space that the tube can swing through. It may point anywhere, even down, as it does when
@@ -77,59 +86,78 @@ pub fn Telescope.pier(self) -> Block {
   claim result.low == Point { x: @x - 15, y: @y - 15, z: 0 }
   claim result.high == Point { x: @x + 15, y: @y + 15, z: @pier_height }
 
-  @column(pier_half_width, pier_half_width, 0)
+  girth = (-pier_half_width, pier_half_width)
+  @block(girth, girth, (-@pier_height, 0))
 }
 
-// The smallest box round the pier and the parked tube.
+// The box round the parked tube, with its dew shield and its camera.
+pub fn Telescope.parked_tube(self) -> Block {
+  (half_length, half_width) = (@tube_length.ceil_div(2), @tube_width.ceil_div(2))
+  (front, back) = (half_length + @dew_shield, half_length + @camera)
+  girth = (-half_width, half_width)
+  match @parking {
+    :north => @block(girth, (-back, front), girth)
+    :south => @block(girth, (-front, back), girth)
+    :east => @block((-back, front), girth, girth)
+    :west => @block((-front, back), girth, girth)
+    :upright => @block(girth, girth, (-back, front))
+  }
+}
+
+// The smallest box round the pier and all the parked parts.
 pub fn Telescope.parked(self) -> Block {
   claim every place: Place {
     if @covers_when_parked(place) { result.covers(place) }
-  } by {
-    pivot = @pivot().in_parts(place.parts)
-    a_disk_fits_its_square(place.x - pivot.x, place.y - pivot.y, @tube_width * place.parts)
-    a_disk_fits_its_square(place.x - pivot.x, place.z - pivot.z, @tube_width * place.parts)
-    a_disk_fits_its_square(place.y - pivot.y, place.z - pivot.z, @tube_width * place.parts)
-    mul_monotonic(@tube_length, 2 * @tube_length.ceil_div(2), place.parts)
-    mul_monotonic(@tube_width, 2 * @tube_width.ceil_div(2), place.parts)
   }
 
-  // Each side is within half a centimeter of the pier or the tube, and so is the top.
-  spec east = max(30, if @parking is :east | :west { Int(@tube_length) } else { @tube_width })
-  spec north = max(30, if @parking is :north | :south { Int(@tube_length) } else { @tube_width })
-  spec up = if @parking == :upright { Int(@tube_length) } else { @tube_width }
-  claim 2 * max(result.high.x - @x, @x - result.low.x) <= east + 1
-  claim 2 * max(result.high.y - @y, @y - result.low.y) <= north + 1
-  claim 2 * (result.high.z - @pier_height) <= up + 1
+  // Each side is within half a centimeter of the pier or a part, and so is the top.
+  claim 0 <= 2 * (result.high.y - @y) - @extent(:north) <= 1
+  claim 0 <= 2 * (@y - result.low.y) - @extent(:south) <= 1
+  claim 0 <= 2 * (result.high.x - @x) - @extent(:east) <= 1
+  claim 0 <= 2 * (@x - result.low.x) - @extent(:west) <= 1
+  claim 0 <= 2 * (result.high.z - @pier_height) - @extent(:upright) <= 1
 
-  (half_length, half_width) = (@tube_length.ceil_div(2), @tube_width.ceil_div(2))
-  girth = max(half_width, pier_half_width)
-  match @parking {
-    :north | :south => @column(girth, half_length, half_width)
-    :east | :west => @column(half_length, girth, half_width)
-    :upright => @column(girth, girth, half_length)
-  }
+  @pier().joined(@parked_tube())
 }
 
-// Whether a place is in the pier or in the parked tube, which is a cylinder.
+// How many half centimeters the pier and the parked parts go from the pivot, in one direction.
+spec fn Telescope.extent(self, way: Parking) -> Int {
+  tube = match (@parking, way) {
+    _ if @parking == way => @tube_length + 2 * @dew_shield
+    (:north, :south) | (:south, :north) | (:east, :west) | (:west, :east) =>
+      @tube_length + 2 * @camera
+    else => Int(@tube_width)
+  }
+
+  if way == :upright { tube } else { max(30, tube) }
+}
+
+// Whether a place is in the pier or in a parked part.
 pub spec fn Telescope.covers_when_parked(self, place: Place) -> Bool {
-  pivot = @pivot().in_parts(place.parts)
-  (length, width) = (@tube_length * place.parts, @tube_width * place.parts)
-  (east, north, up) = (place.x - pivot.x, place.y - pivot.y, place.z - pivot.z)
-  (along, off_axis_squared) = match @parking {
-    :north | :south => (north, east * east + up * up)
-    :east | :west => (east, north * north + up * up)
-    :upright => (up, east * east + north * north)
-  }
-
-  @pier().covers(place)
-    or (-length <= 2 * along <= length and 4 * off_axis_squared <= width * width)
+  @pier().covers(place) or @tube_covers(place)
 }
 
-// A box that reaches this far each way from the pivot, and on down to the floor.
-fn Telescope.column(self, half_x: Int, half_y: Int, half_z: Int) -> Block {
+// The parked tube is one cylinder, from the back of its camera to the front of its dew shield.
+spec fn Telescope.tube_covers(self, place: Place) -> Bool {
+  (pivot, parts) = (@pivot().in_parts(place.parts), place.parts)
+  (east, north, up) = (place.x - pivot.x, place.y - pivot.y, place.z - pivot.z)
+  (ahead, first, second) = match @parking {
+    :north => (north, east, up)
+    :south => (-north, east, up)
+    :east => (east, north, up)
+    :west => (-east, north, up)
+    :upright => (up, east, north)
+  }
+
+  -(@tube_length + 2 * @camera) * parts <= 2 * ahead <= (@tube_length + 2 * @dew_shield) * parts
+    and 4 * (first * first + second * second) <= (@tube_width * parts) * (@tube_width * parts)
+}
+
+// A box that goes between these distances from the pivot.
+fn Telescope.block(self, east: (Int, Int), north: (Int, Int), up: (Int, Int)) -> Block {
   Block {
-    low: Point { x: @x - half_x, y: @y - half_y, z: min(0, @pier_height - half_z) },
-    high: Point { x: @x + half_x, y: @y + half_y, z: @pier_height + half_z },
+    low: Point { x: @x + east.0, y: @y + north.0, z: @pier_height + up.0 },
+    high: Point { x: @x + east.1, y: @y + north.1, z: @pier_height + up.1 },
   }
 }
 

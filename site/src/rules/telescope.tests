@@ -19,3 +19,17 @@ test "the parked box rounds a half centimeter up, and is no narrower than the pi
   expect thin.parked().low == Point { x: 285, y: 139, z: 0 }
   expect thin.parked().high == Point { x: 315, y: 261, z: 146 }
 }
+
+test "a dew shield parks where the front points, and a camera the other way" {
+  (parking, low, high) = each(
+    (Parking.north, (275, 130), (325, 290, 165)),
+    (:south, (275, 110), (325, 270, 165)),
+    (:east, (230, 175), (390, 225, 165)),
+    (:west, (210, 175), (370, 225, 165)),
+    (:upright, (275, 175), (325, 225, 230)),
+  )
+
+  box = Telescope { ..ibex, dew_shield: 30, camera: 10, parking }.parked()
+  expect (Int(box.low.x), Int(box.low.y)) == low
+  expect (Int(box.high.x), Int(box.high.y), Int(box.high.z)) == high
+}

@@ -106,7 +106,7 @@ view Pier(scope: Telescope, is_selected: Bool) {
   >
     <circle class="swept" cx={x} cy={y} r={radius}/>
     <path class="pier" d={@frame.footprint(scope.pier())}/>
-    <path class="tube" d={@frame.footprint(scope.parked())}/>
+    <path class="tube" d={@frame.footprint(scope.parked_tube())}/>
     <text class="letter" x={x} y={y}>{scope.letter()}</text>
     <text class="name" x={x} y={y + radius + 11.0}>{scope.name}</text>
   </Piece>

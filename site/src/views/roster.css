@@ -8,6 +8,8 @@ small { color: var(--faint-ink); font-variant-numeric: tabular-nums; white-space
 
 .measurements { padding-top: 0.7rem; border-top: 1px solid var(--border) }
 .whole-row { grid-column: 1 / -1 }
+.worked-out { display: flex; flex-wrap: wrap; gap: 0 1rem }
+.worked-out strong { color: var(--ink) }
 
 /* A long name wraps, since cutting it short would lose a namesake's letter. */
 .remove { align-self: start; max-width: 100%; color: var(--faint-ink); text-align: start; white-space: normal; overflow-wrap: anywhere }

@@ -107,6 +107,20 @@ view Measurements(scope: Telescope) {
       on.enter={planner.put(Telescope { ..scope, tube_width: value })}
     />
     <MetersField
+      label="Dew shield"
+      length={scope.dew_shield}
+      least={0}
+      most={telescope.longest_extension}
+      on.enter={planner.put(Telescope { ..scope, dew_shield: value })}
+    />
+    <MetersField
+      label="Camera"
+      length={scope.camera}
+      least={0}
+      most={telescope.longest_extension}
+      on.enter={planner.put(Telescope { ..scope, camera: value })}
+    />
+    <MetersField
       label="Pier height"
       length={scope.pier_height}
       least={telescope.lowest_pier}
@@ -120,6 +134,9 @@ view Measurements(scope: Telescope) {
       </select>
     </label>
   </div>
+  <p class="hint worked-out">
+    <span>"Swept radius "<strong>{wording.meters(scope.reach())}</strong></span>
+  </p>
   <button class="small ghost remove" on.click={planner.remove_telescope(scope.id)}>
     <Icon name={icons.trash_2}/><span>"Remove {wording.label(scope, planner.current)}"</span>
   </button>

@@ -1,5 +1,5 @@
 import test_tabs { css, open_tab }
-import ../helpers { enter, problems_shown }
+import ../helpers { enter, equip_ibex, figure_for, problems_shown, radius_shown }
 
 with test_tabs
 
@@ -116,4 +116,44 @@ test "a new telescope isn't given a name that's in use" {
   enter(tab, "Name", "Yak")
   tab.click("Add a telescope")
   expect tab.texts(css(".entry .name")) == ["Yak", "Snow Leopard", "Kiang", "Pika", "Ibex"]
+}
+
+test "a dew shield and a camera lengthen their own ends of the tube" {
+  set_time_limit(120s)
+  tab = open_tab("/")
+  expect radius_shown(tab) == "0.62 m"
+  equip_ibex(tab)
+  expect radius_shown(tab) == "0.92 m" and figure_for(tab, 0, "Headroom (m)") == "0.60"
+  tab.type("Parks", "South")
+  expect figure_for(tab, 0, "Headroom (m)") == "0.52"
+  tab.type("Parks", "Upright")
+  expect problems_shown(tab) == ["The roof strikes Ibex, which parks 0.16 m too high."]
+  enter(tab, "Dew shield", "0.10")
+  enter(tab, "Camera", "0.30")
+  expect radius_shown(tab) == "0.92 m" and figure_for(tab, 0, "Headroom (m)") == "0.05"
+  expect tab.texts(css(".verdict")) == ["Layout passes"]
+}
+
+test "each entry for equipment keeps to its limits, and is stored and undone" {
+  set_time_limit(120s)
+  (field, at_first, least, most, outside) = each(
+    ("Dew shield", "0.00", "0.00", "1.00", ["-0.01", "1.01"]),
+    ("Camera", "0.00", "0.00", "1.00", ["-0.01", "1.01"]),
+  )
+
+  tab = open_tab("/")
+  for typed in outside {
+    enter(tab, field, typed)
+    expect tab.value(field) == at_first
+  }
+
+  expect tab.has_text(css("body"), "“{field}” has to be from {least}\u{a0}m to {most}\u{a0}m.")
+  for typed in [most, least] {
+    enter(tab, field, typed)
+    expect tab.value(field) == typed
+  }
+
+  tab.click("Undo")
+  tab.reload()
+  expect tab.value(field) == most
 }

@@ -31,9 +31,9 @@ fn x_of(across: Int) -> F64 {
 
 fn y_of(up: Int) -> F64 { (floor_y - F64(up) * @scale).round_to(1) }
 
-fn outline(block: Block, bottom: Int) -> Text {
+fn outline(block: Block) -> Text {
   (left, right) = roof.edges_across(@room, block)
-  "M{x_of(left)} {y_of(bottom)}H{x_of(right)}V{y_of(block.high.z)}H{x_of(left)}Z"
+  "M{x_of(left)} {y_of(block.low.z)}H{x_of(right)}V{y_of(block.high.z)}H{x_of(left)}Z"
 }
 
 fn raised_to(scope: Telescope, pier_height: Int) -> Telescope {
@@ -86,7 +86,6 @@ view Shell() {
 
 view Parked(scope: Telescope) {
   (left, right) = roof.edges_across(@room, scope.pier())
-  underside = 2 * scope.pier_height - scope.parked().high.z
 
   <Piece
     scope={scope}
@@ -95,8 +94,8 @@ view Parked(scope: Telescope) {
     aria-label="{wording.label(scope, planner.current)}, on a pier of {spoken_meters(scope.pier_height)}"
     on.nudge={planner.put(raised_to(scope, scope.pier_height + value.up))}
   >
-    <path class="pier" d={outline(scope.pier(), 0)}/>
-    <path class="tube" d={outline(scope.parked(), underside)}/>
+    <path class="pier" d={outline(scope.pier())}/>
+    <path class="tube" d={outline(scope.parked_tube())}/>
     <text class="letter" x={x_of((left + right) / 2)} y={y_of(scope.pier_height)}>
       {scope.letter()}
     </text>
