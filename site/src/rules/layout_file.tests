@@ -24,7 +24,14 @@ test "any older file opens, with each of its telescopes" (telescopes: List<Teles
 }
 
 test "an older telescope is refused if it gives a newer entry, which would be lost" {
-  entry = each(`"dew_shield":30`, `"camera":10`)
+  entry = each(
+    `"dew_shield":30`,
+    `"camera":10`,
+    `"mount":"german"`,
+    `"saddle":20`,
+    `"counterweight":50`,
+    `"tube_side":"east"`,
+  )
   expect parse(old_example.replace(`"x":420`, `"x":420,` + entry)) is none
 }
 

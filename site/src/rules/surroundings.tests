@@ -95,9 +95,16 @@ fn gap_to_telescope(scope: Telescope, point: Vector) -> F64 {
 
 fn farthest_point(scope: Telescope) -> F64 {
   (half_length, half_width) = (F64(scope.tube_length) / 2.0, F64(scope.tube_width) / 2.0)
-  front = vec3(half_length + F64(scope.dew_shield), half_width, 0.0)
-  back = vec3(half_length + F64(scope.camera), half_width, 0.0)
-  max(front.length(), back.length())
+  axis = if scope.mount == :german { F64(scope.saddle) + half_width } else { 0.0 }
+  front = vec3(half_length + F64(scope.dew_shield), axis + half_width, 0.0)
+  back = vec3(half_length + F64(scope.camera), axis + half_width, 0.0)
+  weight = if scope.mount == :german {
+    vec3(10.0, F64(scope.counterweight), 0.0).length()
+  } else {
+    0.0
+  }
+
+  max(max(front.length(), back.length()), weight)
 }
 
 // Only floating point's rounding is allowed for. This is in centimeters.
@@ -150,6 +157,9 @@ fn scattered_layout(edit rng: Rng) -> Layout {
       tube_width: pick(edit rng, 6, if id % 4 < 2 { 20 } else { 120 }),
       dew_shield: if rng.chance(0.3) { pick(edit rng, 0, 100) } else { 0 },
       camera: if rng.chance(0.3) { pick(edit rng, 0, 100) } else { 0 },
+      mount: if rng.chance(0.3) { :german } else { :fork },
+      saddle: pick(edit rng, 10, 60),
+      counterweight: pick(edit rng, 20, 120),
     })
   }
 

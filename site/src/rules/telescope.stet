@@ -1,10 +1,11 @@
-// A telescope is a tube that turns about its middle, on top of a square pier.
+// A telescope is a tube on a mount, which turns about a pivot at the top of a square pier.
 import json { Json }
 import ./old_telescope { TelescopeV1 }
 import ./solids { Ball, Block, Place, Point, Radius }
 
 pub const most_telescopes = 8
 pub const pier_half_width = 15
+pub const counterweight_half_width = 10
 
 pub const lowest_pier = 40
 pub const highest_pier = 400
@@ -13,6 +14,10 @@ pub const longest_tube = 400
 pub const thinnest_tube = 6
 pub const thickest_tube = 120
 pub const longest_extension = 100
+pub const shortest_saddle = 10
+pub const longest_saddle = 60
+pub const shortest_counterweight = 20
+pub const longest_counterweight = 120
 pub const longest_name = 24
 
 // An id also picks a telescope's letter and color.
@@ -23,6 +28,8 @@ pub type PierHeight = Int where lowest_pier <= it <= highest_pier
 pub type TubeLength = Int where shortest_tube <= it <= longest_tube
 pub type TubeWidth = Int where thinnest_tube <= it <= thickest_tube
 pub type Extension = Int where 0 <= it <= longest_extension
+pub type Saddle = Int where shortest_saddle <= it <= longest_saddle
+pub type Counterweight = Int where shortest_counterweight <= it <= longest_counterweight
 
 // Where the front of a parked tube points.
 pub table Parking | label: Str {
@@ -35,7 +42,28 @@ pub table Parking | label: Str {
 
 pub Parking is Json
 
-// Lengths are in centimeters. The pier's height is measured to the point that the tube turns about.
+// A fork holds the bare tube's middle at the pivot. A German mount holds it to one side, opposite a
+// counterweight.
+pub table Mount | label: Str {
+  fork          | "Fork"
+  german        | "German"
+}
+
+pub Mount is Json
+
+// A German mount parks with its shaft running east to west, and its tube is square to that.
+pub fn Mount.can_park(self, parking: Parking) -> Bool {
+  self == :fork or parking is :north | :south | :upright
+}
+
+pub table TubeSide | label: Str {
+  east             | "East side"
+  west             | "West side"
+}
+
+pub TubeSide is Json
+
+// Lengths are in centimeters. The pier's height is measured to the pivot.
 pub data Telescope {
   key id: Id,
   name: Name,
@@ -48,7 +76,13 @@ pub data Telescope {
   // These lengthen the front and the back of the tube, at its full width.
   dew_shield: Extension = 0,
   camera: Extension = 0,
-}
+  mount: Mount = :fork,
+  // The rest count only for a German mount. The saddle goes from the pivot to the tube's near side,
+  // and the counterweight from the pivot to its shaft's far end.
+  saddle: Saddle = 20,
+  counterweight: Counterweight = 50,
+  tube_side: TubeSide = :east,
+} where mount.can_park(parking)
 
 pub Telescope is Json {
   version = 2
@@ -59,20 +93,45 @@ pub fn Telescope.letter(self) -> Text { "{Char(u8('A' + @id))}" }
 
 pub fn Telescope.pivot(self) -> Point { Point { x: @x, y: @y, z: @pier_height } }
 
+pub fn Telescope.put_on(self, mount: Mount) -> Telescope {
+  spec must_turn = mount == :german and @parking is :east | :west
+  claim result == Telescope { ..self, mount, parking: if must_turn { :north } else { @parking } }
+
+  Telescope { ..self, mount, parking: if mount.can_park(@parking) { @parking } else { :north } }
+}
+
 // How far the farthest point of anything that moves is from the pivot, rounded up.
 pub fn Telescope.reach(self) -> Radius {
-  // That's on the rim of one of the tube's ends. These are in half centimeters.
+  // That's on the rim of one of the tube's ends, or the counterweight's. These are in half
+  // centimeters.
   spec front = @tube_length + 2 * @dew_shield
   spec back = @tube_length + 2 * @camera
-  spec farthest_squared = max(front * front, back * back) + @tube_width * @tube_width
+  spec far_side = if @mount == :german { 2 * @saddle + 2 * @tube_width } else { Int(@tube_width) }
+  spec weight = if @mount == :german { 4 * @counterweight * @counterweight + 20 * 20 } else { 0 }
+  spec farthest_squared = max(max(front * front, back * back) + far_side * far_side, weight)
   claim 4 * (result - 1) * (result - 1) < farthest_squared <= 4 * result * result
 
   along = @tube_length + 2 * max(@dew_shield, @camera)
-  (along * along + @tube_width * @tube_width - 1).isqrt() / 2 + 1
+  match @mount {
+    :fork => half_diagonal(along, @tube_width)
+    :german => max(
+      half_diagonal(along, 2 * (@saddle + @tube_width)),
+      half_diagonal(2 * @counterweight, 2 * counterweight_half_width),
+    )
+  }
 }
 
-// All the space that the tube can swing through. It may point anywhere, even down, as it does when
-// a clutch slips.
+// This rounds up.
+fn half_diagonal(length: Int, width: Int) -> Int {
+  require length > 0 and width > 0
+  claim result > 0
+  claim 4 * (result - 1) * (result - 1) < length * length + width * width <= 4 * result * result
+
+  (length * length + width * width - 1).isqrt() / 2 + 1
+}
+
+// All the space that the parts can swing through. The tube may point anywhere, even down, as it
+// does when a clutch slips.
 pub fn Telescope.swept_space(self) -> Ball {
   claim result.center == Point { x: @x, y: @y, z: @pier_height }
   claim 4 * result.radius * result.radius >= @tube_length * @tube_length + @tube_width * @tube_width
@@ -95,12 +154,28 @@ pub fn Telescope.parked_tube(self) -> Block {
   (half_length, half_width) = (@tube_length.ceil_div(2), @tube_width.ceil_div(2))
   (front, back) = (half_length + @dew_shield, half_length + @camera)
   girth = (-half_width, half_width)
+  west_to_east = match (@mount, @tube_side) {
+    (:fork, _) => girth
+    (:german, :east) => (Int(@saddle), @saddle + @tube_width)
+    (:german, :west) => (-@saddle - @tube_width, -@saddle)
+  }
+
   match @parking {
-    :north => @block(girth, (-back, front), girth)
-    :south => @block(girth, (-front, back), girth)
+    :north => @block(west_to_east, (-back, front), girth)
+    :south => @block(west_to_east, (-front, back), girth)
     :east => @block((-back, front), girth, girth)
     :west => @block((-front, back), girth, girth)
-    :upright => @block(girth, girth, (-back, front))
+    :upright => @block(west_to_east, girth, (-back, front))
+  }
+}
+
+// The box round the parked counterweight, if there is one.
+pub fn Telescope.parked_counterweight(self) -> Block? {
+  girth = (-counterweight_half_width, counterweight_half_width)
+  match (@mount, @tube_side) {
+    (:fork, _) => none
+    (:german, :east) => @block((-@counterweight, 0), girth, girth)
+    (:german, :west) => @block((0, @counterweight), girth, girth)
   }
 }
 
@@ -117,7 +192,8 @@ pub fn Telescope.parked(self) -> Block {
   claim 0 <= 2 * (@x - result.low.x) - @extent(:west) <= 1
   claim 0 <= 2 * (result.high.z - @pier_height) - @extent(:upright) <= 1
 
-  @pier().joined(@parked_tube())
+  box = @pier().joined(@parked_tube())
+  if @parked_counterweight() is some(weight) { box.joined(weight) } else { box }
 }
 
 // How many half centimeters the pier and the parked parts go from the pivot, in one direction.
@@ -129,18 +205,29 @@ spec fn Telescope.extent(self, way: Parking) -> Int {
     else => Int(@tube_width)
   }
 
-  if way == :upright { tube } else { max(30, tube) }
+  parts = match (@mount, @tube_side, way) {
+    (:fork, _, _) => tube
+    (:german, :east, :east) | (:german, :west, :west) => 2 * (@saddle + @tube_width)
+    (:german, _, :east | :west) => 2 * @counterweight
+    (:german, _, _) => max(20, tube)
+  }
+
+  if way == :upright { parts } else { max(30, parts) }
 }
 
 // Whether a place is in the pier or in a parked part.
 pub spec fn Telescope.covers_when_parked(self, place: Place) -> Bool {
-  @pier().covers(place) or @tube_covers(place)
+  @pier().covers(place) or @tube_covers(place) or @counterweight_covers(place)
 }
 
 // The parked tube is one cylinder, from the back of its camera to the front of its dew shield.
 spec fn Telescope.tube_covers(self, place: Place) -> Bool {
   (pivot, parts) = (@pivot().in_parts(place.parts), place.parts)
-  (east, north, up) = (place.x - pivot.x, place.y - pivot.y, place.z - pivot.z)
+  aside = if @mount == :german { 2 * @saddle + @tube_width } else { 0 }
+
+  // These are doubled, and measured from the bare tube's middle.
+  east = 2 * (place.x - pivot.x) - (if @tube_side == :east { aside } else { -aside }) * parts
+  (north, up) = (2 * (place.y - pivot.y), 2 * (place.z - pivot.z))
   (ahead, first, second) = match @parking {
     :north => (north, east, up)
     :south => (-north, east, up)
@@ -149,8 +236,18 @@ spec fn Telescope.tube_covers(self, place: Place) -> Bool {
     :upright => (up, east, north)
   }
 
-  -(@tube_length + 2 * @camera) * parts <= 2 * ahead <= (@tube_length + 2 * @dew_shield) * parts
-    and 4 * (first * first + second * second) <= (@tube_width * parts) * (@tube_width * parts)
+  -(@tube_length + 2 * @camera) * parts <= ahead <= (@tube_length + 2 * @dew_shield) * parts
+    and first * first + second * second <= (@tube_width * parts) * (@tube_width * parts)
+}
+
+// The parked counterweight is a level cylinder that's 20 cm across, on the other side of the pivot.
+spec fn Telescope.counterweight_covers(self, place: Place) -> Bool {
+  (pivot, parts) = (@pivot().in_parts(place.parts), place.parts)
+  outward = if @tube_side == :east { pivot.x - place.x } else { place.x - pivot.x }
+  (north, up) = (place.y - pivot.y, place.z - pivot.z)
+  @mount == :german
+    and 0 <= outward <= @counterweight * parts
+    and north * north + up * up <= (10 * parts) * (10 * parts)
 }
 
 // A box that goes between these distances from the pivot.

@@ -33,3 +33,18 @@ test "a dew shield parks where the front points, and a camera the other way" {
   expect (Int(box.low.x), Int(box.low.y)) == low
   expect (Int(box.high.x), Int(box.high.y), Int(box.high.z)) == high
 }
+
+test "a German mount's box goes from its counterweight to its tube's far side" {
+  german = Telescope { ..ibex, mount: :german, saddle: 25, counterweight: 60, camera: 10 }
+  expect german.parked().low == Point { x: 240, y: 130, z: 0 }
+  expect german.parked().high == Point { x: 375, y: 260, z: 165 }
+  turned = Telescope { ..german, tube_side: :west, parking: :upright }
+  expect turned.parked().low == Point { x: 225, y: 175, z: 0 }
+  expect turned.parked().high == Point { x: 360, y: 225, z: 200 }
+}
+
+test "a fork takes no account of a German mount's entries" (scope: Telescope) {
+  fork = scope.put_on(:fork)
+  plain = Telescope { ..fork, saddle: 20, counterweight: 50, tube_side: :east }
+  expect fork.reach() == plain.reach() and fork.parked() == plain.parked()
+}

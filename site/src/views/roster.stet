@@ -4,7 +4,7 @@ import unicode
 import widgets/toasts
 import ../observing
 import ../planner
-import ../rules/telescope { Name, Parking, Telescope, pier_half_width }
+import ../rules/telescope { Mount, Name, Parking, Telescope, TubeSide, pier_half_width }
 import ../wording
 import ./meters_field { MetersField }
 
@@ -130,9 +130,18 @@ view Measurements(scope: Telescope) {
     <label>
       "Parks"
       <select value={scope.parking} on.change={planner.put(Telescope { ..scope, parking: value })}>
-        for parking in Parking.all { <option value={parking.name}>{parking.label}</option> }
+        for parking in Parking.all {
+          if scope.mount.can_park(parking) { <option value={parking.name}>{parking.label}</option> }
+        }
       </select>
     </label>
+    <label>
+      "Mount"
+      <select value={scope.mount} on.change={planner.put(scope.put_on(value))}>
+        for mount in Mount.all { <option value={mount.name}>{mount.label}</option> }
+      </select>
+    </label>
+    if scope.mount == :german { <GermanMeasurements scope={scope}/> }
   </div>
   <p class="hint worked-out">
     <span>"Swept radius "<strong>{wording.meters(scope.reach())}</strong></span>
@@ -140,4 +149,30 @@ view Measurements(scope: Telescope) {
   <button class="small ghost remove" on.click={planner.remove_telescope(scope.id)}>
     <Icon name={icons.trash_2}/><span>"Remove {wording.label(scope, planner.current)}"</span>
   </button>
+}
+
+view GermanMeasurements(scope: Telescope) {
+  <MetersField
+    label="Saddle"
+    length={scope.saddle}
+    least={telescope.shortest_saddle}
+    most={telescope.longest_saddle}
+    on.enter={planner.put(Telescope { ..scope, saddle: value })}
+  />
+  <MetersField
+    label="Counterweight"
+    length={scope.counterweight}
+    least={telescope.shortest_counterweight}
+    most={telescope.longest_counterweight}
+    on.enter={planner.put(Telescope { ..scope, counterweight: value })}
+  />
+  <label>
+    "Tube parks on"
+    <select
+      value={scope.tube_side}
+      on.change={planner.put(Telescope { ..scope, tube_side: value })}
+    >
+      for side in TubeSide.all { <option value={side.name}>{side.label}</option> }
+    </select>
+  </label>
 }

@@ -1,5 +1,5 @@
-import test_tabs { css, open_tab }
-import ../helpers { enter, equip_ibex, figure_for, problems_shown, radius_shown }
+import test_tabs { css, open_tab, wait }
+import ../helpers { enter, equip_ibex, figure_for, open_text, problems_shown, radius_shown }
 
 with test_tabs
 
@@ -139,9 +139,12 @@ test "each entry for equipment keeps to its limits, and is stored and undone" {
   (field, at_first, least, most, outside) = each(
     ("Dew shield", "0.00", "0.00", "1.00", ["-0.01", "1.01"]),
     ("Camera", "0.00", "0.00", "1.00", ["-0.01", "1.01"]),
+    ("Saddle", "0.20", "0.10", "0.60", ["0.09", "0.61"]),
+    ("Counterweight", "0.50", "0.20", "1.20", ["0.19", "1.21"]),
   )
 
   tab = open_tab("/")
+  tab.type("Mount", "German")
   for typed in outside {
     enter(tab, field, typed)
     expect tab.value(field) == at_first
@@ -156,4 +159,113 @@ test "each entry for equipment keeps to its limits, and is stored and undone" {
   tab.click("Undo")
   tab.reload()
   expect tab.value(field) == most
+}
+
+test "a German mount sweeps more, and takes more of its neighbors' skies" {
+  tab = open_tab("/")
+  equip_ibex(tab)
+  tab.type("Mount", "German")
+  expect radius_shown(tab) == "1.03 m" and figure_for(tab, 0, "Headroom (m)") == "0.60"
+  expect tab.texts(css(".verdict")) == ["Layout passes"]
+  expect tab.texts(css(".entry small"))
+    == ["28.19% hidden", "26.41% hidden", "30.13% hidden", "36.84% hidden"]
+}
+
+test "a German mount collides where a fork wouldn't" {
+  tab = open_tab("/")
+  tab.type("Mount", "German")
+  enter(tab, "From west wall", "5.60")
+  enter(tab, "From south wall", "2.23")
+  expect radius_shown(tab) == "0.79 m" and problems_shown(tab) == []
+  enter(tab, "From south wall", "2.24")
+  expect problems_shown(tab) == ["Ibex and Kiang can swing into each other."]
+  tab.type("Mount", "Fork")
+  expect radius_shown(tab) == "0.62 m" and problems_shown(tab) == []
+}
+
+test "a counterweight can reach further than the tube, and be thicker" {
+  tab = open_tab("/")
+  tab.click(css(".entry.scope-3"))
+  tab.type("Mount", "German")
+  enter(tab, "Counterweight", "1.20")
+  expect radius_shown(tab) == "1.21 m" and figure_for(tab, 3, "Headroom (m)") == "0.78"
+  enter(tab, "From south wall", "1.22")
+  expect problems_shown(tab) == []
+  enter(tab, "From south wall", "1.21")
+  expect problems_shown(tab) == ["Pika can swing as far as the south wall."]
+}
+
+test "only a German mount shows its own entries, and it isn't offered east or west" {
+  tab = open_tab("/")
+  tab.type("Parks", each("East", "West"))
+  for (mount, ways) in [
+    ("German", "North South Upright"),
+    ("Fork", "North South East West Upright"),
+  ] {
+    tab.type("Mount", mount)
+    expect tab.value("Parks") == "north"
+    expect tab.texts(css("select:has([value=upright]) option")).join(" ") == ways
+    for field in ["Saddle", "Counterweight", "Tube parks on"] {
+      expect tab.is_visible(field) == (mount == "German")
+    }
+  }
+}
+
+test "choosing German turns a tube north in the same step, and its side sets the headroom" {
+  set_time_limit(120s)
+  tab = open_tab("/")
+  tab.click(css(".entry.scope-1"))
+  tab.type("Mount", "German")
+  expect tab.value("Parks") == "north"
+  tab.click("Undo")
+  expect tab.value("Mount") == "fork" and tab.value("Parks") == "east" and tab.is_disabled("Undo")
+  tab.click("Redo")
+  tab.click("Building")
+  tab.type("Roof rolls to the", "north")
+  enter(tab, "From west wall", "1.50")
+  tab.click("Heights")
+  for (side, headroom, tallest) in [("East side", "0.22", "2.01"), ("West side", "0.17", "1.96")] {
+    tab.type("Tube parks on", side)
+    expect tab.has_text(css(".limit"), "on a pier of up to {tallest}\u{a0}m.")
+    expect figure_for(tab, 1, "Headroom (m)") == headroom
+  }
+}
+
+test "the roof stops at the tube or the counterweight, whichever parks toward it" {
+  tab = open_tab("/")
+  tab.set_frame_rate(5)
+  tab.type("Mount", "German")
+  enter(tab, "Counterweight", "0.70")
+  enter(tab, "Pier height", "2.30")
+  tab.click("Close the roof")
+  wait(5s)
+  for (side, rolled) in [("East side", "3.80"), ("West side", "3.60")] {
+    tab.type("Tube parks on", side)
+    expect tab.texts(css(".viewer [role=status]"))
+      == ["The roof strikes Ibex after {rolled} m of its 8.50 m."]
+  }
+}
+
+test "a file brings back a German mount, unless it lacks an entry or parks east or west" {
+  tab = open_tab("/")
+  equip_ibex(tab)
+  tab.type("Mount", "German")
+  tab.click("Save")
+  saved = tab.downloads()[0].text()
+  tab.click("Reset")
+  tab.click("Replace")
+  parked = `"tube_width":30,"parking":`
+  for spoiled in [
+    saved.replace(`"camera":10,`, ""),
+    saved.replace(parked + `"north"`, parked + `"east"`),
+    saved.replace(parked + `"north"`, parked + `"west"`),
+  ] {
+    open_text(tab, spoiled)
+    expect tab.is_visible("That file isn't a layout that this page can read.")
+    expect radius_shown(tab) == "0.62 m"
+  }
+
+  open_text(tab, saved)
+  expect radius_shown(tab) == "1.03 m" and tab.stored(:local, "layout") == saved
+  expect tab.value("Mount") == "german" and tab.value("Camera") == "0.10"
 }
