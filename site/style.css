@@ -90,6 +90,7 @@
 .piece.flagged .swept { fill: var(--bad); fill-opacity: 0.28; stroke: var(--bad) }
 .piece .pier { fill: #737d99 }
 .piece .tube { fill: var(--scope) }
+.piece :is(.saddle, .counterweight) { fill: color-mix(in srgb, var(--scope) 55%, #3a4260) }
 .piece .letter { fill: #0a0e1c; font-weight: 700; stroke: var(--scope); stroke-width: 3; paint-order: stroke }
 .piece .name { fill: var(--ink); pointer-events: none }
 

@@ -7,6 +7,9 @@ pub const most_telescopes = 8
 pub const pier_half_width = 15
 pub const counterweight_half_width = 10
 
+// A saddle is drawn no wider than the thinnest tube, so it's inside whatever is checked.
+pub const saddle_half_width = thinnest_tube / 2
+
 pub const lowest_pier = 40
 pub const highest_pier = 400
 pub const shortest_tube = 30
@@ -176,6 +179,16 @@ pub fn Telescope.parked_counterweight(self) -> Block? {
     (:fork, _) => none
     (:german, :east) => @block((-@counterweight, 0), girth, girth)
     (:german, :west) => @block((0, @counterweight), girth, girth)
+  }
+}
+
+// The box round the parked saddle, if there is one.
+pub fn Telescope.parked_saddle(self) -> Block? {
+  girth = (-saddle_half_width, saddle_half_width)
+  match (@mount, @tube_side) {
+    (:fork, _) => none
+    (:german, :east) => @block((0, @saddle), girth, girth)
+    (:german, :west) => @block((-@saddle, 0), girth, girth)
   }
 }
 

@@ -65,7 +65,7 @@ pub view FloorDrawing(roof_shift: F64, selected: Id?) {
 
 pub view FloorPlan() {
   <p class="hint">
-    "Drag a pier, or click it and use the arrow keys. Each circle is the space that a tube sweeps. "
+    "Drag a pier, or click it and use the arrow keys. Each circle is the space that a telescope sweeps. "
     "Two circles can cross safely if their tubes swing at different heights."
   </p>
   <FloorDrawing roof_shift={rolling.shift} selected={planner.selected?.id}/>
@@ -107,6 +107,10 @@ view Pier(scope: Telescope, is_selected: Bool) {
     <circle class="swept" cx={x} cy={y} r={radius}/>
     <path class="pier" d={@frame.footprint(scope.pier())}/>
     <path class="tube" d={@frame.footprint(scope.parked_tube())}/>
+    if scope.parked_saddle() is some(saddle) { <path class="saddle" d={@frame.footprint(saddle)}/> }
+    if scope.parked_counterweight() is some(weight) {
+      <path class="counterweight" d={@frame.footprint(weight)}/>
+    }
     <text class="letter" x={x} y={y}>{scope.letter()}</text>
     <text class="name" x={x} y={y + radius + 11.0}>{scope.name}</text>
   </Piece>

@@ -1,5 +1,5 @@
-import test_tabs { css, open_tab }
-import ../helpers { problems_shown, pull }
+import test_tabs { BrowserTab, css, open_tab }
+import ../helpers { equip_ibex, numbers_in, problems_shown, pull }
 
 with test_tabs
 
@@ -72,4 +72,28 @@ test "selecting another telescope in the middle of a drag doesn't hand the drag 
   tab.point_at(css(".floor-plan"), 200.0, 100.0)
   tab.pointer_up()
   expect tab.value("Name") == "Snow Leopard" and tab.is_disabled("Undo")
+}
+
+// The west, east, south and north sides of one of Ibex's parts, in centimeters from the walls.
+fn sides_of(tab: BrowserTab, part: Str) -> List<F64> {
+  [west, south, east, north, _] =
+    numbers_in(tab, css(".floor-plan .scope-0 .{part}"), "d") else panic("it isn't a box")
+  [west - 96.3, east - 96.3, 336.0 - south, 336.0 - north].map(it => (it * 540.0 / 302.0).round())
+}
+
+test "each part is drawn where it parks" {
+  tab = open_tab("/")
+  equip_ibex(tab)
+  tab.type("Parks", "West")
+  expect sides_of(tab, "tube") == [330.0, 490.0, 155.0, 185.0]
+  expect tab.count(css(".floor-plan :is(.saddle, .counterweight)")) == 0
+  tab.type("Mount", "German")
+  expect sides_of(tab, "tube") == [440.0, 470.0, 100.0, 260.0]
+  expect sides_of(tab, "saddle") == [420.0, 440.0, 167.0, 173.0]
+  expect sides_of(tab, "counterweight") == [370.0, 420.0, 160.0, 180.0]
+  tab.type("Tube parks on", "West side")
+  tab.type("Parks", "South")
+  expect sides_of(tab, "tube") == [370.0, 400.0, 80.0, 240.0]
+  expect sides_of(tab, "saddle") == [400.0, 420.0, 167.0, 173.0]
+  expect sides_of(tab, "counterweight") == [420.0, 470.0, 160.0, 180.0]
 }

@@ -8,5 +8,5 @@
 /* Seen from the end, telescopes stand behind one another, so each lets the others show through. */
 .section :global(.piece) { cursor: ns-resize; opacity: 0.55 }
 .section :global(.piece.selected) { opacity: 0.85 }
-.section :global(.piece.selected) .tube { stroke: var(--ink); stroke-width: 1.5 }
-.section :global(.piece.flagged) .tube { stroke: var(--bad); stroke-width: 3 }
+.section :global(.piece.selected) :is(.tube, .counterweight) { stroke: var(--ink); stroke-width: 1.5 }
+.section :global(.piece.flagged) :is(.tube, .counterweight) { stroke: var(--bad); stroke-width: 3 }

@@ -96,6 +96,10 @@ view Parked(scope: Telescope) {
   >
     <path class="pier" d={outline(scope.pier())}/>
     <path class="tube" d={outline(scope.parked_tube())}/>
+    if scope.parked_saddle() is some(saddle) { <path class="saddle" d={outline(saddle)}/> }
+    if scope.parked_counterweight() is some(weight) {
+      <path class="counterweight" d={outline(weight)}/>
+    }
     <text class="letter" x={x_of((left + right) / 2)} y={y_of(scope.pier_height)}>
       {scope.letter()}
     </text>

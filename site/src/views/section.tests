@@ -1,5 +1,5 @@
 import test_tabs { BrowserTab, css, open_tab }
-import ../helpers { enter, numbers_in, problems_shown, pull }
+import ../helpers { enter, equip_ibex, numbers_in, problems_shown, pull }
 
 with test_tabs
 
@@ -109,4 +109,24 @@ test "the gable is drawn from the beam to the peak, between the slopes" {
     == [(0.0, 200.0), (270.0, 310.0), (540.0, 200.0)]
   expect ruler.up(numbers_in(tab, css(".section .leader"), "d")[1]) == beam
   expect ruler.up(numbers_in(tab, css(".section .beam"), "y")[0]) == beam
+}
+
+// The bottom left and top right corners of one of Ibex's parts.
+fn corners_of(tab: BrowserTab, span: F64, part: Str) -> List<(F64, F64)> {
+  Ruler(tab, span).corners(numbers_in(tab, css(".section .scope-0 .{part}"), "d")[..4])
+}
+
+test "each part is drawn where it parks, from either end" {
+  tab = open_tab("/")
+  equip_ibex(tab)
+  tab.type("Mount", "German")
+  tab.click("Building")
+  expect corners_of(tab, 540.0, "tube") == [(100.0, 150.0), (260.0, 180.0)]
+  expect corners_of(tab, 540.0, "counterweight") == [(160.0, 155.0), (180.0, 175.0)]
+  tab.type("Roof rolls to the", "north")
+  tab.type("Parks", "Upright")
+  tab.click("Heights")
+  expect corners_of(tab, 800.0, "tube") == [(440.0, 95.0), (470.0, 255.0)]
+  expect corners_of(tab, 800.0, "saddle") == [(420.0, 162.0), (440.0, 168.0)]
+  expect corners_of(tab, 800.0, "counterweight") == [(370.0, 155.0), (420.0, 175.0)]
 }
