@@ -58,7 +58,7 @@ added. N–S becomes north, and E–W east.
   height**. If that's below zero, the layout fails, and the telescope is marked in the list and under
   Heights. **Fit under the roof** isn't offered if it would cause that.
 - **In the model,** an aimed German mount's shaft is square to the tube and to the celestial pole, and
-  the counterweight is never the higher end. If the shaft is level, the tube is on its parking side.
+  the counterweight is never the higher end. Aimed due south or north, the tube is on its parking side.
 
 ## What it assumes
 

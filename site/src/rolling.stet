@@ -1,8 +1,8 @@
 // A trial run of the roof. The telescopes park, and then it rolls until it's shut or strikes one.
+import ./model/pose { Pose }
 import ./observing
 import ./planner
-import ./rules/rays { Direction }
-import ./rules/telescope { Parking }
+import ./rules/telescope { Telescope }
 import ./wording
 
 const parking_seconds = 1.0
@@ -49,19 +49,6 @@ task roll {
   }
 }
 
-// Where a tube points, on its way between the sky and its parking place.
-pub fn tube_direction(parking: Parking) -> Direction {
-  aim = observing.aim
-  (azimuth, altitude) = match parking {
-    :north => (0.0, 0.0)
-    :south => (180.0, 0.0)
-    :east => (90.0, 0.0)
-    :west => (270.0, 0.0)
-    :upright => (aim.azimuth, 90.0)
-  }
-
-  // It turns the shorter way round.
-  turn = (azimuth - aim.azimuth + 180.0).floor_mod(360.0) - 180.0
-  done = min(1.0, @elapsed / parking_seconds)
-  Direction(aim.azimuth + turn * done, aim.altitude + (altitude - aim.altitude) * done)
+pub fn pose_of(scope: Telescope) -> Pose {
+  Pose(scope, observing.aim, F64(planner.current.latitude), min(1.0, @elapsed / parking_seconds))
 }

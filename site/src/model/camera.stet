@@ -42,6 +42,9 @@ pub fn Camera.project(self, point: Vector) -> Vec2<F64> {
 // This is larger for what's further away, and above zero for a direction that leads away.
 pub fn Camera.depth(self, point: Vector) -> F64 { point.xy().dot(@forward.xy()) }
 
+// Whether a direction leads away from the camera, which looks down a little.
+pub fn Camera.looks_along(self, direction: Vector) -> Bool { direction.dot(@forward) > 0.0 }
+
 pub fn Camera.line(self, points: [Vector]) -> Text {
   "M" + points.map(point => @project(point)).map(spot => "{spot.x} {spot.y}").join("L")
 }

@@ -2,13 +2,14 @@
 import math { tau }
 import vectors { vec3 }
 import ../rules/building { Building, Side }
-import ../rules/rays { Direction, Vector }
+import ../rules/rays { Vector }
 import ../rules/surroundings { on_rails, vector_to }
-import ../rules/telescope { Telescope }
+import ../rules/telescope { Telescope, counterweight_half_width, saddle_half_width }
+import ./pose { Pose }
 
 const wall_thickness = 14.0
 const sheet_thickness = 6.0
-const tube_sides = 14
+const cylinder_sides = 14
 
 // Two convex ends, whose corners are joined in order.
 pub data Prism { first: List<Vector>, second: List<Vector> }
@@ -78,20 +79,42 @@ pub fn roof(room: Building, shift: F64) -> List<Prism> {
   ]
 }
 
+// A pier is drawn up to the underside of what turns on it.
 pub fn pier(scope: Telescope) -> Prism {
   block = scope.pier()
-  box(vector_to(block.low), vector_to(block.high) - vec3(0.0, 0.0, F64(scope.tube_width) / 2.0))
+  gap = match scope.mount {
+    :fork => F64(scope.tube_width) / 2.0
+    :german => F64(counterweight_half_width)
+  }
+
+  box(vector_to(block.low), vector_to(block.high) - vec3(0.0, 0.0, gap))
 }
 
-pub fn tube(scope: Telescope, aim: Direction) -> Prism {
-  sideways = Direction(aim.azimuth + 90.0, 0.0).toward * (F64(scope.tube_width) / 2.0)
-  upward = sideways.cross(aim.toward)
-  length = aim.toward * F64(scope.camera + scope.tube_length + scope.dew_shield)
-  back = vector_to(scope.pivot()) - aim.toward * (F64(scope.tube_length) / 2.0 + F64(scope.camera))
-  rim = List.filled_by(tube_sides, index => {
-    angle = tau * F64(index) / F64(tube_sides)
-    back + sideways * angle.cos() + upward * angle.sin()
+pub fn tube(scope: Telescope, posed: Pose) -> Prism {
+  (ahead, radius) = (posed.aim.toward, F64(scope.tube_width) / 2.0)
+  aside = if scope.mount == :german { F64(scope.saddle) + radius } else { 0.0 }
+  middle = vector_to(scope.pivot()) + posed.shaft() * aside
+  back = middle - ahead * (F64(scope.tube_length) / 2.0 + F64(scope.camera))
+  length = F64(scope.camera + scope.tube_length + scope.dew_shield)
+  cylinder(back, ahead, length, pose.right_of(posed.aim) * radius)
+}
+
+pub fn saddle(scope: Telescope, posed: Pose) -> Prism {
+  spoke = posed.aim.toward * F64(saddle_half_width)
+  cylinder(vector_to(scope.pivot()), posed.shaft(), F64(scope.saddle), spoke)
+}
+
+pub fn counterweight(scope: Telescope, posed: Pose) -> Prism {
+  spoke = posed.aim.toward * F64(counterweight_half_width)
+  cylinder(vector_to(scope.pivot()), -posed.shaft(), F64(scope.counterweight), spoke)
+}
+
+// `spoke` goes from the axis to the rim, square to it.
+fn cylinder(start: Vector, axis: Vector, length: F64, spoke: Vector) -> Prism {
+  rim = List.filled_by(cylinder_sides, index => {
+    angle = tau * F64(index) / F64(cylinder_sides)
+    start + spoke * angle.cos() + spoke.cross(axis) * angle.sin()
   })
 
-  extruded(rim, length)
+  extruded(rim, axis * length)
 }

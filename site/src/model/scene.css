@@ -8,6 +8,7 @@
 .instrument text { fill: var(--scope); stroke: #0a0e1c; stroke-width: 2.5; paint-order: stroke; font-weight: 700 }
 .pier { color: #a7b0c9 }
 .tube { color: var(--scope) }
+.saddle, .counterweight { color: color-mix(in srgb, var(--scope) 45%, #a7b0c9) }
 .swept { fill: var(--scope); fill-opacity: 0.07; stroke: var(--scope); stroke-opacity: 0.45 }
 .selected .swept { stroke-opacity: 1; stroke-width: 1.5 }
 .flagged .swept { fill: var(--bad); fill-opacity: 0.3; stroke: var(--bad) }

@@ -7,6 +7,7 @@ import ../rules/building { Side }
 import ../rules/surroundings { on_rails, vector_to }
 import ../rules/telescope { Telescope }
 import ./camera { Camera }
+import ./pose { Pose }
 import ./prisms { Prism }
 
 // An open line of sight is drawn this many centimeters long, which takes it out of any picture.
@@ -72,7 +73,25 @@ view Roof(lens: Camera) {
   }
 }
 
+type Part = pier | tube | saddle | counterweight
+
+fn Part.prism(self, scope: Telescope, posed: Pose) -> Prism {
+  match self {
+    :pier => prisms.pier(scope)
+    :tube => prisms.tube(scope, posed)
+    :saddle => prisms.saddle(scope, posed)
+    :counterweight => prisms.counterweight(scope, posed)
+  }
+}
+
+fn back_to_front(lens: Camera, scope: Telescope, posed: Pose) -> List<Part> {
+  if scope.mount == :fork { return [:pier, :tube] }
+  if lens.looks_along(posed.shaft()) { return [:tube, :pier, :saddle, :counterweight] }
+  [:pier, :counterweight, :saddle, :tube]
+}
+
 view Instrument(lens: Camera, scope: Telescope) {
+  posed = rolling.pose_of(scope)
   pivot = lens.project(vector_to(scope.pivot()))
   radius = F64(scope.reach()) * lens.scale
 
@@ -84,12 +103,9 @@ view Instrument(lens: Camera, scope: Telescope) {
     class.flagged={planner.current.collides(scope)}
     on.pointerdown={await planner.select_by_press(scope.id)}
   >
-    <Solid class="pier" lens={lens} prism={prisms.pier(scope)}/>
-    <Solid
-      class="tube"
-      lens={lens}
-      prism={prisms.tube(scope, rolling.tube_direction(scope.parking))}
-    />
+    for part in back_to_front(lens, scope, posed) {
+      <Solid class={part.name} lens={lens} prism={part.prism(scope, posed)}/>
+    }
     <circle class="swept" cx={pivot.x} cy={pivot.y} r={radius}/>
     <circle fill="url(#sheen)" cx={pivot.x} cy={pivot.y} r={radius}/>
     <text x={pivot.x} y={pivot.y - radius - 8.0}>{scope.letter()}</text>
