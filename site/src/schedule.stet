@@ -34,11 +34,17 @@ pub fn Line.new(scope: Telescope, plan: Layout, survey: Survey) -> Line {
   spec collides = (any obstacle: Obstacle { plan.can_strike(scope, obstacle) })
     or any id: Id { plan.piers_meet(scope, id) }
   spec stops_roof = plan.is_in_roofs_way(scope)
+  spec found = (collides, stops_roof, scope.pier_height < scope.mount_height)
   claim if plan.telescopes.has(scope) {
-    (result.check == "Passes") == (not collides and not stops_roof)
-      and (result.check == "Collides") == (collides and not stops_roof)
-      and (result.check == "Stops the roof") == (not collides and stops_roof)
-      and (result.check == "Collides, and stops the roof") == (collides and stops_roof)
+    (result.check == "Passes") == (found == (false, false, false))
+      and (result.check == "Collides") == (found == (true, false, false))
+      and (result.check == "Stops the roof") == (found == (false, true, false))
+      and (result.check == "Collides, and stops the roof") == (found == (true, true, false))
+      and (result.check == "Pier too low") == (found == (false, false, true))
+      and (result.check == "Collides, and pier too low") == (found == (true, false, true))
+      and (result.check == "Stops the roof, and pier too low") == (found == (false, true, true))
+      and (result.check == "Collides, stops the roof, and pier too low")
+        == (found == (true, true, true))
   }
 
   // The builders are given the measurements that were checked.
@@ -70,7 +76,7 @@ pub fn Line.new(scope: Telescope, plan: Layout, survey: Survey) -> Line {
     tube_width: Meters.units(scope.tube_width),
     parking: scope.parking.label,
     headroom: Meters.units(roof.headroom(plan.room, scope)),
-    check: outcome(plan.collides(scope), plan.roof_clears(scope)),
+    check: outcome(plan.collides(scope), plan.roof_clears(scope), scope.is_too_low()),
     walls: survey.share(:walls),
     roof: survey.share(:roof),
     neighbors: survey.share(:neighbors),
@@ -80,11 +86,15 @@ pub fn Line.new(scope: Telescope, plan: Layout, survey: Survey) -> Line {
   }
 }
 
-table outcome(collides: Bool, roof_clears: Bool) -> Str {
-  false | true  => "Passes"
-  true  | true  => "Collides"
-  false | false => "Stops the roof"
-  true  | false => "Collides, and stops the roof"
+table outcome(collides: Bool, roof_clears: Bool, is_too_low: Bool) -> Str {
+  false | true  | false => "Passes"
+  true  | true  | false => "Collides"
+  false | false | false => "Stops the roof"
+  true  | false | false => "Collides, and stops the roof"
+  false | true  | true  => "Pier too low"
+  true  | true  | true  => "Collides, and pier too low"
+  false | false | true  => "Stops the roof, and pier too low"
+  true  | false | true  => "Collides, stops the roof, and pier too low"
 }
 
 fn Line.cells(self) -> List<(Text, Text)> {

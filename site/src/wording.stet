@@ -63,6 +63,8 @@ fn problem(fault: Fault, plan: Layout) -> Text {
       excess = 1 - roof.headroom(plan.room, scope)
       "The roof strikes {label(scope, plan)}, which parks {meters(excess)} too high."
     }
+    :low_pier(scope) =>
+      "The pier of {label(scope, plan)} is {meters(-scope.concrete())} too low for its mount."
   }
 }
 

@@ -3,7 +3,11 @@ import ./collisions { Obstacle }
 import ./layout { Layout }
 import ./telescope { Id, Telescope }
 
-pub type Fault = collision(Telescope, Obstacle) | piers_meet(Telescope, Id) | roof_strike(Telescope)
+pub type Fault =
+  | collision(Telescope, Obstacle)
+  | piers_meet(Telescope, Id)
+  | roof_strike(Telescope)
+  | low_pier(Telescope)
 
 // Two tubes or two piers that overlap are one fault, of the telescope with the lower id.
 pub spec fn is_in(fault: Fault, plan: Layout) -> Bool {
@@ -13,6 +17,7 @@ pub spec fn is_in(fault: Fault, plan: Layout) -> Bool {
     :piers_meet(scope, id) =>
       scope.id < id and plan.telescopes.has(scope) and plan.piers_meet(scope, id)
     :roof_strike(scope) => plan.telescopes.has(scope) and plan.is_in_roofs_way(scope)
+    :low_pier(scope) => plan.telescopes.has(scope) and scope.pier_height < scope.mount_height
   }
 }
 
@@ -31,6 +36,7 @@ fn of_telescope(scope: Telescope, plan: Layout) -> List<Fault> {
       :piers_meet(owner, id) =>
         owner == scope and scope.id < id and plan.piers_against(scope).has(id)
       :roof_strike(owner) => owner == scope and not plan.roof_clears(scope)
+      :low_pier(owner) => owner == scope and scope.is_too_low()
     }
   }
 
@@ -39,6 +45,7 @@ fn of_telescope(scope: Telescope, plan: Layout) -> List<Fault> {
     .filter(id => scope.id < id)
     .map(id => Fault.piers_meet(scope, id))
   if not plan.roof_clears(scope) { found.push(:roof_strike(scope)) }
+  if scope.is_too_low() { found.push(:low_pier(scope)) }
   found
 }
 
@@ -81,5 +88,6 @@ proof fn a_safe_layout_is_one_with_no_fault(plan: Layout) {
 
   prove every scope in plan.telescopes {
     plan.is_in_roofs_way(scope) == is_in(:roof_strike(scope), plan)
+      and scope.is_too_low() == is_in(:low_pier(scope), plan)
   }
 }

@@ -174,6 +174,7 @@ pub fn Layout.least_headroom(self) -> Int? {
 pub spec fn Layout.is_safe(self) -> Bool {
   every scope in @telescopes {
     not @is_in_roofs_way(scope)
+      and scope.mount_height <= scope.pier_height
       and (every obstacle: Obstacle { not @can_strike(scope, obstacle) })
       and every id: Id { not @piers_meet(scope, id) }
   }
@@ -182,7 +183,11 @@ pub spec fn Layout.is_safe(self) -> Bool {
 pub fn Layout.passes(self) -> Bool {
   claim result == @is_safe()
 
-  @telescopes.all(scope => not @collides(scope) and @roof_clears(scope))
+  @telescopes.all(scope => not @has_problem(scope))
+}
+
+pub fn Layout.has_problem(self, scope: Telescope) -> Bool {
+  @collides(scope) or not @roof_clears(scope) or scope.is_too_low()
 }
 
 // The first telescope that the closing roof strikes, if there is one.

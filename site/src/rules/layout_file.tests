@@ -28,6 +28,7 @@ test "an older telescope is refused if it gives a newer entry, which would be lo
     `"dew_shield":30`,
     `"camera":10`,
     `"mount":"german"`,
+    `"mount_height":0`,
     `"saddle":20`,
     `"counterweight":50`,
     `"tube_side":"east"`,

@@ -111,6 +111,20 @@ pub fn tallest_pier(room: Building, scope: Telescope, spare: u8 = 1) -> PierHeig
   PierHeight.of(min(scope.pier_height + headroom(room, scope) - spare, highest_pier))
 }
 
+// The same, but none if that pier would be too low for its mount.
+pub fn fitted_pier(room: Building, scope: Telescope, spare: u8) -> PierHeight? {
+  claim every pier_height: PierHeight {
+    (pier_height >= scope.mount_height
+        and headroom(room, Telescope { ..scope, pier_height }) >= spare)
+      == (result is some(fitted) and scope.mount_height <= pier_height <= fitted)
+  }
+
+  claim if result is some(fitted) { fitted >= scope.mount_height }
+
+  pier_height = try tallest_pier(room, scope, spare: spare)
+  if Telescope { ..scope, pier_height }.is_too_low() { none } else { pier_height }
+}
+
 // Headroom is measured straight up. It's exactly how far a pier would have to rise for the roof to
 // meet its telescope, and says nothing of how near the roof comes from the side.
 pub proof fn headroom_is_the_rise_to_a_strike(room: Building, scope: Telescope, raised: Telescope) {

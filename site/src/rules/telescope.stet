@@ -17,6 +17,7 @@ pub const longest_tube = 400
 pub const thinnest_tube = 6
 pub const thickest_tube = 120
 pub const longest_extension = 100
+pub const tallest_mount = 100
 pub const shortest_saddle = 10
 pub const longest_saddle = 60
 pub const shortest_counterweight = 20
@@ -31,6 +32,7 @@ pub type PierHeight = Int where lowest_pier <= it <= highest_pier
 pub type TubeLength = Int where shortest_tube <= it <= longest_tube
 pub type TubeWidth = Int where thinnest_tube <= it <= thickest_tube
 pub type Extension = Int where 0 <= it <= longest_extension
+pub type MountHeight = Int where 0 <= it <= tallest_mount
 pub type Saddle = Int where shortest_saddle <= it <= longest_saddle
 pub type Counterweight = Int where shortest_counterweight <= it <= longest_counterweight
 
@@ -80,6 +82,8 @@ pub data Telescope {
   dew_shield: Extension = 0,
   camera: Extension = 0,
   mount: Mount = :fork,
+  // This is the part of the pier's height that's above the concrete.
+  mount_height: MountHeight = 0,
   // The rest count only for a German mount. The saddle goes from the pivot to the tube's near side,
   // and the counterweight from the pivot to its shaft's far end.
   saddle: Saddle = 20,
@@ -95,6 +99,15 @@ pub Telescope is Json {
 pub fn Telescope.letter(self) -> Text { "{Char(u8('A' + @id))}" }
 
 pub fn Telescope.pivot(self) -> Point { Point { x: @x, y: @y, z: @pier_height } }
+
+// This is below zero if the pier is too low for its mount.
+pub fn Telescope.concrete(self) -> Int { @pier_height - @mount_height }
+
+pub fn Telescope.is_too_low(self) -> Bool {
+  claim result == (@pier_height < @mount_height)
+
+  @concrete() < 0
+}
 
 pub fn Telescope.put_on(self, mount: Mount) -> Telescope {
   spec must_turn = mount == :german and @parking is :east | :west

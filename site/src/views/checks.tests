@@ -58,3 +58,20 @@ test "two piers can't share any floor, however short their tubes are" {
   tab.click("Final sheet")
   expect tab.texts(css("td.wrap")) == ["Collides", "Passes", "Passes", "Collides"]
 }
+
+test "a pier that's lower than its mount fails, and is marked" {
+  tab = open_tab("/")
+  enter(tab, "Mount height", "1.00")
+  enter(tab, "Pier height", "1.00")
+  expect tab.texts(css(".worked-out span"))[1] == "Concrete 0.00 m"
+  expect tab.count(css(".failing, .flag, .flagged")) == 0
+  enter(tab, "Pier height", "0.90")
+  expect tab.texts(css(".verdict.failing")) == ["Layout fails: 1 problem"]
+  expect tab.texts(css(".findings .failing"))
+    == ["The pier of Ibex is 0.10 m too low for its mount."]
+  expect tab.texts(css(".entry:has(.flag) .name")) == ["Ibex"]
+  tab.click("Heights")
+  expect tab.texts(css(".section .flagged")) == ["A"]
+  tab.click("Final sheet")
+  expect tab.texts(css("td.wrap")) == ["Pier too low", "Passes", "Passes", "Passes"]
+}

@@ -53,7 +53,7 @@ view Entry(scope: Telescope) {
   >
     <span class="token">{scope.letter()}</span>
     <span class="name">{scope.name}</span>
-    if planner.settled.collides(scope) or not planner.settled.roof_clears(scope) {
+    if planner.settled.has_problem(scope) {
       <span class="flag" role="img" aria-label="Has a problem">
         <Icon name={icons.triangle_alert}/>
       </span>
@@ -141,10 +141,18 @@ view Measurements(scope: Telescope) {
         for mount in Mount.all { <option value={mount.name}>{mount.label}</option> }
       </select>
     </label>
+    <MetersField
+      label="Mount height"
+      length={scope.mount_height}
+      least={0}
+      most={telescope.tallest_mount}
+      on.enter={planner.put(Telescope { ..scope, mount_height: value })}
+    />
     if scope.mount == :german { <GermanMeasurements scope={scope}/> }
   </div>
   <p class="hint worked-out">
     <span>"Swept radius "<strong>{wording.meters(scope.reach())}</strong></span>
+    <span>"Concrete "<strong>{wording.meters(scope.concrete())}</strong></span>
   </p>
   <button class="small ghost remove" on.click={planner.remove_telescope(scope.id)}>
     <Icon name={icons.trash_2}/><span>"Remove {wording.label(scope, planner.current)}"</span>
@@ -175,4 +183,7 @@ view GermanMeasurements(scope: Telescope) {
       for side in TubeSide.all { <option value={side.name}>{side.label}</option> }
     </select>
   </label>
+  <p class="hint whole-row">
+    "From the pivot, Saddle is to the tube's near side, and Counterweight to its shaft's far end."
+  </p>
 }

@@ -139,6 +139,7 @@ test "each entry for equipment keeps to its limits, and is stored and undone" {
   (field, at_first, least, most, outside) = each(
     ("Dew shield", "0.00", "0.00", "1.00", ["-0.01", "1.01"]),
     ("Camera", "0.00", "0.00", "1.00", ["-0.01", "1.01"]),
+    ("Mount height", "0.00", "0.00", "1.00", ["-0.01", "1.01"]),
     ("Saddle", "0.20", "0.10", "0.60", ["0.09", "0.61"]),
     ("Counterweight", "0.50", "0.20", "1.20", ["0.19", "1.21"]),
   )

@@ -90,7 +90,7 @@ view Parked(scope: Telescope) {
   <Piece
     scope={scope}
     is_selected={planner.selected?.id == scope.id}
-    is_flagged={not planner.current.roof_clears(scope)}
+    is_flagged={not planner.current.roof_clears(scope) or scope.is_too_low()}
     aria-label="{wording.label(scope, planner.current)}, on a pier of {spoken_meters(scope.pier_height)}"
     on.nudge={planner.put(raised_to(scope, scope.pier_height + value.up))}
   >

@@ -34,6 +34,21 @@ test "there's nothing to fit when no pier is low enough" {
   expect tab.texts(css(".limit")) == ["No pier is low enough for the roof to clear Ibex."]
 }
 
+test "there's nothing to fit if the pier would be too low for its mount" {
+  tab = open_tab("/")
+  tab.click("Heights")
+  tab.type("Parks", "Upright")
+  enter(tab, "Dew shield", "1.00")
+  for mount_height in ["1.00", "0.76"] {
+    enter(tab, "Mount height", mount_height)
+    expect not tab.is_visible("Fit under the roof")
+  }
+
+  enter(tab, "Mount height", "0.75")
+  tab.click("Fit under the roof")
+  expect tab.value("Pier height") == "0.75"
+}
+
 test "tabbing past the other telescopes to the button fits the one that was selected" {
   tab = open_tab("/")
   tab.click("Heights")

@@ -85,7 +85,7 @@ view Limit(scope: Telescope) {
         "No pier is low enough for the roof to clear {name}."
       }
     </p>
-    if roof.tallest_pier(room, scope, spare: spare_headroom) is some(pier_height) {
+    if roof.fitted_pier(room, scope, spare_headroom) is some(pier_height) {
       <button
         class="small"
         data-tip="The tallest pier that leaves {spare_headroom}\u{a0}cm to spare"
