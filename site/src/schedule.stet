@@ -26,6 +26,16 @@ pub data Line {
   mountains: Percent,
   hidden: Percent,
   open: Percent,
+  dew_shield: Meters,
+  camera: Meters,
+  mount: Text,
+  mount_height: Meters,
+  // A fork has none of these three.
+  saddle: Meters?,
+  counterweight: Meters?,
+  tube_side: Text?,
+  swept_radius: Meters,
+  concrete: Meters,
 }
 
 pub Line is fields.Fields
@@ -54,6 +64,18 @@ pub fn Line.new(scope: Telescope, plan: Layout, survey: Survey) -> Line {
   claim result.pier.units == scope.pier_height
   claim result.tube_length.units == scope.tube_length
     and result.tube_width.units == scope.tube_width
+  claim result.dew_shield.units == scope.dew_shield and result.camera.units == scope.camera
+  claim result.mount == scope.mount.label and result.mount_height.units == scope.mount_height
+  claim result.swept_radius.units == scope.swept_space().radius
+  claim result.concrete.units == scope.pier_height - scope.mount_height
+  claim if scope.mount == :german {
+    (result.saddle is some(saddle) and saddle.units == scope.saddle)
+      and (result.counterweight is some(weight) and weight.units == scope.counterweight)
+      and (result.tube_side is some(side) and side == scope.tube_side.label)
+  } else {
+    result.saddle is none and result.counterweight is none and result.tube_side is none
+  }
+
   claim if plan.telescopes.has(scope) { (result.headroom <= 0) == stops_roof }
 
   // Each share is under its own heading.
@@ -65,6 +87,7 @@ pub fn Line.new(scope: Telescope, plan: Layout, survey: Survey) -> Line {
   claim result.walls + result.roof + result.neighbors + result.mountains == result.hidden
   claim result.hidden + result.open == 100
 
+  german = if scope.mount == :german { scope } else { none }
   Line {
     id: scope.id,
     letter: scope.letter(),
@@ -83,6 +106,15 @@ pub fn Line.new(scope: Telescope, plan: Layout, survey: Survey) -> Line {
     mountains: survey.share(:mountains),
     hidden: survey.hidden(),
     open: survey.share(:open),
+    dew_shield: Meters.units(scope.dew_shield),
+    camera: Meters.units(scope.camera),
+    mount: scope.mount.label,
+    mount_height: Meters.units(scope.mount_height),
+    saddle: german.map(it => Meters.units(it.saddle)),
+    counterweight: german.map(it => Meters.units(it.counterweight)),
+    tube_side: german.map(it => Text(it.tube_side.label)),
+    swept_radius: Meters.units(scope.reach()),
+    concrete: Meters.units(scope.concrete()),
   }
 }
 
@@ -115,6 +147,15 @@ fn Line.cells(self) -> List<(Text, Text)> {
     ("Mountains (%)", "{@mountains}"),
     ("Hidden (%)", "{@hidden}"),
     ("Open sky (%)", "{@open}"),
+    ("Dew shield (m)", "{@dew_shield}"),
+    ("Camera (m)", "{@camera}"),
+    ("Mount", @mount),
+    ("Mount height (m)", "{@mount_height}"),
+    ("Saddle (m)", @saddle.map(it => "{it}") else ""),
+    ("Counterweight (m)", @counterweight.map(it => "{it}") else ""),
+    ("Tube parks on", @tube_side else ""),
+    ("Swept radius (m)", "{@swept_radius}"),
+    ("Concrete (m)", "{@concrete}"),
   ]
 }
 

@@ -21,6 +21,23 @@ const position_columns: List<Column> = [
   column("check", "Check", cell_class: "wrap"),
 ]
 
+const mount_columns: List<Column> = [
+  column("name", "Telescope"),
+  column("concrete", "Concrete"),
+  column("mount_height", "Mount height"),
+  column("mount", "Mount"),
+  column("saddle", "Saddle"),
+  column("counterweight", "Counterweight"),
+  column("tube_side", "Tube parks on"),
+]
+
+const swept_columns: List<Column> = [
+  column("name", "Telescope"),
+  column("dew_shield", "Dew shield"),
+  column("camera", "Camera"),
+  column("swept_radius", "Swept radius"),
+]
+
 const share_columns: List<Column> = [
   column("name", "Telescope"),
   column("walls", "Walls"),
@@ -56,6 +73,12 @@ pub view Sheet() {
     </div>
     <Figures title="Positions" lines={@lines} columns={position_columns}>
       "In meters, from the inside southwest corner to the middle of each pier. A pier's height is to the pivot, and Parks is where the tube's front points."
+    </Figures>
+    <Figures title="Concrete and mounts" lines={@lines} columns={mount_columns}>
+      "In meters. The concrete's height is the pier's, less the mount's. A German mount's saddle and counterweight are measured from the pivot."
+    </Figures>
+    <Figures title="Swept spaces" lines={@lines} columns={swept_columns}>
+      "In meters. The dew shield and the camera add to the tube's length. The radius is from the pivot to the farthest point of anything that moves."
     </Figures>
     <Figures title="Hidden shares" lines={@lines} columns={share_columns}>
       "In percent of the sky above level. Each direction is counted once, for the nearest thing that blocks it."
@@ -115,6 +138,7 @@ view Figures(title: Str, lines: List<Line>, columns: List<Column>, children: vie
           </span>
           "tube_length" => <span>"{line.tube_length} × {line.tube_width}"</span>
           "hidden" => <strong>"{line.hidden}"</strong>
+          "saddle" | "counterweight" | "tube_side" if line.saddle is none => <span>"–"</span>
           else => <span>"{@figures.cell_text(line, field)}"</span>
         }
       }

@@ -1,7 +1,7 @@
 import json
 import test_tabs { BoundingBox, BrowserTab, css, open_tab, wait }
 import ../example
-import ../helpers { count_dots, enter }
+import ../helpers { count_dots, csv_column, enter, equip_ibex }
 import ../rules/building { Building }
 import ../rules/telescope { Name, Telescope }
 
@@ -12,6 +12,8 @@ test "the sheet gives each position and hidden share" {
   tab.click("Final sheet")
   expect tab.texts(css("tr:has(.scope-1) :is(th, td)")) == [
     "B Snow Leopard", "2.30", "3.30", "1.80", "2.00 × 0.50", "East", "0.35", "Passes",
+    "B Snow Leopard", "1.80", "0.00", "Fork", "–", "–", "–",
+    "B Snow Leopard", "0.00", "0.00", "1.04",
     "B Snow Leopard", "5.85", "0.68", "2.30", "16.67", "25.50", "74.50",
   ]
   expect tab.texts(css(".building")) == [
@@ -53,9 +55,44 @@ test "the spreadsheet has the same figures" {
   tab.click("Final sheet")
   tab.click("Download CSV")
   rows = tab.downloads()[0].body.utf8_lossy().lines().map(row => Text(row.trim()))
-  expect rows.size == 5 and rows[0].ends_with("Mountains (%),Hidden (%),Open sky (%)")
+  expect rows.size == 5
+  expect rows[0]
+    == "Pier,Telescope,East (m),North (m),Pier height (m),Tube length (m),Tube width (m),"
+      + "Parks,Headroom (m),Check,Walls (%),Open roof (%),Neighbors (%),Mountains (%),Hidden (%),"
+      + "Open sky (%),Dew shield (m),Camera (m),Mount,Mount height (m),Saddle (m),Counterweight (m),"
+      + "Tube parks on,Swept radius (m),Concrete (m)"
   expect rows[3]
-    == `C,Kiang,5.60,3.80,1.70,1.50,0.36,East,0.52,Passes,9.16,3.45,4.54,11.28,28.43,71.57`
+    == `C,Kiang,5.60,3.80,1.70,1.50,0.36,East,0.52,Passes,9.16,3.45,4.54,11.28,28.43,71.57,0.00,0.00,Fork,0.00,,,,0.78,1.70`
+}
+
+test "the sheet and the spreadsheet give a German mount's entries" {
+  tab = open_tab("/")
+  equip_ibex(tab)
+  tab.type("Mount", "German")
+  tab.type("Tube parks on", "West side")
+  enter(tab, "Mount height", "0.45")
+  tab.click("Final sheet")
+  expect tab.texts(css("thead th"))[8..19] == [
+    "Telescope", "Concrete", "Mount height", "Mount", "Saddle", "Counterweight", "Tube parks on",
+    "Telescope", "Dew shield", "Camera", "Swept radius",
+  ]
+  expect tab.texts(css("tr:has(.scope-0) :is(th, td)"))[8..19] == [
+    "A Ibex", "1.20", "0.45", "German", "0.20", "0.50", "West side",
+    "A Ibex", "0.30", "0.10", "1.03",
+  ]
+  tab.click("Download CSV")
+  expect tab.downloads()[0].body
+    .contains(",0.30,0.10,German,0.45,0.20,0.50,West side,1.03,1.20\r\n")
+}
+
+test "a mount's height takes from the concrete, and changes no headroom or share" {
+  tab = open_tab("/")
+  enter(tab, "Mount height", "1.00")
+  tab.click("Final sheet")
+  expect tab.texts(css("tr:has(.scope-0) :is(th, td)"))[9..11] == ["0.65", "1.00"]
+  expect csv_column(tab, "Concrete (m)") == ["0.65", "1.80", "1.70", "1.50"]
+  expect csv_column(tab, "Headroom (m)") == ["0.60", "0.35", "0.52", "0.79"]
+  expect csv_column(tab, "Hidden (%)") == ["28.19", "25.50", "28.43", "35.36"]
 }
 
 test "an empty sheet doesn't claim to pass" {
@@ -104,11 +141,20 @@ fn open_fullest(name: Name) -> BrowserTab {
     tube_length: 400,
     tube_width: 120,
     parking: :east,
+    dew_shield: 100,
+    camera: 100,
+    mount_height: 100,
+    saddle: 60,
+    counterweight: 120,
+    tube_side: :west,
   }
 
   var plan = example.high_valley()
   plan.rebuild(Building { ..plan.room, length: 3000, width: 3000 })
   for id in 0..8 { plan.put(Telescope { ..widest, id }) }
+
+  // This one has the longest words, and fails in every way.
+  plan.put(Telescope { ..widest, mount: :german, parking: :upright, pier_height: 40 })
 
   tab = open_tab("/")
   tab.store(:local, "layout", json.encode(plan))
@@ -209,7 +255,7 @@ fn expect_tidy_columns(tab: BrowserTab, table: Str) {
   cells = tab.bounding_boxes(css("{table} tbody tr > * > *"))
   for row in (headings + cells).chunks(headings.size) {
     for index, box in row {
-      offset = if titles[index] is "Telescope" | "Parks" | "Check" {
+      offset = if titles[index] is "Telescope" | "Parks" | "Check" | "Mount" | "Tube parks on" {
         box.x - headings[index].x
       } else {
         right_edge(box) - right_edge(headings[index])
@@ -232,7 +278,7 @@ test "every heading is over its column and the columns are apart, on any screen 
   ] {
     tab.resize(width, 1040)
     tab.set_printing(is_printing)
-    for position in 1..=2 {
+    for position in 1..=4 {
       expect_tidy_columns(tab, ".sheet section:nth-of-type({position})")
     }
   }
