@@ -97,7 +97,8 @@ pub fn strikes_at(room: Building, scope: Telescope) -> Int {
   if under_front_gable(room, scope.parked()) <= 0 {
     arrives_at(room, scope)
   } else {
-    far_edge(room, scope.parked()) - room.run()
+    // A long tube in a short room can reach the back gable even while the roof is open.
+    min(room.travel(), far_edge(room, scope.parked()) - room.run())
   }
 }
 

@@ -50,3 +50,18 @@ test "the back gable strikes only what the front one has passed over" {
   expect strikes_at(room, Telescope { ..overhanging, pier_height: 224 }) == 30
   expect strikes_at(room, Telescope { ..overhanging, pier_height: 225 }) == 830
 }
+
+// The open roof's back gable is 400 cm from the west wall, and the tube ends at 485.
+test "a tube that parks through the open roof's back gable stops it at once" {
+  hut = Building { ..room, length: 200, overrun: 0 }
+  long = Telescope {
+    ..ibex,
+    x: 185,
+    pier_height: 200,
+    tube_length: 400,
+    dew_shield: 100,
+    parking: :east,
+  }
+
+  expect strikes_at(hut, long) == hut.travel()
+}
