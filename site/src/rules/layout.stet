@@ -278,6 +278,12 @@ pub proof fn overlaps_are_flagged(layout: Layout, first: Size, second: Size, pla
   claim not layout.passes()
 }
 
+// Nobody is asked to pour less than no concrete.
+pub proof fn passing_piers_can_be_poured(layout: Layout, scope: Telescope) {
+  require layout.passes() and layout.telescopes.has(scope)
+  claim scope.concrete() >= 0
+}
+
 // A layout that passes can be built: no place is in two of its piers.
 pub proof fn passing_piers_are_apart(
   layout: Layout,

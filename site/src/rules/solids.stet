@@ -95,6 +95,10 @@ pub fn Block.meets(self, other: Block) -> Bool {
 
 // The smallest box round both.
 pub fn Block.joined(self, other: Block) -> Block {
+  claim every place: Place {
+    if @covers(place) or other.covers(place) { result.covers(place) }
+  }
+
   (low, high) = (other.low, other.high)
   Block {
     low: Point { x: min(@low.x, low.x), y: min(@low.y, low.y), z: min(@low.z, low.z) },

@@ -1,4 +1,6 @@
 // A telescope is a tube on a mount, which turns about a pivot at the top of a square pier.
+part proofs/telescope
+
 import json { Json }
 import ./old_telescope { TelescopeV1 }
 import ./solids { Ball, Block, Place, Point, Radius }
@@ -209,6 +211,9 @@ pub fn Telescope.parked_saddle(self) -> Block? {
 pub fn Telescope.parked(self) -> Block {
   claim every place: Place {
     if @covers_when_parked(place) { result.covers(place) }
+  } by {
+    if @tube_covers(place) { the_tube_is_in_its_box(self, place) }
+    if @counterweight_covers(place) { the_counterweight_is_in_its_box(self, place) }
   }
 
   // Each side is within half a centimeter of the pier or a part, and so is the top.
@@ -247,27 +252,30 @@ pub spec fn Telescope.covers_when_parked(self, place: Place) -> Bool {
 }
 
 // The parked tube is one cylinder, from the back of its camera to the front of its dew shield.
-spec fn Telescope.tube_covers(self, place: Place) -> Bool {
+pub spec fn Telescope.tube_covers(self, place: Place) -> Bool {
+  (ahead, first, second) = @from_tubes_middle(place)
+  (parts, width) = (place.parts, @tube_width * place.parts)
+  -(@tube_length + 2 * @camera) * parts <= ahead <= (@tube_length + 2 * @dew_shield) * parts
+    and first * first + second * second <= width * width
+}
+
+// Twice the way from the bare tube's middle to a place: toward the front, and then square to that.
+spec fn Telescope.from_tubes_middle(self, place: Place) -> (Int, Int, Int) {
   (pivot, parts) = (@pivot().in_parts(place.parts), place.parts)
   aside = if @mount == :german { 2 * @saddle + @tube_width } else { 0 }
-
-  // These are doubled, and measured from the bare tube's middle.
   east = 2 * (place.x - pivot.x) - (if @tube_side == :east { aside } else { -aside }) * parts
   (north, up) = (2 * (place.y - pivot.y), 2 * (place.z - pivot.z))
-  (ahead, first, second) = match @parking {
+  match @parking {
     :north => (north, east, up)
     :south => (-north, east, up)
     :east => (east, north, up)
     :west => (-east, north, up)
     :upright => (up, east, north)
   }
-
-  -(@tube_length + 2 * @camera) * parts <= ahead <= (@tube_length + 2 * @dew_shield) * parts
-    and first * first + second * second <= (@tube_width * parts) * (@tube_width * parts)
 }
 
 // The parked counterweight is a level cylinder that's 20 cm across, on the other side of the pivot.
-spec fn Telescope.counterweight_covers(self, place: Place) -> Bool {
+pub spec fn Telescope.counterweight_covers(self, place: Place) -> Bool {
   (pivot, parts) = (@pivot().in_parts(place.parts), place.parts)
   outward = if @tube_side == :east { pivot.x - place.x } else { place.x - pivot.x }
   (north, up) = (place.y - pivot.y, place.z - pivot.z)
@@ -284,9 +292,23 @@ fn Telescope.block(self, east: (Int, Int), north: (Int, Int), up: (Int, Int)) ->
   }
 }
 
-proof fn a_disk_fits_its_square(first: Int, second: Int, width: Int) {
-  require width >= 0
-  claim if 4 * (first * first + second * second) <= width * width {
-    -width <= 2 * first <= width and -width <= 2 * second <= width
+// However a telescope points, its tube and its counterweight are in its swept space. They turn
+// about the pivot, so each place in them stays as far from that as it is when they're parked.
+pub proof fn no_part_leaves_the_swept_space(scope: Telescope, parked: Place, turned: Place) {
+  require scope.tube_covers(parked) or scope.counterweight_covers(parked)
+  require turned.parts == parked.parts
+  require scope.from_pivot_squared(turned) == scope.from_pivot_squared(parked)
+  claim scope.swept_space().covers(turned)
+
+  if scope.tube_covers(parked) {
+    the_tube_is_within_reach(scope, parked)
+  } else {
+    the_counterweight_is_within_reach(scope, parked)
   }
+}
+
+pub spec fn Telescope.from_pivot_squared(self, place: Place) -> Int {
+  pivot = @pivot().in_parts(place.parts)
+  (east, north, up) = (place.x - pivot.x, place.y - pivot.y, place.z - pivot.z)
+  east * east + north * north + up * up
 }
