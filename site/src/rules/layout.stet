@@ -119,7 +119,11 @@ pub fn Layout.within_reach(self, scope: Telescope) -> List<Obstacle> {
 pub fn Layout.swings_freely(self, scope: Telescope) -> Bool {
   claim result == every obstacle: Obstacle { not @can_strike(scope, obstacle) }
 
-  @within_reach(scope).is_empty()
+  obstacles = @within_reach(scope)
+
+  // If there are any, the first is one that it can strike.
+  prove obstacles.is_empty() or (obstacles.has(obstacles[0]) and @can_strike(scope, obstacles[0]))
+  obstacles.is_empty()
 }
 
 // Whether a telescope's pier meets that of the neighbor with this id.
@@ -227,6 +231,7 @@ pub fn Layout.roof_stops_at(self) -> Int {
       }
     }
   } by {
+    // The roof comes from the open side, so it gets to the strike before any other touch.
     roof.a_touch_is_no_sooner_than_the_strike(@room, scope, shift)
   }
 

@@ -49,6 +49,8 @@ proof fn near_balls_overlap(a: Ball, b: Ball) {
 
   // Its distance from each center is that ball's share of the whole line.
   scaling_keeps_order(a.center.distance_squared(b.center), reach * reach, a.radius * a.radius)
+
+  // The same goes for the other ball.
   scaling_keeps_order(a.center.distance_squared(b.center), reach * reach, b.radius * b.radius)
   prove a.covers(shared) and b.covers(shared)
 }

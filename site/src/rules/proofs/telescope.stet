@@ -28,9 +28,6 @@ proof fn the_counterweight_is_in_its_box(scope: Telescope, place: Place) {
 proof fn a_disk_is_within_its_far_edge(first: Int, second: Int, radius: Int, aside: Int) {
   require radius >= 0 and aside >= 0 and first * first + second * second <= radius * radius
   claim (first + aside) * (first + aside) + second * second <= (radius + aside) * (radius + aside)
-
-  a_disk_fits_its_square(first, second, radius)
-  mul_monotonic(first, radius, aside)
 }
 
 // A place that's in a cylinder is no further from the middle of its axis than the rim is.
@@ -48,8 +45,6 @@ proof fn a_cylinder_is_within_its_rim(
   claim along * along + off_axis_squared <= (rim * parts) * (rim * parts)
 
   prove along * along <= (length * parts) * (length * parts)
-
-  mul_monotonic(length * length + radius * radius, rim * rim, parts * parts)
 }
 
 proof fn the_tube_is_within_reach(scope: Telescope, place: Place) {
@@ -64,8 +59,6 @@ proof fn the_tube_is_within_reach(scope: Telescope, place: Place) {
   off_axis_squared = (outward + aside * parts) * (outward + aside * parts) + second * second
   prove 4 * scope.from_pivot_squared(place) == ahead * ahead + off_axis_squared
   a_disk_is_within_its_far_edge(outward, second, scope.tube_width * parts, aside * parts)
-  mul_monotonic(scope.tube_length + 2 * scope.dew_shield, length, parts)
-  mul_monotonic(scope.tube_length + 2 * scope.camera, length, parts)
   a_cylinder_is_within_its_rim(
     ahead,
     off_axis_squared,
