@@ -58,7 +58,10 @@ added. N–S becomes north, and E–W east.
   height**. If that's below zero, the layout fails, and the telescope is marked in the list and under
   Heights. **Fit under the roof** isn't offered if it would cause that.
 - **In the model,** an aimed German mount's shaft is square to the tube and to the celestial pole, and
-  the counterweight is never the higher end. Aimed due south or north, the tube is on its parking side.
+  the counterweight is never the higher end. Aimed due south or north, the tube is on its parking
+  side.
+- **The CSV** has the newer columns after the older ones. A fork's German entries are blank there, and
+  dashes on the sheet.
 
 ## What it assumes
 
@@ -98,8 +101,10 @@ any fraction of one. The proofs are about calls that return, and don't rule out 
 **Telescopes whose swept spaces overlap are always flagged.**
 - Proved: a telescope is flagged against a neighbor's swept space, a neighbor's pier, a named wall or
   the floor exactly when some place is both in that and in its own swept space, however thin the
-  overlap. The layout then fails. A swept space reaches from the pivot to the rim of the tube's end,
-  rounded up to the centimeter, and a pier is 30 cm square from the floor to the pivot.
+  overlap. The layout then fails. A pier is 30 cm square from the floor to the pivot.
+- Proved: however a telescope turns about its pivot, every place in its tube, dew shield, camera and
+  counterweight is in its swept space. That reaches the farthest rim of the tube or the counterweight,
+  rounded up to the centimeter, and no further.
 - Proved: two piers are flagged exactly when some place is in both, and the layout then fails.
 
 **Every sampled direction is counted once, as open or as blocked by the nearest obstacle.**
@@ -114,24 +119,37 @@ any fraction of one. The proofs are about calls that return, and don't rule out 
   layouts. Random uneven ridges are tried just above and below their crests.
 
 **A layout passes only if the roof clears every parked telescope along its whole travel.**
-- Proved: in a layout that passes, no place in a pier or a parked tube is in the roof's slopes or
-  gables, wherever it has rolled to. A layout fails only if a tube can strike something, or the roof
-  meets a parked telescope's box somewhere on the way, with the slopes rounded down to the
-  centimeter.
-- Proved: the closing roof meets no pier or parked tube before the place where it stops. There it's
-  either shut, or (rounded in the same way) against the box of the telescope that it's said to strike.
+- Proved: in a layout that passes, no place in a pier or a parked part is in the roof's slopes or
+  gables, wherever it has rolled to. The parts are the tube, the dew shield, the camera and the
+  counterweight. The roof fails a layout only if it meets a parked telescope's box somewhere on the
+  way, with the slopes rounded down to the centimeter.
+- Proved: the closing roof meets no pier or parked part on its way to the place where it stops. There
+  it's either shut, or (rounded in the same way) against the box of the telescope that it's said to
+  strike.
   The limit that's worked out for a pier is the tallest that leaves any headroom, up to 4 m.
 - Proved: headroom is exactly how far a pier has to rise for the roof to meet that box, for piers of
-  0.40 to 4 m. The box's top and sides are within half a centimeter of the tube or the pier.
+  0.40 to 4 m. The box's top and sides are within half a centimeter of a part or the pier.
+
+**No layout passes with less than no concrete.**
+- Proved: that rule, and that the height worked out for Fit under the roof is the tallest that leaves
+  the room to spare, and is withheld exactly when there's none or it's too low for the mount. That the
+  button uses that height is only tested.
+
+**Every older layout opens, with the same verdict, headroom and shares.**
+- Proved: an upgraded telescope has the pivot, the swept radius and the parked box that it had before,
+  and its pier is never too low.
+- Only tested: reading the older format, and the figures themselves. Two layouts are opened from a
+  file and from storage, and compared with what the older page gave.
 
 **What the page says.**
-- Proved: the verdict is "Layout passes" exactly when there's a telescope, no tube can strike
-  anything, no piers meet and the roof meets no parked telescope's box. The list of problems has a
-  sentence for each of those faults and for nothing else. Each of the four entries in the sheet's Check
-  column is given exactly when it's true of that telescope, beside the name, position, pier, tube and
-  parking that were checked, and its headroom. The page's sentences that the tubes swing freely, that
-  the roof clears and that it shut untouched are each chosen exactly when they're true, though an
-  empty floor gets neither of the first two. The second gives the least headroom.
+- Proved: the verdict is "Layout passes" exactly when there's a telescope, no swept space meets
+  anything, no piers meet, none is too low for its mount and the roof meets no parked telescope's box.
+  The list of problems has a sentence for each of those faults and for nothing else. Each of the eight
+  entries in the sheet's Check column is given exactly when it's true of that telescope, beside the
+  name, position, pier, tube, equipment and parking that were checked, and its headroom, swept radius
+  and concrete. The page's sentences that the tubes swing freely, that the roof clears and that it shut
+  untouched are each chosen exactly when they're true, though an empty floor gets neither of the first
+  two. The second gives the least headroom.
 - Proved: the label for a telescope has its letter added exactly when its name is shared, and two that
   share a name never get the same label.
 - Only tested: the rest of the wording and figures in those sentences, that the sentences and screens
@@ -140,14 +158,16 @@ any fraction of one. The proofs are about calls that return, and don't rule out 
 - The proofs stop at the views, so nothing that's drawn is proved, nor that a view shows these words
   for the current layout. Page tests read back the words, the figures, the marks on failing
   telescopes, where the roof comes to rest and some of the coordinates in the flat drawings. Under
-  Heights, those include the walls' labels, each pier's place, the slopes and the gable. They also try
-  dragging, touch, the keyboard, undo, files, two tabs and a phone's screen.
+  Heights, those include the walls' labels, each pier's place, the slopes and the gable. Both drawings'
+  parked parts are read back. The tests also try dragging, touch, the keyboard, undo, files, two tabs
+  and a phone's screen.
 - On A4, tests check that the sheet fits, that each heading lines up with its column and that the
   columns are apart. They also check that a length stays with its "m", and a point of the ridge line
   with its angle. Nobody has looked at where a printout's pages break.
 - The 3D model's tubes, roof and walls are tested against their measurements, and its swept spaces'
-  sizes and places against the building that's drawn round them. How they're painted has been checked
-  mostly by eye.
+  sizes and places against the building that's drawn round them. Random aims and latitudes test that a
+  German mount's shaft is square and its counterweight low, and that each part stays in the swept space
+  and comes to rest in its box. How they're painted has been checked mostly by eye.
 
 **Reset and Open never replace anyone's work without their agreeing to it.**
 - Proved: they replace a layout only after a yes, or after a check has found that no work would be
@@ -167,8 +187,9 @@ has to give none of the newer entries.
 
 **Edits** are proved to keep the ids distinct and the piers indoors. Changing or removing a telescope
 is proved to leave all else alone, and changing the room to move piers only as far as its walls need.
-A new telescope is proved to have an id and a name of its own. That the controls ask for the right
-edits is only tested.
+A new telescope is proved to have an id and a name of its own. Choosing a mount is proved to change
+nothing else, but for turning a German one from east or west to north. That the controls ask for the
+right edits is only tested.
 
 ## The code
 
