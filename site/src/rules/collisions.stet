@@ -43,9 +43,16 @@ pub fn within_reach(scope: Telescope, telescopes: [Telescope], room: Building) -
   swept = scope.swept_space()
   tubes = telescopes.filter(other => other.id != scope.id and swept.meets(other.swept_space()))
   piers = telescopes.filter(other => other.id != scope.id and swept.meets_block(other.pier()))
-  tubes.map(other => Obstacle.tube(other.id))
+  found = tubes.map(other => Obstacle.tube(other.id))
     + piers.map(other => Obstacle.pier(other.id))
     + parts_of_room(swept, room)
+
+  // Only the second of those lists has any piers.
+  prove every id: Id {
+    found.has(:pier(id)) == any other in piers { other.id == id }
+  }
+
+  found
 }
 
 // A wall counts as if it went up forever, since the rails and the open roof lie above and beyond
