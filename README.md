@@ -20,7 +20,8 @@ It's written in Stet, whose pages are experimental. It has been tried only in Ch
 3. Under **Heights**, raise a pier and watch its sky open up, until the roof can't close.
    **Close the roof** tries that in the model, and stops at whatever it strikes.
 4. Point at the sky chart to aim the telescopes and learn what's in the way. Choose a target below
-   it to see for how many hours it's in view.
+   it to see for how many hours it's in view. Set **Lowest useful altitude** to leave the low sky out
+   of the shares.
 5. **Final sheet** gives the positions, the equipment, the concrete's heights and the hidden shares,
    to print or to download as CSV. It always shows the roof open, and leaves the planner's trial as it
    was.
@@ -63,6 +64,16 @@ added. N–S becomes north, and E–W east.
 - **The CSV** has the newer columns after the older ones. A fork's German entries are blank there, and
   dashes on the sheet.
 
+## The lowest useful altitude
+
+- **It's one entry for the whole layout,** in whole degrees from 0 to 60. A stored layout or a file
+  that doesn't give it has 0. It never changes the verdict, a problem or a headroom.
+- **Every share is a percentage of the sky above it,** by area. Above 0, the list, the sky panel, the
+  curve and the sheet say so, as in "above 30°". It's the CSV's last column, even at 0.
+- **The charts are plain gray below it.** Pointing there still aims, and says what's in the way. A
+  target's path and hours still count from level.
+- **The curve under Heights** has a point at every 20 cm, and one at the pier's own height.
+
 ## What it assumes
 
 SPEC.md leaves these open, so check them against the real site.
@@ -83,8 +94,8 @@ SPEC.md leaves these open, so check them against the real site.
   tube is off to one side. The width of the aperture is ignored. A neighbor blocks with its pier and
   all of its swept space, which is the worst case.
 - **The ridge's height is an angle,** which is the same from every pier.
-- **Shares are of the whole sky above level,** sampled in 10,000 directions of equal area. Mountains
-  behind a wall count as wall. A target's hours include daylight.
+- **Shares are sampled** in 10,000 directions of equal area, all above the lowest useful altitude.
+  Mountains behind a wall count as wall. A target's hours include daylight.
 - **There are up to eight telescopes,** in a room of up to 30 m each way. A field says what its
   limits are when an entry is outside them.
 - **Two telescopes may have the same name.** While a name is exactly the same as another's, its letter
@@ -182,8 +193,8 @@ rows, but only until the sheet is left.
 **Checked at run time:** a layout from a file or from the browser's storage is refused if a
 measurement is out of range, two telescopes share an id, a pier is outside the room, or a German mount
 parks east or west. A file is also refused if it leaves out anything but the latitude, which is then
-Hanle's. A telescope from before there were mounts, which has no `stet_version`, is the exception: it
-has to give none of the newer entries.
+Hanle's, or the lowest useful altitude. A telescope from before there were mounts, which has no
+`stet_version`, is the exception: it has to give none of the newer entries.
 
 **Edits** are proved to keep the ids distinct and the piers indoors. Changing or removing a telescope
 is proved to leave all else alone, and changing the room to move piers only as far as its walls need.
