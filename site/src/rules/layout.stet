@@ -12,11 +12,16 @@ pub type Latitude = Degrees where -90 <= it <= 90
 // This is the latitude of the observatory at Hanle, in Ladakh.
 const usual_latitude: Latitude = 32.8
 
+// Shares count only the sky above the lowest useful altitude, which is in whole degrees.
+pub const highest_cutoff = 60
+pub type Cutoff = Int where 0 <= it <= highest_cutoff
+
 pub type Layout {
   pub readonly room: Building,
   pub readonly telescopes: List<Telescope>,
   pub skyline: Ridge,
   pub latitude: Latitude = usual_latitude,
+  pub lowest_altitude: Cutoff = 0,
 }
   // The checks tell a telescope from its neighbors by id, so two that shared one could overlap
   // unseen.
@@ -62,6 +67,7 @@ pub fn Layout.put(edit self, scope: Telescope) {
   }
 
   claim @room == old @room and @skyline == old @skyline and @latitude == old @latitude
+  claim @lowest_altitude == old @lowest_altitude
 
   placed = placed_at(scope, scope.x, scope.y, @room)
   if @telescopes.find_where(other => other.id == scope.id) is some(index) {
@@ -77,6 +83,7 @@ pub fn Layout.remove(edit self, id: Id) {
   }
 
   claim @room == old @room and @skyline == old @skyline and @latitude == old @latitude
+  claim @lowest_altitude == old @lowest_altitude
 
   index = @telescopes.find_where(scope => scope.id == id) else return
   _ = @telescopes.remove(index)
@@ -90,6 +97,7 @@ pub fn Layout.rebuild(edit self, room: Building) {
   }
 
   claim @room == room and @skyline == old @skyline and @latitude == old @latitude
+  claim @lowest_altitude == old @lowest_altitude
 
   @telescopes = @telescopes.map(scope => placed_at(scope, scope.x, scope.y, room))
   @room = room

@@ -1,5 +1,6 @@
 import ../example
 import ./building { Building }
+import ./layout { Cutoff }
 import ./ridge { Height, Ridge }
 import ./telescope { Telescope }
 
@@ -7,8 +8,10 @@ test "any layout that's saved opens as it was" (
   room: Building,
   skyline: Height,
   telescopes: List<Telescope>,
+  lowest_altitude: Cutoff,
 ) {
-  plan = Layout(room, Ridge.level(skyline), telescopes)
+  var plan = Layout(room, Ridge.level(skyline), telescopes)
+  plan.lowest_altitude = lowest_altitude
   expect parse(json.encode(plan)) == plan
 }
 
@@ -45,13 +48,22 @@ test "a newer telescope can't be passed off as an older one" {
   }
 }
 
-// The first layouts had no latitude, and no check depends on it.
-test "a file has to give everything but the latitude" {
+// The first layouts had neither of these, and no check depends on them.
+test "a file has to give everything but the latitude and the lowest useful altitude" {
   text = each(json.encode(example.high_valley()), Text(old_example))
   pieces = text.split_text(`":`).list().map(piece => Text(piece))
   for index in 0..pieces.size - 1 {
     var misspelled = copy pieces
     misspelled[index].add("s")
-    expect (parse(misspelled.join(`":`)) is not none) == pieces[index].ends_with("latitude")
+    is_optional = pieces[index].ends_with("latitude") or pieces[index].ends_with("lowest_altitude")
+    expect (parse(misspelled.join(`":`)) is not none) == is_optional
   }
+}
+
+test "a file's lowest useful altitude is a whole number from 0 to 60, and is 0 if it's left out" {
+  text = json.encode(example.high_valley())
+  entry = `,"lowest_altitude":`
+  expect parse(text.replace("{entry}0", "{entry}60"))?.lowest_altitude == 60
+  expect parse(text.replace("{entry}0", ""))?.lowest_altitude == 0
+  expect parse(text.replace("{entry}0", entry + each("61", "-1", "12.5"))) is none
 }

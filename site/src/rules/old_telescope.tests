@@ -7,6 +7,9 @@ with test_tabs
 const old_example: Str = embed "old_layouts/example.json"
 const odd_sizes: Str = embed "old_layouts/odd_sizes.json"
 
+// This has mounts, but is from before there was a lowest useful altitude.
+const with_mounts: Str = embed "old_layouts/with_mounts.json"
+
 fn showing(text: Str, is_file: Bool) -> BrowserTab {
   tab = open_blank_tab()
   if not is_file { tab.store(:local, "layout", text) }
@@ -36,4 +39,13 @@ test "an older layout keeps its verdict, its headroom and its shares" {
   expect csv_column(tab, "Headroom (m)") == ["0.39", "0.01", "0.01", "0.07"]
   expect csv_column(tab, "Neighbors (%)") == ["5.45", "1.32", "3.25", "0.87"]
   expect csv_column(tab, "Hidden (%)") == ["36.39", "25.75", "42.64", "25.20"]
+}
+
+test "a layout with no lowest useful altitude keeps its shares" {
+  tab = showing(with_mounts, each(true, false))
+  expect csv_column(tab, "Walls (%)") == ["9.38", "5.66", "9.11", "31.11"]
+  expect csv_column(tab, "Open roof (%)") == ["1.96", "0.56", "3.45", "2.24"]
+  expect csv_column(tab, "Neighbors (%)") == ["8.05", "4.84", "6.89", "11.56"]
+  expect csv_column(tab, "Mountains (%)") == ["8.80", "15.35", "10.68", "2.61"]
+  expect csv_column(tab, "Hidden (%)") == ["28.19", "26.41", "30.13", "47.52"]
 }
