@@ -1,5 +1,5 @@
 import csv
-import test_tabs { BrowserTab, css }
+import test_tabs { BrowserTab, css, open_tab }
 
 // Presses a piece of a drawing and moves it by some of the drawing's units, without letting go.
 pub fn pull(tab: BrowserTab, drawing: Str, piece: Str, right: F64, up: F64) {
@@ -64,4 +64,11 @@ pub fn figure_for(tab: BrowserTab, id: Int, heading: Str) -> Text {
   cells = csv_column(tab, heading)
   tab.click("Back to the planner")
   cells[id]
+}
+
+// The example, with this as its lowest useful altitude.
+pub fn open_above(degrees: Int) -> BrowserTab {
+  tab = open_tab("/")
+  enter(tab, "Lowest useful altitude", "{degrees}")
+  tab
 }

@@ -6,8 +6,9 @@ import ./rules/sky { Survey }
 import ./rules/surroundings
 import ./rules/telescope { Telescope }
 
-// A constant would put all 10,000 directions in the download.
-pub live directions = sky.sample_directions()
+// This is a value of its own, so that other edits don't have the directions worked out again.
+pub live lowest_altitude = planner.settled.lowest_altitude
+pub live directions = sky.sample_directions(@lowest_altitude)
 
 pub live obstacles =
   planner.selected.map(scope => surroundings.seen_from(scope, planner.current)) else []

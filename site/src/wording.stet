@@ -1,7 +1,7 @@
 // Puts lengths and findings into words.
 import ./rules/collisions { Obstacle }
 import ./rules/faults { Fault }
-import ./rules/layout { Layout }
+import ./rules/layout { Cutoff, Layout }
 import ./rules/rays { Direction }
 import ./rules/ridge
 import ./rules/roof
@@ -129,6 +129,11 @@ pub fn trial_outcome(plan: Layout) -> Text {
   travel = plan.room.travel()
   rolled = travel - plan.roof_stops_at()
   "The roof strikes {label(scope, plan)} after {meters(rolled)} of its {meters(travel)}."
+}
+
+// Which sky a share is of.
+pub fn above(lowest_altitude: Cutoff) -> Text {
+  if lowest_altitude == 0 { "above level" } else { "above {lowest_altitude}°" }
 }
 
 pub fn direction(aim: Direction) -> Text {

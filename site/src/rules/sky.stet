@@ -1,8 +1,9 @@
 // Samples the sky, and counts each direction once: as open, or as blocked by the nearest obstacle.
+import ./layout { Cutoff }
 import ./rays { Direction, Distance }
 import ./surroundings { Blocker, Obstacle }
 
-// Each direction stands for exactly 0.01% of the sky, so shares need no rounding to add up.
+// Each direction stands for exactly 0.01% of the useful sky, so shares need no rounding to add up.
 pub const sample_count = 10_000
 const golden_angle = 137.50776405003785
 
@@ -16,13 +17,17 @@ pub table Cover | label: Str {
   mountains     | "Mountains"
 }
 
-// The directions wind up from the horizon like the seeds of a sunflower. Equal steps in the sine of
-// the altitude give each of them the same area of sky.
-pub fn sample_directions() -> List<Direction> {
+// How much of the sky above level is above this altitude too, from 0 to 1.
+pub fn fraction_above(altitude: Cutoff) -> F64 { 1.0 - F64(altitude).to_radians().sin() }
+
+// The directions wind up from the lowest useful altitude like the seeds of a sunflower. Equal steps
+// in the sine of the altitude give each of them the same area of sky.
+pub fn sample_directions(lowest_altitude: Cutoff) -> List<Direction> {
   claim result.size == sample_count
 
+  useful = fraction_above(lowest_altitude)
   List.filled_by(sample_count, index => {
-    sine = (F64(index) + 0.5) / F64(sample_count)
+    sine = 1.0 - useful + useful * (F64(index) + 0.5) / F64(sample_count)
     Direction(F64(index) * golden_angle, sine.asin().to_degrees())
   })
 }

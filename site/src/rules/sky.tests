@@ -9,26 +9,47 @@ import ./telescope { Telescope }
 const square_room = Building { length: 600, width: 600, wall_height: 200, peak_rise: 0 }
 const central = Telescope { id: 0, name: "Ibex", x: 300, y: 300, pier_height: 200 }
 
-fn survey_first(telescopes: [Telescope], ridge_height: Height = 0) -> Survey {
+fn survey_first(telescopes: [Telescope], ridge_height: Height = 0, above: Cutoff = 0) -> Survey {
   layout = Layout(square_room, Ridge.level(ridge_height), telescopes)
-  Survey(surroundings.seen_from(telescopes[0], layout), sample_directions())
+  Survey(surroundings.seen_from(telescopes[0], layout), sample_directions(above))
 }
 
 fn is_about(share: Percent, fraction: F64) -> Bool { (F64(share) - 100.0 * fraction).abs() < 0.1 }
 
-test "the samples are spread evenly over the sky, and every one of them climbs" {
-  // Ten rings and ten sectors cut the sky into a hundred patches of equal area.
+test "the samples are spread evenly over the useful sky, and none is below it" {
+  lowest = each(0..=60)
+  bottom = F64(lowest).to_radians().sin()
+
+  // Ten rings and ten sectors cut that sky into a hundred patches of equal area.
   var counts = List.filled(100, 0)
-  for direction in sample_directions() {
+  for direction in sample_directions(lowest) {
     toward = direction.toward
-    expect toward.z > 0.0 and (toward.length() - 1.0).abs() < 1e-12
+    expect direction.altitude > F64(lowest)
+    expect toward.z > bottom and (toward.length() - 1.0).abs() < 1e-12
     bearing = toward.x.atan2(toward.y).to_degrees().floor_mod(360.0)
     expect (bearing - direction.azimuth).abs() < 1e-6
-    (ring, sector) = ((toward.z * 10.0).floor(), (bearing / 36.0).floor())
+    (ring, sector) =
+      (((toward.z - bottom) / (1.0 - bottom) * 10.0).floor(), (bearing / 36.0).floor())
     counts[(ring * 10.0 + sector).to_int() else panic("a direction isn't a number")] += 1
   }
 
   expect counts.all(count => 97 <= count <= 103)
+}
+
+test "at 0°, the samples are exactly those from before there was a lowest useful altitude" {
+  for index, direction in sample_directions(0) {
+    altitude = ((F64(index) + 0.5) / 10_000.0).asin().to_degrees()
+    expect direction == Direction(F64(index) * 137.50776405003785, altitude)
+  }
+}
+
+test "a level ridge hides its band of the useful sky to the nearest hundredth, and none if it's lower" (
+  ridge_height: Height,
+  lowest: Cutoff,
+) {
+  (crest, bottom) = (F64(ridge_height).to_radians().sin(), F64(lowest).to_radians().sin())
+  survey = survey_first([central], ridge_height: ridge_height, above: lowest)
+  expect (F64(survey.hidden()) - 100.0 * max(0.0, crest - bottom) / (1.0 - bottom)).abs() < 0.00501
 }
 
 test "a pivot that's level with the walls sees the whole sky" {
@@ -113,7 +134,7 @@ test "the nearest obstacle is the one that a walk along the line of sight meets 
   ])
 
   obstacles = surroundings.seen_from(viewer, layout)
-  directions = sample_directions()
+  directions = sample_directions(0)
   var seen = Set<Cover>()
   for index in 0..sample_count by 37 {
     sight = look(obstacles, directions[index])

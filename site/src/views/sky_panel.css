@@ -1,4 +1,5 @@
-.hidden-share { color: var(--faint-ink); white-space: nowrap }
+.hidden-share { color: var(--faint-ink); text-align: end; white-space: nowrap }
+.hidden-share span { display: block }
 .hidden-share strong { color: var(--scope); font-size: 1.25rem; font-variant-numeric: tabular-nums }
 
 .aimable { max-width: 30rem; margin-inline: auto; border-radius: 50%; cursor: crosshair }
@@ -13,3 +14,6 @@
 .bar { overflow: hidden; border-radius: 3px; background: #ffffff10 }
 .bar span { display: block; height: 6px; background: var(--faint-ink) }
 .number { text-align: end }
+
+.lowest-altitude { grid-template-columns: 1fr 6rem; align-items: center; font-weight: 400 }
+.lowest-altitude input { min-width: 0; width: 100% }

@@ -1,8 +1,10 @@
 // The selected telescope's sky chart, and the shares that it adds up to.
 import vectors { vec2 }
+import widgets/toasts
 import ../chart
 import ../observing
 import ../planner
+import ../rules/layout { Cutoff, highest_cutoff }
 import ../rules/rays { Direction }
 import ../rules/sky { Cover }
 import ../wording
@@ -24,6 +26,20 @@ fn aim_by_key(event: KeyEvent) {
   observing.aim_at(Direction(observing.aim.azimuth + F64(right) * step, altitude))
 }
 
+// This takes text, since a field of numbers would keep "12.5" on show until the focus left it.
+fn enter_lowest_altitude(typed: Str) {
+  if typed.to_float() is some(number)
+      and number == number.floor()
+      and number.to_int() is some(whole)
+      and Cutoff.of(whole) is some(altitude) {
+    var plan = planner.settled
+    plan.lowest_altitude = altitude
+    planner.commit(plan)
+  } else {
+    toasts.show("Enter a whole number of degrees from 0 to {highest_cutoff}.", kind: :warning)
+  }
+}
+
 pub view SkyPanel() {
   <section class="panel">
     if planner.selected is some(scope) {
@@ -31,6 +47,9 @@ pub view SkyPanel() {
         <h2>"The sky from {wording.label(scope, planner.current)}"</h2>
         <p class="hidden-share scope-{scope.id}">
           <strong>"{observing.selected_survey.hidden()}%"</strong>" hidden"
+          if observing.lowest_altitude > 0 {
+            <span>" {wording.above(observing.lowest_altitude)}"</span>
+          }
         </p>
       </header>
       <SkyChart
@@ -55,7 +74,23 @@ pub view SkyPanel() {
     } else {
       <p class="empty">"Add a telescope to see its sky."</p>
     }
+    <LowestAltitude/>
   </section>
+}
+
+view LowestAltitude() {
+  <label class="lowest-altitude">
+    "Lowest useful altitude"
+    <span class="input">
+      <input
+        type="number"
+        aria-label="Lowest useful altitude"
+        value="{observing.lowest_altitude}"
+        on.change={enter_lowest_altitude(value)}
+      />
+      <span>"°"</span>
+    </span>
+  </label>
 }
 
 view Crosshair() {

@@ -1,5 +1,6 @@
-import test_tabs { css, open_tab }
-import ../helpers { count_dots }
+import test_tabs { BrowserTab, css, open_tab }
+import ../helpers { count_dots, csv_column, enter, open_above, open_text, problems_shown }
+import ../rules/ridge
 
 with test_tabs
 
@@ -57,4 +58,108 @@ test "each arrow key can stop at every whole degree between two of its long step
     spot = chart.spot_of(Direction(F64(245 + right * degrees), F64(50 + up * degrees)))
     expect tab.attribute(css(".crosshair"), "transform") == "translate({chart.coordinates(spot)})"
   }
+}
+
+const altitude_field = "Lowest useful altitude"
+
+const first_figures: List<Text> = [
+  "28.19% hidden", "25.50% hidden", "28.43% hidden", "35.36% hidden",
+]
+
+fn listed(tab: BrowserTab) -> List<Text> { tab.texts(css(".entry small")) }
+
+// Open sky, walls, the open roof, neighbors and mountains. A share that's none or all is exact.
+fn expect_shares_about(tab: BrowserTab, expected: [F64]) {
+  shown = tab.texts(css(".shares .number"))
+  for index, wanted in expected {
+    share = shown[index].replace("%", "").to_float() else panic("a share isn't a number")
+    expect (share - wanted).abs() <= if wanted == 0.0 or wanted == 100.0 { 0.0 } else { 0.1 }
+  }
+}
+
+test "above 30°, only Pika loses any sky, and one Undo brings back the first figures" {
+  tab = open_tab("/")
+  expect tab.value(altitude_field) == "0" and listed(tab) == first_figures
+  enter(tab, altitude_field, "30")
+  for id in 0..3 {
+    tab.click(css(".entry.scope-{id}"))
+    expect listed(tab)[id] == "0.00% hidden"
+    expect_shares_about(tab, [100.0, 0.0, 0.0, 0.0, 0.0])
+  }
+
+  unselected = listed(tab)[3]
+  tab.click(css(".entry.scope-3"))
+  expect_shares_about(tab, [99.03, 0.0, 0.97, 0.0, 0.0])
+  expect unselected == "{tab.texts(css(".shares .number"))[2]} hidden"
+  tab.click("Undo")
+  expect tab.value(altitude_field) == "0" and listed(tab) == first_figures
+  expect tab.is_disabled("Undo")
+}
+
+test "the list, the sky panel, the curve and the sheet say which sky they mean" {
+  tab = open_above(30)
+  tab.click("Heights")
+  expect tab.texts(css(".which-sky")) == ["Shares are of the sky above 30°."]
+  expect tab.texts(css(".hidden-share")) == ["0.00% hidden above 30°"]
+  expect tab.texts(css(".now")) == ["100.00% open sky above 30°"]
+  tab.click("Final sheet")
+  expect tab.has_text(css(".sheet section:last-of-type"), "In percent of the sky above 30°.")
+  tab.click("Undo")
+  expect tab.has_text(css(".sheet section:last-of-type"), "In percent of the sky above level.")
+  tab.click("Back to the planner")
+  expect tab.count(css(".which-sky")) == 0 and tab.texts(css(".now")) == ["71.81% open sky"]
+}
+
+test "above 30°, a low pier still loses sky to the walls, the open roof and its neighbors" {
+  tab = open_above(30)
+  tab.click(css(".entry.scope-3"))
+  enter(tab, "Pier height", "0.90")
+  expect_shares_about(tab, [88.95, 7.61, 2.84, 0.60, 0.0])
+}
+
+test "above 30°, a ridge at 45° hides the band between, but for what's nearer" {
+  set_time_limit(120s)
+  tab = open_above(30)
+  tab.click("Ridge line")
+  for point in ridge.point_names { enter(tab, point, "45") }
+  expect_shares_about(tab, [58.58, 0.0, 0.0, 0.0, 41.42])
+  tab.click(css(".entry.scope-3"))
+  expect_shares_about(tab, [58.58, 0.0, 0.97, 0.0, 40.45])
+  expect listed(tab)[3] == listed(tab)[0]
+}
+
+test "above 60°, nothing is hidden, and the checks are as they were" {
+  tab = open_above(60)
+  expect listed(tab) == List.filled(4, Text("0.00% hidden"))
+  tab.click("Final sheet")
+  expect csv_column(tab, "Headroom (m)") == ["0.60", "0.35", "0.52", "0.79"]
+  tab.click("Back to the planner")
+  enter(tab, "Pier height", "2.30")
+  expect problems_shown(tab) == ["The roof strikes Ibex, which parks 0.06 m too high."]
+}
+
+test "an altitude that isn't a whole number from 0 to 60 is refused, and the field goes back" {
+  tab = open_above(60)
+  enter(tab, altitude_field, each("61", "-1", "12.5", "", "1e30"))
+  expect tab.is_visible("Enter a whole number of degrees from 0 to 60.")
+  expect tab.value(altitude_field) == "60"
+  tab.click("Undo")
+  expect tab.value(altitude_field) == "0" and tab.is_disabled("Undo")
+}
+
+test "the altitude is stored, shared, saved and reset with the rest of the layout" {
+  tab = open_above(30)
+  tab.reload()
+  expect tab.value(altitude_field) == "30"
+  other = open_tab("/")
+  tab.click("Save")
+  saved = tab.downloads()[0].text()
+  tab.click("Reset")
+  tab.click("Replace")
+  expect tab.value(altitude_field) == "0" and listed(other) == first_figures
+  open_text(tab, saved)
+  expect tab.value(altitude_field) == "30" and listed(other)[0] == "0.00% hidden"
+  open_text(tab, saved.replace(`"lowest_altitude":30`, `"lowest_altitude":61`))
+  expect tab.is_visible("That file isn't a layout that this page can read.")
+  expect tab.value(altitude_field) == "30"
 }

@@ -41,6 +41,7 @@ pub view TradeOff(scope: Telescope) {
   live curve = planner.settled_selection.map(settled => curve_for(settled)) else ""
   live open_share = observing.selected_survey.share(:open)
   live limit = x_of(roof.tallest_pier(planner.current.room, scope) else lowest_pier)
+  live label_room = if observing.lowest_altitude > 0 { 115.0 } else { 70.0 }
 
   <svg
     class="drawing trade-off scope-{scope.id}"
@@ -65,10 +66,11 @@ pub view TradeOff(scope: Telescope) {
     <circle cx={x_of(scope.pier_height)} cy={y_of(@open_share)} r="5"/>
     <text
       class="now"
-      x={x_of(scope.pier_height).clamp(left + 70.0, right - 70.0)}
+      x={x_of(scope.pier_height).clamp(left + @label_room, right - @label_room)}
       y={y_of(@open_share) + if @open_share > 30 { 18.0 } else { -18.0 }}
     >
       "{@open_share}% open sky"
+      if observing.lowest_altitude > 0 { " {wording.above(observing.lowest_altitude)}" }
     </text>
   </svg>
   <Limit scope={scope}/>
