@@ -8,7 +8,7 @@ import ../schedule { Line }
 import ../wording { meters }
 import ./checks { Checks, Verdict }
 import ./floor_plan { FloorDrawing }
-import ./sky_chart { SkyChart }
+import ./sky_chart { GrayNote, SkyChart }
 
 const position_columns: List<Column> = [
   column("name", "Telescope"),
@@ -98,6 +98,7 @@ pub view Sheet() {
     <p class="hint">
       "On the charts, walls are tan, the open roof is red, mountains are slate blue, and each neighbor has its own color."
     </p>
+    <GrayNote/>
   </main>
 }
 

@@ -1,4 +1,4 @@
-// One telescope's sky, with a dot for each sampled direction that's blocked.
+// One telescope's sky, with a dot for each sampled direction that's blocked, and gray below them all.
 import ../chart
 import ../observing
 import ../planner
@@ -9,27 +9,35 @@ import ../rules/sky { Survey }
 // The chart and the compass points round it fit in a square of this size.
 pub const size = 450.0
 
-// A smaller patch would be covered by its own letter.
-const fewest_dots_to_label = 30
+const rim = chart.radius + 2.0
+
+// These two are for samples that fill the whole chart. A smaller patch would be covered by its own
+// letter.
+const dot_width = 5.2
+const fewest_dots_to_label = 30.0
 
 live dots = observing.directions.map(chart.dot_for)
+live sampled_area = sky.fraction_above(observing.lowest_altitude)
 
 pub view SkyChart(survey: Survey, children: view(), ...svg) {
   live patches = chart.patches(survey.sights, @dots)
 
   <svg class="sky-chart" viewBox="{-size / 2.0} {-size / 2.0} {size} {size}" ...>
-    <circle class="open" r={chart.radius + 2.0}/>
-    for blocker, patch in @patches {
-      if blocker is :neighbor(id) {
-        <path class="patch scope-{id}" d={patch.path}/>
-      } else {
-        <path class="patch cover-{sky.cover_of(blocker).name}" d={patch.path}/>
+    <circle class="open" r={rim}/>
+    <g stroke-width={dot_width * @sampled_area.sqrt()}>
+      for blocker, patch in @patches {
+        if blocker is :neighbor(id) {
+          <path class="patch scope-{id}" d={patch.path}/>
+        } else {
+          <path class="patch cover-{sky.cover_of(blocker).name}" d={patch.path}/>
+        }
       }
-    }
+    </g>
+    if observing.lowest_altitude > 0 { <LowSky/> }
     <Graticule/>
     for scope in planner.current.telescopes {
       patch = @patches.get(:neighbor(scope.id)) else continue
-      if patch.dot_count >= fewest_dots_to_label {
+      if F64(patch.dot_count) * @sampled_area >= fewest_dots_to_label {
         <text class="letter scope-{scope.id}" x={patch.middle().x} y={patch.middle().y}>
           {scope.letter()}
         </text>
@@ -37,6 +45,20 @@ pub view SkyChart(survey: Survey, children: view(), ...svg) {
     }
     children()
   </svg>
+}
+
+view LowSky() {
+  inside = chart.spot_of(Direction(0.0, F64(observing.lowest_altitude))).length()
+
+  <circle class="low-sky" r={(rim + inside) / 2.0} stroke-width={rim - inside}/>
+}
+
+pub view GrayNote() {
+  if observing.lowest_altitude > 0 {
+    <p class="hint gray-note">
+      "Gray is the sky below {observing.lowest_altitude}°, which no share counts."
+    </p>
+  }
 }
 
 view Graticule() {

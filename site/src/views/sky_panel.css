@@ -15,5 +15,5 @@
 .bar span { display: block; height: 6px; background: var(--faint-ink) }
 .number { text-align: end }
 
-.lowest-altitude { grid-template-columns: 1fr 6rem; align-items: center; font-weight: 400 }
+.lowest-altitude { display: grid; grid-template-columns: 1fr 6rem; align-items: center; font-weight: 400 }
 .lowest-altitude input { min-width: 0; width: 100% }

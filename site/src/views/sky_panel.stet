@@ -9,7 +9,7 @@ import ../rules/rays { Direction }
 import ../rules/sky { Cover }
 import ../wording
 import ./drawing
-import ./sky_chart { SkyChart }
+import ./sky_chart { GrayNote, SkyChart }
 import ./tracking { Track }
 
 const degrees_per_key = 5.0
@@ -75,6 +75,7 @@ pub view SkyPanel() {
       <p class="empty">"Add a telescope to see its sky."</p>
     }
     <LowestAltitude/>
+    if planner.selected is not none { <GrayNote/> }
   </section>
 }
 

@@ -1,11 +1,13 @@
 import test_tabs { BrowserTab, css, open_tab }
-import ../helpers { count_dots, csv_column, enter, open_above, open_text, problems_shown }
+import ../helpers {
+  count_dots, csv_column, enter, numbers_in, open_above, open_text, problems_shown,
+}
 import ../rules/ridge
 
 with test_tabs
 
 test "the chart has a dot for each 0.01% that's listed" {
-  tab = open_tab("/")
+  tab = open_above(each(0, 10))
   shares = tab.texts(css(".shares .number"))
   (row, patch) = each((1, "walls"), (2, "roof"), (4, "mountains"))
   dots = count_dots(tab, ".patch.cover-{patch}")
@@ -162,4 +164,49 @@ test "the altitude is stored, shared, saved and reset with the rest of the layou
   open_text(tab, saved.replace(`"lowest_altitude":30`, `"lowest_altitude":61`))
   expect tab.is_visible("That file isn't a layout that this page can read.")
   expect tab.value(altitude_field) == "30"
+}
+
+fn expect_gray_to_ring(tab: BrowserTab, within: Str, ring: Int) {
+  radius = numbers_in(tab, css("{within} .low-sky"), "r")[0]
+  half_width = numbers_in(tab, css("{within} .low-sky"), "stroke-width")[0] / 2.0
+  rim = numbers_in(tab, css("{within} .open"), "r")[0]
+  inside = numbers_in(tab, css("{within} circle:nth-child({ring} of .graticule)"), "r")[0]
+  expect (radius + half_width - rim).abs() < 0.01 and (radius - half_width - inside).abs() < 0.01
+}
+
+test "each chart is gray from its rim to the lowest useful altitude, and a line says why" {
+  // The graticule's first line is its cross.
+  (degrees, ring) = each((30, 2), (60, 3))
+  note = "Gray is the sky below {degrees}°, which no share counts."
+  tab = open_above(degrees)
+  expect_gray_to_ring(tab, ".sky", ring)
+  expect tab.is_visible(note)
+  tab.click("Final sheet")
+  tab.set_printing(true)
+  for position in 1..=4 {
+    expect_gray_to_ring(tab, "figure:nth-child({position})", ring)
+  }
+
+  expect tab.is_visible(note)
+}
+
+test "at 0°, no chart has any gray" {
+  tab = open_above(1)
+  expect tab.count(css(".low-sky, .gray-note")) == 2
+  tab.click("Undo")
+  expect tab.count(css(".low-sky, .gray-note")) == 0
+  tab.click("Final sheet")
+  expect tab.count(css(".low-sky, .gray-note")) == 0
+}
+
+test "the gray sky can still be aimed at, and a target is still followed through it" {
+  tab = open_above(30)
+  for (altitude, sight) in [(5, "blocked by a wall"), (20, "open sky")] {
+    spot = chart.spot_of(Direction(180.0, F64(altitude)))
+    tab.point_at("Sky chart", spot.x, spot.y)
+    expect tab.texts(css(".reading")) == ["S, {altitude}° up: {sight}"]
+  }
+
+  expect tab.texts(css(".watch strong")) == ["6 h 19 min"]
+  expect count_dots(tab, ".track.in-view") == 379
 }
