@@ -2,7 +2,7 @@
 import csv
 import fields
 import ./rules/collisions { Obstacle }
-import ./rules/layout { Layout }
+import ./rules/layout { Cutoff, Layout }
 import ./rules/roof
 import ./rules/sky { Percent, Survey }
 import ./rules/telescope { Id, Telescope }
@@ -36,6 +36,7 @@ pub data Line {
   tube_side: Text?,
   swept_radius: Meters,
   concrete: Meters,
+  lowest_altitude: Cutoff,
 }
 
 pub Line is fields.Fields
@@ -82,6 +83,7 @@ pub fn Line.new(scope: Telescope, plan: Layout, survey: Survey) -> Line {
   claim result.walls == survey.share(:walls) and result.roof == survey.share(:roof)
   claim result.neighbors == survey.share(:neighbors)
     and result.mountains == survey.share(:mountains)
+  claim result.lowest_altitude == plan.lowest_altitude
 
   // No direction is lost or counted twice on its way to the sheet.
   claim result.walls + result.roof + result.neighbors + result.mountains == result.hidden
@@ -115,6 +117,7 @@ pub fn Line.new(scope: Telescope, plan: Layout, survey: Survey) -> Line {
     tube_side: german.map(it => Text(it.tube_side.label)),
     swept_radius: Meters.units(scope.reach()),
     concrete: Meters.units(scope.concrete()),
+    lowest_altitude: plan.lowest_altitude,
   }
 }
 
@@ -156,6 +159,7 @@ fn Line.cells(self) -> List<(Text, Text)> {
     ("Tube parks on", @tube_side else ""),
     ("Swept radius (m)", "{@swept_radius}"),
     ("Concrete (m)", "{@concrete}"),
+    ("Lowest useful altitude (°)", "{@lowest_altitude}"),
   ]
 }
 

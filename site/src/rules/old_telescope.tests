@@ -48,4 +48,5 @@ test "a layout with no lowest useful altitude keeps its shares" {
   expect csv_column(tab, "Neighbors (%)") == ["8.05", "4.84", "6.89", "11.56"]
   expect csv_column(tab, "Mountains (%)") == ["8.80", "15.35", "10.68", "2.61"]
   expect csv_column(tab, "Hidden (%)") == ["28.19", "26.41", "30.13", "47.52"]
+  expect csv_column(tab, "Lowest useful altitude (°)") == ["0", "0", "0", "0"]
 }

@@ -1,7 +1,7 @@
 import json
 import test_tabs { BoundingBox, BrowserTab, css, open_tab, wait }
 import ../example
-import ../helpers { count_dots, csv_column, enter, equip_ibex }
+import ../helpers { count_dots, csv_column, enter, equip_ibex, open_above }
 import ../rules/building { Building }
 import ../rules/telescope { Name, Telescope }
 
@@ -60,9 +60,17 @@ test "the spreadsheet has the same figures" {
     == "Pier,Telescope,East (m),North (m),Pier height (m),Tube length (m),Tube width (m),"
       + "Parks,Headroom (m),Check,Walls (%),Open roof (%),Neighbors (%),Mountains (%),Hidden (%),"
       + "Open sky (%),Dew shield (m),Camera (m),Mount,Mount height (m),Saddle (m),Counterweight (m),"
-      + "Tube parks on,Swept radius (m),Concrete (m)"
+      + "Tube parks on,Swept radius (m),Concrete (m),Lowest useful altitude (°)"
   expect rows[3]
-    == `C,Kiang,5.60,3.80,1.70,1.50,0.36,East,0.52,Passes,9.16,3.45,4.54,11.28,28.43,71.57,0.00,0.00,Fork,0.00,,,,0.78,1.70`
+    == `C,Kiang,5.60,3.80,1.70,1.50,0.36,East,0.52,Passes,9.16,3.45,4.54,11.28,28.43,71.57,0.00,0.00,Fork,0.00,,,,0.78,1.70,0`
+}
+
+test "every row of the spreadsheet ends with the altitude that its shares are above" {
+  tab = open_above(30)
+  tab.click("Final sheet")
+  expect csv_column(tab, "Open sky (%)")[..3] == ["100.00", "100.00", "100.00"]
+  rows = tab.downloads()[0].text().lines().map(row => Text(row.trim()))
+  expect rows.size == 5 and rows[1..].all(row => row.ends_with(",30"))
 }
 
 test "the sheet and the spreadsheet give a German mount's entries" {
@@ -82,7 +90,7 @@ test "the sheet and the spreadsheet give a German mount's entries" {
   ]
   tab.click("Download CSV")
   expect tab.downloads()[0].body
-    .contains(",0.30,0.10,German,0.45,0.20,0.50,West side,1.03,1.20\r\n")
+    .contains(",0.30,0.10,German,0.45,0.20,0.50,West side,1.03,1.20,0\r\n")
 }
 
 test "a mount's height takes from the concrete, and changes no headroom or share" {
