@@ -26,6 +26,8 @@ It's written in Stet, whose pages are experimental. It has been tried only in Ch
    to print or to download as CSV. It always shows the roof open, and leaves the planner's trial as it
    was.
 
+On a wide screen **Checks** stays in sight, and the form above it scrolls if there isn't room for both.
+
 In a drawing, Enter or Space selects a pier, and the arrow keys move it by 5 cm, or by 1 cm with
 Shift. On the sky chart they aim by 5° or 1°. Escape drops a drag. Outside a field, Ctrl+Z undoes and
 Ctrl+Shift+Z redoes.

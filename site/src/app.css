@@ -22,6 +22,14 @@ h1 { margin: 0; font-size: 1.5rem; font-weight: 500 }
   .sky, .telescopes { position: sticky; top: 0.75rem }
 }
 
+/* Checks stays in sight too, since the form above it scrolls if the window can't hold both. If it
+   came first, the fields would move under the pointer whenever a problem came or went. */
+@media screen and (width >= 72rem) and (height >= 36rem) {
+  .telescopes { grid-template-rows: auto minmax(0, 1fr) auto; max-height: calc(100dvh - 4.25rem) }
+  .telescopes > :global(.panel) { overflow-y: auto; scrollbar-width: thin }
+  .checks { max-height: 40dvh }
+}
+
 @media (width < 72rem) {
   .workbench {
     grid-template: "drawings sky" auto "drawings telescopes" 1fr / minmax(0, 1fr) 19rem;

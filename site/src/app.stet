@@ -64,7 +64,7 @@ view Workbench() {
         "but not so far that the roof can't roll shut."
       </p>
       <Roster/>
-      <section class="panel"><h2>"Checks"</h2><Checks/></section>
+      <section class="panel checks"><h2>"Checks"</h2><Checks/></section>
     </div>
     <div class="column drawings">
       <Viewer/>

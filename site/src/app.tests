@@ -1,6 +1,6 @@
 import json
 import test_tabs { BrowserTab, css, open_tab, wait }
-import ./helpers { enter, problems_shown, pull }
+import ./helpers { enter, open_above, problems_shown, pull }
 import ./rules/building { Building }
 import ./rules/layout { Layout }
 import ./rules/ridge { Height, Ridge }
@@ -54,6 +54,52 @@ test "every screen fits a phone, even with a long name" {
   }
 
   expect not tab.overflows_horizontally(css("html"))
+}
+
+test "every screen fits a phone with a German mount, a problem and a lowest useful altitude" {
+  set_time_limit(120s)
+  tab = open_above(30)
+  tab.resize(360, 740)
+  enter(tab, "Name", "W".repeat(24))
+  tab.type("Mount", "German")
+  enter(tab, "Pier height", "2.30")
+  for topic in ["Floor plan"] + topics {
+    tab.click(topic)
+    expect not tab.overflows_horizontally(css("html"))
+  }
+}
+
+// Whether all of something is in the window, and isn't cut off by the panel that holds it.
+fn is_in_sight(tab: BrowserTab, target: Str, panel: Str) -> Bool {
+  (box, frame) = (tab.bounding_box(css(target)), tab.bounding_box(css(panel)))
+  box.y >= max(0.0, frame.y) and box.y + box.height <= min(900.0, frame.y + frame.height)
+}
+
+test "at 1440 by 900, a German mount's problem can be read with its pier in sight" {
+  set_time_limit(120s)
+  tab = open_above(each(0, 30))
+  tab.resize(1440, 900)
+  for _ in 0..each(0, 4) { tab.click("Add a telescope") }
+  tab.click(css(".entry.scope-0"))
+  tab.type("Mount", "German")
+  enter(tab, "Pier height", "2.30")
+  tab.scroll_by(css(".editor"), 0.0, -2000.0)
+  expect is_in_sight(tab, "h1", ".top-bar")
+  expect problems_shown(tab) == ["The roof strikes Ibex, which parks 0.06 m too high."]
+  expect is_in_sight(tab, ".findings", ".checks")
+  expect is_in_sight(tab, ".floor-plan .scope-0", ".editor")
+
+  // The end of the form can still be reached.
+  tab.click("Remove Ibex")
+  expect problems_shown(tab) == []
+}
+
+test "a problem that comes or goes doesn't move the form" {
+  tab = open_tab("/")
+  tab.resize(1440, 900)
+  before = tab.bounding_box("Pier height")
+  enter(tab, "From west wall", "6.1")
+  expect problems_shown(tab).size == 3 and tab.bounding_box("Pier height") == before
 }
 
 test "a full layout can be tuned from the keyboard" {
