@@ -94,6 +94,12 @@ test "at 1440 by 900, a German mount's problem can be read with its pier in sigh
   expect problems_shown(tab) == []
 }
 
+test "at 1440 by 900, the lowest useful altitude leaves a target's hours in sight" {
+  tab = open_tab("/")
+  tab.resize(1440, 900)
+  expect is_in_sight(tab, ".lowest-altitude", ".sky") and is_in_sight(tab, ".watch", ".sky")
+}
+
 test "a problem that comes or goes doesn't move the form" {
   tab = open_tab("/")
   tab.resize(1440, 900)

@@ -15,5 +15,6 @@
 .bar span { display: block; height: 6px; background: var(--faint-ink) }
 .number { text-align: end }
 
-.lowest-altitude { display: grid; grid-template-columns: 1fr 6rem; align-items: center; font-weight: 400 }
+.lowest-altitude { display: flex; align-items: center; justify-content: space-between; font-weight: 400 }
+.lowest-altitude .input { width: 6rem }
 .lowest-altitude input { min-width: 0; width: 100% }
