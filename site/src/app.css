@@ -26,8 +26,17 @@ h1 { margin: 0; font-size: 1.5rem; font-weight: 500 }
    came first, the fields would move under the pointer whenever a problem came or went. */
 @media screen and (width >= 72rem) and (height >= 36rem) {
   .telescopes { grid-template-rows: auto minmax(0, 1fr) auto; max-height: calc(100dvh - 4.25rem) }
-  .telescopes > :global(.panel) { overflow-y: auto; scrollbar-width: thin }
   .checks { max-height: 40dvh }
+
+  /* Some browsers hide their scroll bars, so a panel's bottom edge glows while there's more below. */
+  .telescopes > :global(.panel) {
+    overflow-y: auto;
+    scrollbar-width: thin;
+    background:
+      linear-gradient(var(--card) 0 0) bottom / 100% 0.9rem no-repeat local,
+      linear-gradient(transparent, #9aa6c666) bottom / 100% 0.9rem no-repeat,
+      var(--card);
+  }
 }
 
 @media (width < 72rem) {
