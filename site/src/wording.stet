@@ -149,3 +149,15 @@ pub fn sight(blocker: Blocker?, plan: Layout) -> Text {
     :mountains => "blocked by the mountains"
   }
 }
+
+// The lowest useful altitude never changes the verdict, a problem or a headroom, since any two
+// layouts with the same room and telescopes agree on those.
+pub proof fn the_checks_ignore_the_altitude(plan: Layout, other: Layout) {
+  require identical(other.room, plan.room) and identical(other.telescopes, plan.telescopes)
+  claim verdict(other) == verdict(plan)
+  claim problems(other) == problems(plan)
+  claim other.least_headroom() == plan.least_headroom()
+  claim every scope: Telescope {
+    roof.headroom(other.room, scope) == roof.headroom(plan.room, scope)
+  }
+}

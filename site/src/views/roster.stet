@@ -27,7 +27,9 @@ pub view Roster() {
       for scope in planner.settled.telescopes { <Entry scope={scope}/> }
     </div>
     if observing.lowest_altitude > 0 and planner.selected is not none {
-      <p class="hint which-sky">"Shares are of the sky {wording.above(observing.lowest_altitude)}."</p>
+      <p class="hint which-sky">
+        "Shares are of the sky {wording.above(observing.lowest_altitude)}."
+      </p>
     }
     if @is_full {
       <p class="hint">"A layout holds up to {telescope.most_telescopes} telescopes."</p>

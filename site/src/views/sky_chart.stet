@@ -1,4 +1,4 @@
-// One telescope's sky, with a dot for each sampled direction that's blocked, and gray below them all.
+// One telescope's sky, with a dot for each sampled direction that's blocked, and the low sky gray.
 import ../chart
 import ../observing
 import ../planner
