@@ -2,7 +2,7 @@ import json
 import test_tabs { BrowserTab, css, open_tab, wait }
 import ./helpers { enter, open_above, problems_shown, pull }
 import ./rules/building { Building }
-import ./rules/layout { Layout }
+import ./rules/layout { Cutoff, Layout }
 import ./rules/ridge { Height, Ridge }
 import ./rules/telescope { Id, Telescope }
 
@@ -25,9 +25,11 @@ test "any layout can be drawn on every screen" (
   room: Building,
   skyline: Height,
   telescopes: List<Telescope>,
+  lowest_altitude: Cutoff,
 ) {
   set_time_limit(5m)
-  plan = Layout(room, Ridge.level(skyline), telescopes)
+  var plan = Layout(room, Ridge.level(skyline), telescopes)
+  plan.lowest_altitude = lowest_altitude
   tab = open_tab("/")
   tab.store(:local, "layout", json.encode(plan))
   expect tab.count(css(".instrument")) == plan.telescopes.size

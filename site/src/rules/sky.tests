@@ -1,4 +1,5 @@
 import math { pi }
+import ../example
 import ./building { Building, Side }
 import ./layout { Layout }
 import ./rays { Vector }
@@ -143,4 +144,35 @@ test "the nearest obstacle is the one that a walk along the line of sight meets 
   }
 
   expect seen.size == Cover.all.size
+}
+
+// This slow model shares no sampling with the real code. It cuts the sky above an altitude into
+// cells of a half by a twentieth of a degree, and weighs each by its area.
+fn fractions_by_area(obstacles: [Obstacle], lowest: Int) -> List<F64> {
+  var areas = List.filled(Cover.all.size, 0.0)
+  for row in lowest * 20..90 * 20 {
+    altitude = (F64(row) + 0.5) / 20.0
+    for column in 0..720 {
+      sight = look(obstacles, Direction((F64(column) + 0.5) / 2.0, altitude))
+      areas[Int(cover_of(sight))] += altitude.to_radians().cos()
+    }
+  }
+
+  whole = areas.sum()
+  areas.map(area => area / whole)
+}
+
+// Hundreds of samples lie along an obstacle's edge, and which side they fall on moves a share by up
+// to about a tenth of a point, at 0° as at any altitude.
+const sampling_error = 0.15
+
+test "each share is its part of the useful sky's area" {
+  set_time_limit(120s)
+  layout = example.high_valley()
+  scope = Telescope { ..layout.telescopes[3], pier_height: each(40, 150) }
+  (obstacles, lowest) = (surroundings.seen_from(scope, layout), each(0, 1, 15, 30, 45, 60))
+  survey = Survey(obstacles, sample_directions(lowest))
+  for index, fraction in fractions_by_area(obstacles, lowest) {
+    expect (F64(survey.share(Cover.all[index])) - 100.0 * fraction).abs() < sampling_error
+  }
 }
