@@ -97,6 +97,7 @@ SPEC.md leaves these open, so check them against the real site.
   all of its swept space, which is the worst case.
 - **The ridge's height is an angle,** which is the same from every pier.
 - **Shares are sampled** in 10,000 directions of equal area, all above the lowest useful altitude.
+  So a share is given to the hundredth, but can be about a tenth of a point from the exact area.
   Mountains behind a wall count as wall. A target's hours include daylight.
 - **There are up to eight telescopes,** in a room of up to 30 m each way. A field says what its
   limits are when an entry is outside them.
@@ -127,9 +128,17 @@ any fraction of one. The proofs are about calls that return, and don't rule out 
   anything that isn't in the layout. Each share is the count of its directions, and the shares add up
   to exactly 100%. A row of the sheet has the same shares as the survey that it's made from.
 - Only tested: each listed obstacle's shape and position, the distance to it, and that the samples
-  all point above level and cover the sky evenly. These use floating point. They're compared with
-  known solid angles, and with a slow model that walks along lines of sight from every pier of random
-  layouts. Random uneven ridges are tried just above and below their crests.
+  all point above the lowest useful altitude and cover that sky evenly. These use floating point.
+  They're compared with known solid angles, with a slow sum of areas, and with a slow model that walks
+  along lines of sight from every pier of random layouts. Random uneven ridges are tried just above and
+  below their crests.
+
+**The lowest useful altitude changes only the shares and the charts.**
+- Proved: two layouts with the same room and telescopes have the same verdict, the same list of
+  problems and the same headrooms. A row of the sheet carries its layout's altitude.
+- Only tested: that the entry changes nothing else in the layout, that at 0° the samples are exactly
+  what they were before, that a telescope's share is the same figure wherever it's shown, and that the
+  curve goes through it.
 
 **A layout passes only if the roof clears every parked telescope along its whole travel.**
 - Proved: in a layout that passes, no place in a pier or a parked part is in the roof's slopes or
@@ -151,7 +160,7 @@ any fraction of one. The proofs are about calls that return, and don't rule out 
 **Every older layout opens, with the same verdict, headroom and shares.**
 - Proved: an upgraded telescope has the pivot, the swept radius and the parked box that it had before,
   and its pier is never too low.
-- Only tested: reading the older format, and the figures themselves. Two layouts are opened from a
+- Only tested: reading the older format, and the figures themselves. Three layouts are opened from a
   file and from storage, and compared with what the older page gave.
 
 **What the page says.**
@@ -173,7 +182,7 @@ any fraction of one. The proofs are about calls that return, and don't rule out 
   telescopes, where the roof comes to rest and some of the coordinates in the flat drawings. Under
   Heights, those include the walls' labels, each pier's place, the slopes and the gable. Both drawings'
   parked parts are read back. The tests also try dragging, touch, the keyboard, undo, files, two tabs
-  and a phone's screen.
+  and a phone's screen, and check that Checks is in sight at 1440 by 900.
 - On A4, tests check that the sheet fits, that each heading lines up with its column and that the
   columns are apart. They also check that a length stays with its "m", and a point of the ridge line
   with its angle. Nobody has looked at where a printout's pages break.

@@ -1,4 +1,6 @@
+import json
 import test_tabs { BrowserTab, css, open_tab }
+import ../example
 import ../helpers {
   count_dots, csv_column, enter, numbers_in, open_above, open_text, problems_shown,
 }
@@ -156,6 +158,8 @@ test "the altitude is stored, shared, saved and reset with the rest of the layou
   other = open_tab("/")
   tab.click("Save")
   saved = tab.downloads()[0].text()
+  expect saved.replace(`"lowest_altitude":30`, `"lowest_altitude":0`)
+    == json.encode(example.high_valley())
   tab.click("Reset")
   tab.click("Replace")
   expect tab.value(altitude_field) == "0" and listed(other) == first_figures
