@@ -97,8 +97,9 @@ SPEC.md leaves these open, so check them against the real site.
   all of its swept space, which is the worst case.
 - **The ridge's height is an angle,** which is the same from every pier.
 - **Shares are sampled** in 10,000 directions of equal area, all above the lowest useful altitude.
-  So a share is given to the hundredth, but can be about a tenth of a point from the exact area.
-  Mountains behind a wall count as wall. A target's hours include daylight.
+  A share is given to the hundredth, and is usually within a tenth of a point of the exact area, but
+  can be about a quarter of a point off. Mountains behind a wall count as wall. A target's hours
+  include daylight.
 - **There are up to eight telescopes,** in a room of up to 30 m each way. A field says what its
   limits are when an entry is outside them.
 - **Two telescopes may have the same name.** While a name is exactly the same as another's, its letter
@@ -109,53 +110,59 @@ SPEC.md leaves these open, so check them against the real site.
 
 ## The rules, and how they're kept
 
-The rules are in site/src/rules. Measurements are in whole centimeters, but a "place" below can be at
-any fraction of one. The proofs are about calls that return, and don't rule out a panic.
+The rules are in site/src/rules. All the proofs have these limits:
+
+- They're about the simple shapes in "What it assumes". So "Every tube swings freely" doesn't mean that
+  a tube clears its own pier.
+- They cover the figures and sentences that are worked out for a layout. That the screen, the sheet and
+  the CSV show those, in the right places and for the current layout, is only tested. So is every
+  drawing.
+- They don't rule out a panic, which is an error that stops the work before it gives an answer.
 
 **Telescopes whose swept spaces overlap are always flagged.**
 - Proved: a telescope is flagged against a neighbor's swept space, a neighbor's pier, a named wall or
-  the floor exactly when some place is both in that and in its own swept space, however thin the
-  overlap. The layout then fails. A pier is 30 cm square from the floor to the pivot.
-- Proved: however a telescope turns about its pivot, every place in its tube, dew shield, camera and
-  counterweight is in its swept space. That reaches the farthest rim of the tube or the counterweight,
-  rounded up to the centimeter, and no further.
-- Proved: two piers are flagged exactly when some place is in both, and the layout then fails.
+  the floor exactly when its own swept space touches or overlaps that, however slightly. The layout
+  then fails. A pier is 30 cm square from the floor to the pivot.
+- Proved: however a telescope turns about its pivot, its tube, dew shield, camera and counterweight
+  stay in its swept space. That reaches the farthest rim of the tube or the counterweight, rounded up
+  to the centimeter, and no further.
+- Proved: two piers are flagged exactly when they touch or overlap, and the layout then fails.
 
 **Every sampled direction is counted once, as open or as blocked by the nearest obstacle.**
-- Proved: a direction is open exactly when it meets none of the listed obstacles, and otherwise goes
-  to one that no other is nearer than. The list has the walls, the roof, the mountains, each
-  neighbor's swept space and each pier that rises above the eye, and never the telescope itself or
-  anything that isn't in the layout. Each share is the count of its directions, and the shares add up
-  to exactly 100%. A row of the sheet has the same shares as the survey that it's made from.
-- Only tested: each listed obstacle's shape and position, the distance to it, and that the samples
-  all point above the lowest useful altitude and cover that sky evenly. These use floating point.
-  They're compared with known solid angles, with a slow sum of areas, and with a slow model that walks
-  along lines of sight from every pier of random layouts. Random uneven ridges are tried just above and
-  below their crests.
+- Proved: a telescope's obstacles are the walls, the roof, the mountains, each neighbor's swept space
+  and each pier that rises above its pivot. It's never in its own way.
+- Proved: given the distance to each obstacle, a direction goes to the nearest, and is open only if it
+  meets none. Each share is the count of its directions, and the shares add up to exactly 100%.
+- Only tested: that each share is the right size. That depends on each obstacle's shape, position and
+  distance, on the heading that it's counted under, and on the samples evenly covering the sky above
+  the lowest useful altitude. Tests compare those with known areas, with a slow sum of areas, and with
+  a slow model that walks along lines of sight in random layouts. Random uneven ridges are tried just
+  above and below their crests.
 
 **The lowest useful altitude changes only the shares and the charts.**
 - Proved: two layouts with the same room and telescopes have the same verdict, the same list of
-  problems and the same headrooms. A row of the sheet carries its layout's altitude.
-- Only tested: that the entry changes nothing else in the layout, that at 0° the samples are exactly
-  what they were before, that a telescope's share is the same figure wherever it's shown, and that the
-  curve goes through it.
+  problems and the same headrooms.
+- Only tested: that a share is of the sky above the altitude that's shown with it, that it's the same
+  figure wherever it's shown, and that the curve goes through it.
+- Only tested: that the entry changes nothing else in the layout, and that at 0° the samples are what
+  they were before there was such an entry.
 
 **A layout passes only if the roof clears every parked telescope along its whole travel.**
-- Proved: in a layout that passes, no place in a pier or a parked part is in the roof's slopes or
-  gables, wherever it has rolled to. The parts are the tube, the dew shield, the camera and the
-  counterweight. The roof fails a layout only if it meets a parked telescope's box somewhere on the
-  way, with the slopes rounded down to the centimeter.
-- Proved: the closing roof meets no pier or parked part on its way to the place where it stops. There
-  it's either shut, or (rounded in the same way) against the box of the telescope that it's said to
-  strike.
-  The limit that's worked out for a pier is the tallest that leaves any headroom, up to 4 m.
+- Proved: in a layout that passes, the roof's slopes and gables touch no pier or parked part, wherever
+  it has rolled to. The parts are the tube, the dew shield, the camera and the counterweight.
+- Proved: the roof fails a layout only if it meets the box round a parked telescope, with the slopes
+  rounded down to the centimeter. The box's top and sides are within half a centimeter of a part or the
+  pier.
+- Proved: the closing roof touches no pier or parked part before it stops. It's then either shut, or
+  against the box of the first telescope in its way.
 - Proved: headroom is exactly how far a pier has to rise for the roof to meet that box, for piers of
-  0.40 to 4 m. The box's top and sides are within half a centimeter of a part or the pier.
+  0.40 to 4 m.
+- Proved: for any headroom that's asked for, the pier that's worked out is the tallest that leaves it,
+  up to 4 m. For Fit under the roof, it's withheld exactly when there's none or it's too low for the
+  mount.
+- Only tested: that the limit under Heights asks for 1 cm, and Fit under the roof for 5 cm.
 
-**No layout passes with less than no concrete.**
-- Proved: that rule, and that the height worked out for Fit under the roof is the tallest that leaves
-  the room to spare, and is withheld exactly when there's none or it's too low for the mount. That the
-  button uses that height is only tested.
+**No layout passes with a pier that's lower than its mount.** This is proved.
 
 **Every older layout opens, with the same verdict, headroom and shares.**
 - Proved: an upgraded telescope has the pivot, the swept radius and the parked box that it had before,
@@ -166,26 +173,26 @@ any fraction of one. The proofs are about calls that return, and don't rule out 
 **What the page says.**
 - Proved: the verdict is "Layout passes" exactly when there's a telescope, no swept space meets
   anything, no piers meet, none is too low for its mount and the roof meets no parked telescope's box.
-  The list of problems has a sentence for each of those faults and for nothing else. Each of the eight
-  entries in the sheet's Check column is given exactly when it's true of that telescope, beside the
-  name, position, pier, tube, equipment and parking that were checked, and its headroom, swept radius
-  and concrete. The page's sentences that the tubes swing freely, that the roof clears and that it shut
-  untouched are each chosen exactly when they're true, though an empty floor gets neither of the first
-  two. The second gives the least headroom.
+  The list of problems has a sentence for each of those faults and for nothing else.
+- Proved: the page says that the tubes swing freely, that the roof clears, or that it shut untouched,
+  exactly when that's true of the swept spaces and the parked boxes. An empty floor gets neither of the
+  first two. The second gives the least headroom.
+- Proved: a row of the sheet has its telescope's name, position, pier, tube, equipment, parking,
+  headroom, swept radius and concrete. Its Check names just the kinds of fault that the telescope has,
+  and its shares add up to 100%.
 - Proved: the label for a telescope has its letter added exactly when its name is shared, and two that
   share a name never get the same label.
-- Only tested: the rest of the wording and figures in those sentences, that the sentences and screens
-  use that label, that no problem is told twice, that each row is made from its own telescope's survey,
-  and the CSV, which hasn't been opened in a spreadsheet.
-- The proofs stop at the views, so nothing that's drawn is proved, nor that a view shows these words
-  for the current layout. Page tests read back the words, the figures, the marks on failing
-  telescopes, where the roof comes to rest and some of the coordinates in the flat drawings. Under
-  Heights, those include the walls' labels, each pier's place, the slopes and the gable. Both drawings'
-  parked parts are read back. The tests also try dragging, touch, the keyboard, undo, files, two tabs
-  and a phone's screen, and check that Checks is in sight at 1440 by 900.
+- Only tested: the rest of the wording and figures in those sentences, including which telescope each
+  names, that no problem is told twice, and that a row has its own telescope's letter and shares. The
+  CSV hasn't been opened in a spreadsheet.
+- Page tests read back the words, the figures, the marks on failing telescopes, where the roof comes to
+  rest and some of the coordinates in the flat drawings. Under Heights, those include the walls'
+  labels, each pier's place, the slopes and the gable. Both drawings' parked parts are read back. The
+  tests also try dragging, touch, the keyboard, undo, files, two tabs and a phone's screen, and check
+  that Checks is in sight at 1440 by 900.
 - On A4, tests check that the sheet fits, that each heading lines up with its column and that the
   columns are apart. They also check that a length stays with its "m", and a point of the ridge line
-  with its angle. Nobody has looked at where a printout's pages break.
+  with its angle. Page breaks aren't tested, and have been looked at in just one printout.
 - The 3D model's tubes, roof and walls are tested against their measurements, and its swept spaces'
   sizes and places against the building that's drawn round them. Random aims and latitudes test that a
   German mount's shaft is square and its counterweight low, and that each part stays in the swept space
@@ -194,8 +201,8 @@ any fraction of one. The proofs are about calls that return, and don't rule out 
 **Reset and Open never replace anyone's work without their agreeing to it.**
 - Proved: they replace a layout only after a yes, or after a check has found that no work would be
   lost.
-- Only tested: that check and the layout that it's given, the question's words, and giving way to
-  another tab.
+- Only tested: that the check is right about what would be lost, the question's words, and giving way
+  to another tab.
 
 **The same layout always gives the same sheet.** This is only tested, after a trial of the roof, a
 change of selection and each other thing that the page remembers. Clicking a heading sorts that table's
@@ -204,8 +211,9 @@ rows, but only until the sheet is left.
 **Checked at run time:** a layout from a file or from the browser's storage is refused if a
 measurement is out of range, two telescopes share an id, a pier is outside the room, or a German mount
 parks east or west. A file is also refused if it leaves out anything but the latitude, which is then
-Hanle's, or the lowest useful altitude. A telescope from before there were mounts, which has no
-`stet_version`, is the exception: it has to give none of the newer entries.
+32.8° north, or the lowest useful altitude, which is then 0°. If either of those is misspelled, it
+counts as left out, with no warning. A telescope from before there were mounts, which has no
+`stet_version`, has to give none of the newer entries.
 
 **Edits** are proved to keep the ids distinct and the piers indoors. Changing or removing a telescope
 is proved to leave all else alone, and changing the room to move piers only as far as its walls need.
