@@ -51,3 +51,60 @@ README.md names the first four of these gaps.
 6. **The CSV doesn't keep every name as typed,** as README.md says that it does. One that starts with
    `=`, `+`, `-` or `@` gets an apostrophe in front, so `+A` becomes `'+A`. That stops a spreadsheet from
    running it as a formula, so I'd keep it.
+
+## 2027-01-08, of ae8133a
+
+A second review of the same code, where the first didn't look. One more small bug. I found no wrong
+verdict or headroom, no lost work and no panic. The first review's findings are still open.
+
+### What I tried
+
+All of it was on the built page, in Chromium.
+
+- 50 random layouts, from pole to pole, against geometry that I wrote separately. All 919 aims at the
+  chart named the right obstacle, and all 350 targets' hours agreed to within 2 minutes. Where the
+  closing roof stops, the limit under Heights and Fit under the roof all agreed exactly.
+- One session of 900 random edits, drags, keys, removals, Undos and Redos. The form always matched what
+  was stored, Undo and Redo gave the right layout, and the list and Checks matched a fresh tab's.
+- Pasted numbers, units, other scripts' digits, and leaving a bad entry by Tab or a click. Names in
+  Tibetan, Hindi and Arabic, or with quotes, markup or emoji. Files with a byte-order mark or in another
+  encoding. The browser's language set to German, Nepali and Arabic, though its number fields stayed
+  English.
+- Blocked storage, Back and reload in the middle of an entry, and another tab changing or removing the
+  telescope that's being typed into.
+- Simulated touch in all three drawings, eight window sizes from 320 to 1920 wide, sorting every column
+  of the sheet, and printing while a notice is up.
+
+Not tried: another browser, a real touch screen, a screen reader, or the CSV in a spreadsheet.
+
+### Bugs
+
+1. **Latitude takes a southern latitude for a northern one, with no warning.** It changes a target's
+   path and hours, but no verdict or share, and a Himalayan site wouldn't meet it.
+   - Input: in the example, trace Omega Centauri. Paste `−30.2` into Latitude, with the true minus sign
+     (U+2212) that reference pages use, and press Enter.
+   - Right answer: it's read as -30.2, and Ibex has a clear line for 13 h 41 min, as it does when that's
+     typed with a hyphen. Or it's refused, as `32° 46′` is, with "You typed 32° 46′, which this field
+     would take for 3246."
+   - What it did: it dropped the sign, showed and stored 30.2° north, and said 1 h 38 min. Typing `30.2S`
+     or pasting `30.2° S` also gives 30.2° north.
+
+### For the owner to decide
+
+README.md names the first three of these.
+
+1. **A German mount's share can be several times too small,** since its sky is seen from the pivot. At
+   30°, make Pika German with a Saddle of 0.40 m. It still has 0.97% hidden. From where its tube parks,
+   0.49 m further east, 4.42% is hidden, as a fork there shows. The sheet doesn't say where the sky is
+   seen from.
+2. **Putting a wall back doesn't put the piers back.** Set West to east to 6.50 m, and then to 8.00 m
+   again. Pika has gone from 6.60 to 6.35 m, the layout passes, and nothing has said that a pier moved.
+   Only Undo restores it.
+3. **A target's hours include daylight, and the page doesn't say so.** For Polaris, it says "Ibex has a
+   clear line to it for 23 h 56 min."
+4. **Undo keeps only 1,000 steps,** though README.md says that it lasts until a reload. Each arrow key's
+   nudge is a step. Remove Ibex, which doesn't ask first, and nudge Pika 1,000 times: Undo can no longer
+   bring Ibex back.
+5. **In a light high-contrast theme, some text nearly vanishes.** With forced colors on, the selected
+   telescope's name in the list is white on cream, and the chart's N, E, S and W are almost white on
+   white. The shares' color key is blank.
