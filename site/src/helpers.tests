@@ -72,3 +72,8 @@ pub fn open_above(degrees: Int) -> BrowserTab {
   enter(tab, "Lowest useful altitude", "{degrees}")
   tab
 }
+
+// The warnings that are showing, oldest first.
+pub fn warnings(tab: BrowserTab) -> List<Text> {
+  tab.texts(css(".toast[data-kind=warning]")).map(text => Text(text.strip_suffix(" ×") else text))
+}
