@@ -1,5 +1,8 @@
 import csv
+import json
 import test_tabs { BrowserTab, css, open_tab }
+import ./example
+import ./rules/layout { Layout }
 
 // Presses a piece of a drawing and moves it by some of the drawing's units, without letting go.
 pub fn pull(tab: BrowserTab, drawing: Str, piece: Str, right: F64, up: F64) {
@@ -76,4 +79,9 @@ pub fn open_above(degrees: Int) -> BrowserTab {
 // The warnings that are showing, oldest first.
 pub fn warnings(tab: BrowserTab) -> List<Text> {
   tab.texts(css(".toast[data-kind=warning]")).map(text => Text(text.strip_suffix(" ×") else text))
+}
+
+// Nothing is stored until the example has been changed.
+pub fn stored_layout(tab: BrowserTab) -> Layout {
+  json.decode<Layout>(tab.stored(:local, "layout") else return example.high_valley())
 }

@@ -1,5 +1,8 @@
-import test_tabs { css, open_tab }
-import ../helpers { enter, problems_shown, warnings }
+import test_tabs { BrowserTab, css, open_tab, wait }
+import ../helpers { enter, problems_shown, stored_layout, warnings }
+import ../rules/building { Overrun, Rise, WallHeight, WallLength }
+import ../rules/layout { Layout }
+import ../wording { Meters }
 
 with test_tabs
 
@@ -71,4 +74,64 @@ test "a push of one centimeter is told, and a namesake is given its letter" {
   enter(tab, "Name", "Pika")
   enter(tab, "West to east", "6.50")
   expect warnings(tab)[1..] == ["Pika (D) moved 0.24 m west. Undo puts it back."]
+}
+
+// Every way to change the room. The sizes are those at which a wall is among the example's piers.
+type NearPiers = WallLength where it <= 700
+
+type RoomChange =
+  | length(NearPiers)
+  | width(NearPiers)
+  | one_less(is_length: Bool)
+  | wall_height(WallHeight)
+  | peak(Rise)
+  | beam(Rise)
+  | rolls_to(Side)
+  | gap(Overrun)
+  | undo_and_redo
+
+type RoomChanges = List<RoomChange> where it.size <= 5
+
+fn make(tab: BrowserTab, change: RoomChange) {
+  match change {
+    :length(size) => enter(tab, "West to east", "{Meters.units(size)}")
+    :width(size) => enter(tab, "South to north", "{Meters.units(size)}")
+    :one_less(is_length) =>
+      tab.press_in(if is_length { "West to east" } else { "South to north" }, "down")
+    :wall_height(size) => enter(tab, "Wall height", "{Meters.units(size)}")
+    :peak(size) => enter(tab, "Peak above walls", "{Meters.units(size)}")
+    :beam(size) => enter(tab, "Beam above walls", "{Meters.units(size)}")
+    :rolls_to(side) => tab.type("Roof rolls to the", side.name)
+    :gap(size) => enter(tab, "Gap to open roof", "{Meters.units(size)}")
+    :undo_and_redo => if tab.is_enabled("Redo") { tab.click("Redo") }
+  }
+}
+
+// Expects that the warnings tell of each pier that's in a new place, and of no other.
+fn expect_moves_told(before: Layout, after: Layout, told: [Text]) {
+  expect told.size == if after.telescopes == before.telescopes { 0 } else { 1 }
+  warning = (told.first() else return).replace(" moved ", " ")
+  expect warning.contains("Undo puts")
+  for index, was in before.telescopes {
+    now = after.telescopes[index]
+    expect warning.contains(was.name) == (now != was)
+    for (distance, way) in [(was.x - now.x, "west"), (was.y - now.y, "south")] {
+      expect warning.contains("{was.name} {Meters.units(distance)} m {way}") == (distance != 0)
+    }
+  }
+}
+
+test "no change to the room moves a pier without a warning of which, how far and which way" (
+  changes: RoomChanges,
+) {
+  set_time_limit(5m)
+  tab = open_tab("/")
+  tab.click("Building")
+  for change in changes {
+    if change == :undo_and_redo and tab.is_enabled("Undo") { tab.click("Undo") }
+    wait(1m)
+    before = stored_layout(tab)
+    make(tab, change)
+    expect_moves_told(before, stored_layout(tab), warnings(tab).filter(it => it.contains("moved")))
+  }
 }
