@@ -42,6 +42,10 @@ replacement. A bad file is refused at once. Cancel and Escape change nothing, an
 step to undo. If another tab changes the layout meanwhile, the question goes, nothing is replaced, and
 a notice says why until it's dismissed.
 
+A wall that moves in pushes piers ahead of it, in the same step to undo, and one that moves out leaves
+them where they are. One warning names each telescope that was pushed, says how far and which way, and
+says that Undo puts it back. Redo gives that warning again.
+
 A layout from before there were mounts, whether stored or in a file, opens with forks and nothing
 added. N–S becomes north, and E–W east.
 
@@ -203,6 +207,11 @@ The rules are in site/src/rules. All the proofs have these limits:
   lost.
 - Only tested: that the check is right about what would be lost, the question's words, and giving way
   to another tab.
+
+**A change to the room never moves a pier without a warning.**
+- Proved: a warning is worked out exactly when the new room moves a pier.
+- Only tested: that it's shown, and its names, distances and directions. Random runs of changes to the
+  room, with Undo and Redo, compare it with the piers that were stored before and after.
 
 **The same layout always gives the same sheet.** This is only tested, after a trial of the roof, a
 change of selection and each other thing that the page remembers. Clicking a heading sorts that table's

@@ -10,6 +10,7 @@ import ./rules/building { Building }
 import ./rules/layout { Layout }
 import ./rules/newcomer
 import ./rules/telescope { Id, Telescope }
+import ./wording
 
 const storage_key = "layout"
 
@@ -99,8 +100,11 @@ pub fn undo_change() {
 
 pub fn redo_change() {
   @drag = none
-  var plan = copy @settled
-  if @history.redo(edit plan) { save(plan) }
+  before = copy @settled
+  var plan = copy before
+  if @history.redo(edit plan) and save(plan) and plan == rebuilt(before, plan.room) {
+    warn_of_pushed_piers(before, plan.room)
+  }
 }
 
 // A tab that was frozen hasn't heard what others saved meanwhile, and mustn't write over that.
@@ -161,9 +165,19 @@ pub fn remove_telescope(id: Id) {
 }
 
 pub fn rebuild(room: Building) {
-  var plan = @settled
+  before = copy @settled
+  if commit(rebuilt(before, room)) { warn_of_pushed_piers(before, room) }
+}
+
+fn rebuilt(take plan: Layout, room: Building) -> Layout {
   plan.rebuild(room)
-  commit(plan)
+  plan
+}
+
+// This can name eight telescopes, so it stays for longer than other notices do.
+fn warn_of_pushed_piers(before: Layout, room: Building) {
+  warning = wording.pushed_piers(before, room) else return
+  toasts.show(warning, kind: :warning, duration: 10s)
 }
 
 pub fn grab(event: PointerEvent) {

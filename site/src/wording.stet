@@ -1,7 +1,8 @@
 // Puts lengths and findings into words.
+import ./rules/building { Building }
 import ./rules/collisions { Obstacle }
 import ./rules/faults { Fault }
-import ./rules/layout { Cutoff, Layout }
+import ./rules/layout { Cutoff, Layout, placed_at }
 import ./rules/rays { Direction }
 import ./rules/ridge
 import ./rules/roof
@@ -129,6 +130,32 @@ pub fn trial_outcome(plan: Layout) -> Text {
   travel = plan.room.travel()
   rolled = travel - plan.roof_stops_at()
   "The roof strikes {label(scope, plan)} after {meters(rolled)} of its {meters(travel)}."
+}
+
+// The warning to give if a room's walls push any of a layout's piers.
+pub fn pushed_piers(plan: Layout, room: Building) -> Text? {
+  claim (result is none)
+    == every scope in plan.telescopes { placed_at(scope, scope.x, scope.y, room) == scope }
+
+  pushed = plan.telescopes.filter(scope => placed_at(scope, scope.x, scope.y, room) != scope)
+  first = try pushed.first()
+  moves = ["{label(first, plan)} moved {push(first, room)}"]
+    + pushed[1..].map(scope => "{label(scope, plan)} {push(scope, room)}")
+  "{in_series(moves)}. Undo puts {if pushed.size == 1 { "it" } else { "them" }} back."
+}
+
+// Positions are measured from the southwest corner, so only the other two walls can push.
+fn push(scope: Telescope, room: Building) -> Text {
+  placed = placed_at(scope, scope.x, scope.y, room)
+  var ways = List<Text>()
+  if placed.x < scope.x { ways.push("{meters(scope.x - placed.x)} west") }
+  if placed.y < scope.y { ways.push("{meters(scope.y - placed.y)} south") }
+  in_series(ways)
+}
+
+fn in_series(items: [Text]) -> Text {
+  if items.size <= 2 { return items.join(" and ") }
+  "{items[..items.size - 1].join(", ")} and {items[items.size - 1]}"
 }
 
 // Which sky a share is of.

@@ -69,3 +69,16 @@ test "every sentence reads as if a shared name had been typed with its letter" (
     expect sight(:neighbor(scope.id), plan) == "blocked by {scope.name}"
   }
 }
+
+test "piers that are pushed are listed in one sentence, each with every way that it went" {
+  plan = Layout(Building {}, Ridge.level(0), [
+    Telescope { id: 0, name: "Ibex", x: 400, y: 100 },
+    Telescope { id: 1, name: "Yak", x: 285, y: 185 },
+    Telescope { id: 2, name: "Kiang", x: 100, y: 400 },
+    Telescope { id: 3, name: "Pika", x: 600, y: 200 },
+  ])
+
+  expect pushed_piers(plan, Building { length: 300, width: 200 })?.replace("\u{a0}", " ")
+    == "Ibex moved 1.15 m west, Kiang 2.15 m south and Pika 3.15 m west and 0.15 m south. "
+      + "Undo puts them back."
+}

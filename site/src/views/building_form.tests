@@ -1,7 +1,9 @@
+import json
 import test_tabs { BrowserTab, css, open_tab, wait }
-import ../helpers { enter, problems_shown, stored_layout, warnings }
+import ../helpers { enter, open_text, problems_shown, stored_layout, warnings }
 import ../rules/building { Overrun, Rise, WallHeight, WallLength }
 import ../rules/layout { Layout }
+import ../rules/ridge { Ridge }
 import ../wording { Meters }
 
 with test_tabs
@@ -134,4 +136,26 @@ test "no change to the room moves a pier without a warning of which, how far and
     make(tab, change)
     expect_moves_told(before, stored_layout(tab), warnings(tab).filter(it => it.contains("moved")))
   }
+}
+
+test "Redo tells of a push again, but not of a whole layout that has a smaller room" {
+  tab = open_tab("/")
+  tab.click("Building")
+  enter(tab, "West to east", "6.50")
+  tab.click("Undo")
+  tab.click("Redo")
+  expect warnings(tab) == List.filled(2, Text("Pika moved 0.25 m west. Undo puts it back."))
+  wait(1m)
+  open_text(tab, json.encode(Layout(Building { length: 200 }, Ridge.level(0))))
+  for button in ["Replace", "Undo", "Redo"] { tab.click(button) }
+  expect tab.value("West to east") == "2.00" and warnings(tab) == []
+}
+
+test "no pier is said to have moved if another tab got in first" {
+  tab = open_tab("/")
+  tab.click("Building")
+  tab.store(:local, "layout", json.encode(Layout(Building {}, Ridge.level(0))), is_heard: false)
+  enter(tab, "South to north", "3.00")
+  expect warnings(tab)
+    == ["Another tab has changed the layout, and this is its version. Try again."]
 }
