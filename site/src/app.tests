@@ -1,6 +1,6 @@
 import json
 import test_tabs { BrowserTab, css, open_tab, wait }
-import ./helpers { enter, open_above, problems_shown, pull }
+import ./helpers { enter, is_in_sight, open_above, problems_shown, pull }
 import ./rules/building { Building }
 import ./rules/layout { Cutoff, Layout }
 import ./rules/ridge { Height, Ridge }
@@ -69,12 +69,6 @@ test "every screen fits a phone with a German mount, a problem and a lowest usef
     tab.click(topic)
     expect not tab.overflows_horizontally(css("html"))
   }
-}
-
-// Whether all of something is in the window, and isn't cut off by the panel that holds it.
-fn is_in_sight(tab: BrowserTab, target: Str, panel: Str) -> Bool {
-  (box, frame) = (tab.bounding_box(css(target)), tab.bounding_box(css(panel)))
-  box.y >= max(0.0, frame.y) and box.y + box.height <= min(900.0, frame.y + frame.height)
 }
 
 test "at 1440 by 900, a German mount's problem can be read with its pier in sight" {

@@ -85,3 +85,9 @@ pub fn warnings(tab: BrowserTab) -> List<Text> {
 pub fn stored_layout(tab: BrowserTab) -> Layout {
   json.decode<Layout>(tab.stored(:local, "layout") else return example.high_valley())
 }
+
+// Whether all of something is in a window 900 high, and isn't cut off by its panel.
+pub fn is_in_sight(tab: BrowserTab, target: Str, panel: Str) -> Bool {
+  (box, frame) = (tab.bounding_box(css(target)), tab.bounding_box(css(panel)))
+  box.y >= max(0.0, frame.y) and box.y + box.height <= min(900.0, frame.y + frame.height)
+}

@@ -1,5 +1,5 @@
 import test_tabs { css, open_tab }
-import ../helpers { enter }
+import ../helpers { enter, is_in_sight, problems_shown }
 
 with test_tabs
 
@@ -74,4 +74,35 @@ test "a pier that's lower than its mount fails, and is marked" {
   expect tab.texts(css(".section .flagged")) == ["A"]
   tab.click("Final sheet")
   expect tab.texts(css("td.wrap")) == ["Pier too low", "Passes", "Passes", "Passes"]
+}
+
+const swings_clear = "Every tube swings clear of its neighbors, the walls and the floor."
+const own_pier = "No tube or counterweight is checked against its own pier."
+
+// The lower half of this tube is 5 cm into its own pier.
+test "a tube that's in its own pier passes, and the page says that this isn't checked" {
+  tab = open_tab("/")
+  tab.resize(1440, 900)
+  tab.type("Mount", "German")
+  enter(tab, "Saddle", "0.10")
+  tab.type("Parks", "Upright")
+  roof_clears = "The roof clears every parked telescope, with 0.15 m or more of headroom."
+  expect tab.texts(css(".verdict")) == ["Layout passes"]
+  expect tab.texts(css(".checks")) == ["Checks {swings_clear} {roof_clears} {own_pier}"]
+  for part in ["h2", "ul", "p"] { expect is_in_sight(tab, ".checks {part}", ".checks") }
+  tab.click("Final sheet")
+  tab.set_printing(true)
+  expect tab.is_visible(swings_clear) and tab.is_visible(roof_clears) and tab.is_visible(own_pier)
+  expect not tab.has_text(css("body"), "swings freely")
+}
+
+test "a layout that fails is also said not to be checked against its own piers" {
+  tab = open_tab("/")
+  enter(tab, "From west wall", "5.60")
+  enter(tab, "From south wall", "2.60")
+  expect tab.texts(css(".verdict")) == ["Layout fails: 1 problem"]
+  expect problems_shown(tab) == ["Ibex and Kiang can swing into each other."]
+  expect tab.is_visible(own_pier) and not tab.is_visible(swings_clear)
+  for _ in 0..4 { tab.click(css(".remove")) }
+  expect not tab.is_visible(own_pier) and not tab.is_visible(swings_clear)
 }
