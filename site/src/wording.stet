@@ -98,6 +98,17 @@ pub fn swing_assurance(plan: Layout) -> Text? {
       any obstacle: Obstacle { plan.can_strike(scope, obstacle) }
     })
 
+  // It names each kind of thing that was checked, so that it isn't taken for a wider promise.
+  claim if result is some(sentence) {
+    every obstacle: Obstacle {
+      match obstacle {
+        :tube(_) | :pier(_) => sentence.contains("its neighbors")
+        :wall(_) => sentence.contains("the walls")
+        :floor => sentence.contains("the floor")
+      }
+    }
+  }
+
   if plan.telescopes.is_empty() or plan.telescopes.any(scope => not plan.swings_freely(scope)) {
     return none
   }

@@ -1,5 +1,10 @@
+import json
 import test_tabs { css, open_tab }
 import ../helpers { enter, is_in_sight, problems_shown }
+import ../rules/building { Building }
+import ../rules/layout { Layout }
+import ../rules/ridge { Ridge }
+import ../rules/telescope { Telescope }
 
 with test_tabs
 
@@ -105,4 +110,33 @@ test "a layout that fails is also said not to be checked against its own piers" 
   expect tab.is_visible(own_pier) and not tab.is_visible(swings_clear)
   for _ in 0..4 { tab.click(css(".remove")) }
   expect not tab.is_visible(own_pier) and not tab.is_visible(swings_clear)
+}
+
+type FewTelescopes = List<Telescope> where it.size <= 3
+
+test "for any layout, Checks and the sheet tick only what was checked, and say what wasn't" (
+  room: Building,
+  telescopes: FewTelescopes,
+) {
+  set_time_limit(5m)
+  plan = Layout(room, Ridge.level(0), telescopes)
+  has_any = not plan.telescopes.is_empty()
+  var checked = List<Text>()
+  if has_any and plan.telescopes.all(scope => plan.within_reach(scope).is_empty()) {
+    checked.push(swings_clear)
+  }
+
+  if plan.least_headroom() is some(least) and least > 0 {
+    headroom = wording.spoken_meters(least)
+    checked.push("The roof clears every parked telescope, with {headroom} or more of headroom.")
+  }
+
+  tab = open_tab("/")
+  tab.store(:local, "layout", json.encode(plan))
+  for screen in [".checks", ".sheet"] {
+    if screen == ".sheet" { tab.click("Final sheet") }
+    expect tab.texts(css("{screen} .findings li:not(.failing):has(svg)")) == checked
+    expect tab.count(css("{screen} p:not(:has(svg))", text: own_pier))
+      == if has_any { 1 } else { 0 }
+  }
 }
