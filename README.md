@@ -85,7 +85,9 @@ added. N–S becomes north, and E–W east.
 SPEC.md leaves these open, so check them against the real site.
 
 - **A telescope turns about one pivot,** on a pier that's 30 cm square, and may point anywhere. So its
-  swept space is a ball. A tube or a counterweight isn't checked against its own pier.
+  swept space is a ball. A tube or a counterweight isn't checked against its own pier, since the
+  entries don't give a mount's real shape. Whenever there's a telescope, Checks and the sheet say so, in
+  a line that has no tick and isn't a problem.
 - **A telescope parks level or upright.** Tilted parking, such as at the pole, isn't covered.
 - **Touching is a collision,** and no safety margin is added. A layout also fails if a tube can reach
   a neighbor's pier, the floor or the line of a wall, even above that wall's top, or if two piers
@@ -116,8 +118,7 @@ SPEC.md leaves these open, so check them against the real site.
 
 The rules are in site/src/rules. All the proofs have these limits:
 
-- They're about the simple shapes in "What it assumes". So "Every tube swings freely" doesn't mean that
-  a tube clears its own pier.
+- They're about the simple shapes in "What it assumes". None says that a tube clears its own pier.
 - They cover the figures and sentences that are worked out for a layout. That the screen, the sheet and
   the CSV show those, in the right places and for the current layout, is only tested. So is every
   drawing.
@@ -178,9 +179,12 @@ The rules are in site/src/rules. All the proofs have these limits:
 - Proved: the verdict is "Layout passes" exactly when there's a telescope, no swept space meets
   anything, no piers meet, none is too low for its mount and the roof meets no parked telescope's box.
   The list of problems has a sentence for each of those faults and for nothing else.
-- Proved: the page says that the tubes swing freely, that the roof clears, or that it shut untouched,
+- Proved: the page says that the tubes swing clear, that the roof clears, or that it shut untouched,
   exactly when that's true of the swept spaces and the parked boxes. An empty floor gets neither of the
-  first two. The second gives the least headroom.
+  first two. The first names the neighbors, the walls and the floor, and the second gives the least
+  headroom.
+- Only tested, on random layouts: that Checks and the sheet tick nothing else, and say that a tube isn't
+  checked against its own pier.
 - Proved: a row of the sheet has its telescope's name, position, pier, tube, equipment, parking,
   headroom, swept radius and concrete. Its Check names just the kinds of fault that the telescope has,
   and its shares add up to 100%.

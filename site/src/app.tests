@@ -14,7 +14,7 @@ test "a first visit shows a layout that passes" {
 
   // The beam is 2.40 m up, and Snow Leopard parks at 1.80 m plus half of its 0.50 m tube.
   expect tab.texts(css(".findings li")) == [
-    "Every tube swings freely.",
+    "Every tube swings clear of its neighbors, the walls and the floor.",
     "The roof clears every parked telescope, with 0.35 m or more of headroom.",
   ]
 }
@@ -82,7 +82,7 @@ test "at 1440 by 900, a German mount's problem can be read with its pier in sigh
   tab.scroll_by(css(".editor"), 0.0, -2000.0)
   expect is_in_sight(tab, "h1", ".top-bar")
   expect problems_shown(tab) == ["The roof strikes Ibex, which parks 0.06 m too high."]
-  expect is_in_sight(tab, ".findings", ".checks")
+  expect is_in_sight(tab, ".findings", ".checks") and is_in_sight(tab, ".unchecked", ".checks")
   expect is_in_sight(tab, ".floor-plan .scope-0", ".editor")
 
   // The end of the form can still be reached.

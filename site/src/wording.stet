@@ -113,7 +113,7 @@ pub fn swing_assurance(plan: Layout) -> Text? {
     return none
   }
 
-  "Every tube swings freely."
+  "Every tube swings clear of its neighbors, the walls and the floor."
 }
 
 // What's said of the roof, if there are some telescopes and it clears them all.

@@ -15,3 +15,4 @@
 .findings { display: grid; gap: 0.4rem; margin: 0; padding: 0; list-style: none }
 li { display: flex; gap: 0.5rem; margin: 0; overflow-wrap: anywhere }
 li :global(svg) { flex: none; margin-top: 0.2em; color: var(--tone) }
+.unchecked { margin: 0; color: var(--faint-ink) }

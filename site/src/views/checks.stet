@@ -22,4 +22,7 @@ pub view Checks() {
     }
     if @plan.telescopes.is_empty() { <li class="hint">"There are no telescopes to check."</li> }
   </ul>
+  if not @plan.telescopes.is_empty() {
+    <p class="unchecked">"No tube or counterweight is checked against its own pier."</p>
+  }
 }

@@ -8,6 +8,9 @@ import ../rules/telescope { Telescope }
 
 with test_tabs
 
+const swings_clear = "Every tube swings clear of its neighbors, the walls and the floor."
+const own_pier = "No tube or counterweight is checked against its own pier."
+
 test "nothing is marked in a layout that passes" {
   expect open_tab("/").count(css(".failing, .flag, .flagged")) == 0
 }
@@ -27,14 +30,12 @@ test "the last centimeter of headroom decides, and then only the tubes are said 
   tab = open_tab("/")
   enter(tab, "Pier height", "2.24")
   expect tab.texts(css(".verdict")) == ["Layout passes"]
-  expect tab.texts(css(".findings li")) == [
-    "Every tube swings freely.",
-    "The roof clears every parked telescope, with 0.01 m or more of headroom.",
-  ]
+  expect tab.texts(css(".findings li"))
+    == [swings_clear, "The roof clears every parked telescope, with 0.01 m or more of headroom."]
   enter(tab, "Pier height", "2.25")
   expect tab.texts(css(".verdict.failing")) == ["Layout fails: 1 problem"]
   expect tab.texts(css(".findings li"))
-    == ["The roof strikes Ibex, which parks 0.01 m too high.", "Every tube swings freely."]
+    == ["The roof strikes Ibex, which parks 0.01 m too high.", swings_clear]
   expect tab.texts(css(".entry:has(.flag) .name")) == ["Ibex"]
 }
 
@@ -81,9 +82,6 @@ test "a pier that's lower than its mount fails, and is marked" {
   expect tab.texts(css("td.wrap")) == ["Pier too low", "Passes", "Passes", "Passes"]
 }
 
-const swings_clear = "Every tube swings clear of its neighbors, the walls and the floor."
-const own_pier = "No tube or counterweight is checked against its own pier."
-
 // The lower half of this tube is 5 cm into its own pier.
 test "a tube that's in its own pier passes, and the page says that this isn't checked" {
   tab = open_tab("/")
@@ -97,7 +95,7 @@ test "a tube that's in its own pier passes, and the page says that this isn't ch
   for part in ["h2", "ul", "p"] { expect is_in_sight(tab, ".checks {part}", ".checks") }
   tab.click("Final sheet")
   tab.set_printing(true)
-  expect tab.is_visible(swings_clear) and tab.is_visible(roof_clears) and tab.is_visible(own_pier)
+  expect tab.texts(css(".findings li")) == [swings_clear, roof_clears] and tab.is_visible(own_pier)
   expect not tab.has_text(css("body"), "swings freely")
 }
 

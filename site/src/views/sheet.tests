@@ -43,8 +43,10 @@ test "a telescope that only stops the roof fails the sheet and the spreadsheet" 
   enter(tab, "Pier height", "2.25")
   tab.click("Final sheet")
   expect tab.texts(css(".sheet .verdict.failing")) == ["Layout fails: 1 problem"]
-  expect tab.texts(css(".sheet .findings li"))
-    == ["The roof strikes Ibex, which parks 0.01 m too high.", "Every tube swings freely."]
+  expect tab.texts(css(".sheet .findings li")) == [
+    "The roof strikes Ibex, which parks 0.01 m too high.",
+    "Every tube swings clear of its neighbors, the walls and the floor.",
+  ]
   expect tab.texts(css("td.wrap")) == ["Stops the roof", "Passes", "Passes", "Passes"]
   tab.click("Download CSV")
   expect tab.downloads()[0].body.contains(",0.00,Stops the roof,")
