@@ -91,3 +91,19 @@ pub fn is_in_sight(tab: BrowserTab, target: Str, panel: Str) -> Bool {
   (box, frame) = (tab.bounding_box(css(target)), tab.bounding_box(css(panel)))
   box.y >= max(0.0, frame.y) and box.y + box.height <= min(900.0, frame.y + frame.height)
 }
+
+pub type Method = typing | pasting
+pub type EndingKey = enter | tab
+
+// Replaces what's in a field, and ends the entry.
+pub fn enter_by(tab: BrowserTab, field: Str, text: Str, method: Method, ending: EndingKey) {
+  match method {
+    :typing => tab.type(field, text)
+    :pasting => {
+      tab.press_in(field, "ctrl+a")
+      tab.paste(field, text)
+    }
+  }
+
+  tab.press(ending.name)
+}

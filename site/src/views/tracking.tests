@@ -1,5 +1,5 @@
 import test_tabs { css, open_tab }
-import ../helpers { count_dots, enter }
+import ../helpers { count_dots, enter, enter_by, warnings }
 
 with test_tabs
 
@@ -21,4 +21,21 @@ test "going south, Polaris sinks behind the ridge and then below the horizon" {
   enter(tab, "Latitude, ° north", "95")
   expect tab.is_visible("It never rises here.")
     and tab.is_visible("Enter a latitude from -90° to 90°.")
+}
+
+test "a true minus is a southern latitude, and an S is refused with a word on the sign" {
+  field = "Latitude, ° north"
+  southern = "It's up for 17 h 12 min a day, and Ibex has a clear line to it for 13 h 41 min."
+  tab = open_tab("/")
+  tab.type("Trace the path of", "Omega Centauri")
+  enter_by(tab, field, each("-30.2", "\u{2212}30.2"), :pasting, :enter)
+  expect tab.texts(css(".watch")) == [southern] and warnings(tab) == []
+  enter_by(tab, field, "30.2S", :typing, :enter)
+  enter_by(tab, field, "30.2° S", :pasting, :enter)
+  expect warnings(tab).map(warning => warning.contains("south is negative")) == [true, true]
+  expect tab.texts(css(".watch")) == [southern] and tab.value(field) == "-30.2"
+  tab.click("Undo")
+  expect tab.value(field) == "32.8" and tab.is_disabled("Undo")
+  expect tab.texts(css(".watch"))
+    == ["It's up for 6 h 02 min a day, and Ibex has a clear line to it for 0 h 00 min."]
 }
