@@ -1,5 +1,6 @@
-import test_tabs { css, open_tab }
-import ../helpers { EndingKey, Method, enter, enter_by, figure_for, warnings }
+import test_tabs { BrowserTab, css, open_tab, role, wait }
+import ../helpers { EndingKey, Method, enter, enter_by, figure_for, stored_layout, warnings }
+import ../rules/ridge
 
 with test_tabs
 
@@ -36,4 +37,133 @@ test "a number may come with its unit, and Up then steps from it" {
   expect tab.value("Pier height") == "1.91" and figure_for(tab, 0, "Pier height (m)") == "1.91"
   enter(tab, "Lowest useful altitude", "30°")
   expect tab.texts(css(".hidden-share")) == ["0.00% hidden above 30°"] and warnings(tab) == []
+}
+
+// The limits are for the example, and count in the field's last decimal place.
+data Field { label: Text, topic: Text, unit: Text, places: Int, least: Int, most: Int }
+
+fn length_field(label: Str, least: Int, most: Int) -> Field {
+  Field { label, topic: "Building", unit: "m", places: 2, least, most }
+}
+
+fn angle_field(label: Str, places: Int, least: Int, most: Int) -> Field {
+  Field { label, topic: "Ridge line", unit: "°", places, least, most }
+}
+
+fn number_fields() -> List<Field> {
+  ridge.point_names.map(point => angle_field(point, 1, 0, 600)) + [
+    angle_field("Latitude, ° north", 1, -900, 900),
+    angle_field("Lowest useful altitude", 0, 0, 60),
+    length_field("From west wall", 15, 785),
+    length_field("From south wall", 15, 525),
+    length_field("Tube length", 30, 400),
+    length_field("Tube width", 6, 120),
+    length_field("Dew shield", 0, 100),
+    length_field("Camera", 0, 100),
+    length_field("Pier height", 40, 400),
+    length_field("Mount height", 0, 100),
+    length_field("Saddle", 10, 60),
+    length_field("Counterweight", 20, 120),
+    length_field("West to east", 200, 3000),
+    length_field("South to north", 200, 3000),
+    length_field("Wall height", 50, 500),
+    length_field("Peak above walls", 0, 400),
+    length_field("Beam above walls", 0, 400),
+    length_field("Gap to open roof", 0, 1000),
+  ]
+}
+
+fn Field.shown(self, number: Int) -> Text {
+  digits = number.abs().zero_pad(@places + 1)
+  point = digits.size - @places
+  decimals = if @places == 0 { "" } else { ".{digits[point..]}" }
+  "{if number < 0 { "-" } else { "" }}{digits[..point]}{decimals}"
+}
+
+fn open_at(topic: Str) -> BrowserTab {
+  tab = open_tab("/")
+  tab.type("Mount", "German")
+  tab.click(topic)
+  tab
+}
+
+// `number` is what the text stands for, or none if it isn't one that the field can hold.
+fn expect_true_value_or_refusal(
+  tab: BrowserTab,
+  field: Field,
+  text: Str,
+  number: Int?,
+  method: Method,
+  ending: EndingKey,
+) {
+  (layout, shown) = (stored_layout(tab), tab.value(field.label))
+  enter_by(tab, field.label, text, method, ending)
+  if number is some(meant) and field.least <= meant <= field.most {
+    expect warnings(tab).all(warning => warning.contains(" moved "))
+    tab.reload()
+    tab.click(field.topic)
+    expect tab.value(field.label) == field.shown(meant)
+  } else {
+    expect warnings(tab).size == 1 and stored_layout(tab) == layout
+    expect tab.value(field.label) == shown
+  }
+
+  wait(1m)
+}
+
+// Any of these changes what a number means, or makes it no number at all.
+const strays: List<Text> = [
+  " ft", "'", "\"", "S", " cm", "mm", "%", "k", "h", "x", "½", "²", "/2", " 5", ",5", ":30", "° 5′",
+  "\u{2212}", "\u{2013}", "<",
+]
+
+type Sign = unsigned | plus | hyphen | true_minus
+type Flaw = flawless | too_fine | stray(which: u8, at: u8)
+
+test "a field takes an entry at its true value, or refuses it with a notice" (
+  which: u8,
+  size: u16,
+  sign: Sign,
+  has_unit: Bool,
+  flaw: Flaw,
+  method: Method,
+  ending: EndingKey,
+) {
+  set_time_limit(5m)
+  field = number_fields().reversed()[Int(which) % number_fields().size]
+  amount = Int(size) % (field.most + 2)
+  (mark, number) = match sign {
+    :unsigned => ("", amount)
+    :plus => ("+", amount)
+    :hyphen => ("-", -amount)
+    :true_minus => ("\u{2212}", -amount)
+  }
+
+  digits = field.shown(amount)
+  body = match flaw {
+    :flawless => digits
+    :too_fine => digits + if field.places == 0 { ".5" } else { "5" }
+    :stray(stray, at) => {
+      cut = 1 + Int(at) % digits.size
+      "{digits[..cut]}{strays[Int(stray) % strays.size]}{digits[cut..]}"
+    }
+  }
+
+  text = "{mark}{body}{if has_unit { " {field.unit}" } else { "" }}"
+  meant: Int? = if flaw == :flawless { number } else { none }
+  expect_true_value_or_refusal(open_at(field.topic), field, text, meant, method, ending)
+}
+
+test "every field on the page but the name refuses each stray after its own number" {
+  set_time_limit(5m)
+  topic = each("Floor plan", "Heights", "Building", "Ridge line")
+  tab = open_at(topic)
+  showing = number_fields().filter(field => tab.count(role(:field, field.label)) == 1)
+  expect tab.count(css("main input")) == showing.size + 1
+  for field in showing.filter(it => it.topic == topic) {
+    for stray in strays {
+      text = tab.value(field.label) + stray
+      expect_true_value_or_refusal(tab, field, text, none, :pasting, :tab)
+    }
+  }
 }
