@@ -49,6 +49,19 @@ says that Undo puts it back. Redo gives that warning again.
 A layout from before there were mounts, whether stored or in a file, opens with forks and nothing
 added. N–S becomes north, and E–W east.
 
+## Entering numbers
+
+- **A field takes an entry at its exact value, or refuses it** with a notice and goes back to what it
+  showed. Nothing is rounded: lengths are to the centimeter, the latitude and the ridge to a tenth of a
+  degree, and the lowest useful altitude in whole degrees. A spare zero, as in "1.900", is taken.
+- **The field's own unit may follow,** as in "1.90 m" or "30°", and "=", "≈" or "~" may come first. Any
+  other unit or word is refused. That includes a latitude's N or S, where the notice says that south is
+  negative.
+- **A true minus (−) is a minus,** and any script's digits are read. A comma is a decimal point, unless
+  three or more digits follow it, which is refused. So "2,5" is 2.5, which isn't a whole altitude.
+- **Up and Down** step a length by 1 cm, the latitude by 0.1° and the altitude by 1°, from whatever is
+  in the field. They don't step the ridge's fields.
+
 ## Tubes and mounts
 
 - **Dew shield** and **Camera** lengthen the tube's front and back, at its full width. The bare tube
@@ -217,6 +230,10 @@ The rules are in site/src/rules. All the proofs have these limits:
 - Only tested: that it's shown, and its names, distances and directions. Random runs of changes to the
   room, with Undo and Redo, compare it with the piers that were stored before and after.
 
+**No field stores a number other than the one that was entered.** This is only tested. Random entries
+whose meaning is known are typed or pasted into random fields, and twenty stray units and marks are
+tried in every field.
+
 **The same layout always gives the same sheet.** This is only tested, after a trial of the roof, a
 change of selection and each other thing that the page remembers. Clicking a heading sorts that table's
 rows, but only until the sheet is left.
@@ -238,7 +255,8 @@ right edits is only tested.
 
 In site/src, planner.stet holds the layout and its history, observing.stet what the telescopes see,
 and rolling.stet the roof's trial run. wording.stet puts findings into words, and schedule.stet has the
-sheet's rows. views/ has the panels and flat drawings, and model/ has the 3D model.
+sheet's rows. views/ has the panels and flat drawings, and model/ has the 3D model. Every number is
+entered in views/number_field.stet, and read by rules/entry.stet.
 
 The page uses Stet's look, data table, tabs, dialog, toasts, tooltips, shortcuts, icons, file button,
 undo and gestures. It leaves out extra/zoomable, since a drag on the plan moves a pier and the whole

@@ -78,7 +78,9 @@ pub fn open_above(degrees: Int) -> BrowserTab {
 
 // The warnings that are showing, oldest first.
 pub fn warnings(tab: BrowserTab) -> List<Text> {
-  tab.texts(css(".toast[data-kind=warning]")).reversed().map(text => Text(text.strip_suffix(" ×") else text))
+  tab.texts(css(".toast[data-kind=warning]"))
+    .reversed()
+    .map(text => Text(text.strip_suffix(" ×") else text))
 }
 
 // Nothing is stored until the example has been changed.

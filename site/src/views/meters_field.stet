@@ -1,5 +1,6 @@
 import widgets/toasts
 import ../wording { Meters, meters }
+import ./number_field { NumberField }
 
 // A length that's typed in meters. Its parameters, and what `on.enter` gets, are in centimeters.
 pub view MetersField(label: Str, length: Int, least: Int, most: Int, on.enter: Int) {
@@ -14,12 +15,12 @@ pub view MetersField(label: Str, length: Int, least: Int, most: Int, on.enter: I
   <label>
     {label}
     <span class="input">
-      <input
-        type="number"
-        step="0.01"
+      <NumberField
+        number={Meters.units(length)}
+        unit={:meters}
+        refusal="“{label}” has to be a number of meters, to the centimeter, such as {Meters.units(length)}."
         aria-label={label}
-        value={Meters.units(length)}
-        on.change={enter(value)}
+        on.enter={enter(value)}
       />
       <span>"m"</span>
     </span>

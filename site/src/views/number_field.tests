@@ -1,5 +1,7 @@
-import test_tabs { BrowserTab, css, open_tab, role, wait }
-import ../helpers { EndingKey, Method, enter, enter_by, figure_for, stored_layout, warnings }
+import test_tabs { BrowserTab, css, open_blank_tab, open_tab, role, wait }
+import ../helpers {
+  EndingKey, Method, enter, enter_by, figure_for, open_above, stored_layout, warnings,
+}
 import ../rules/ridge
 
 with test_tabs
@@ -166,4 +168,54 @@ test "every field on the page but the name refuses each stray after its own numb
       expect_true_value_or_refusal(tab, field, text, none, :pasting, :tab)
     }
   }
+}
+
+test "Up and Down step each field but the ridge's, as one step to undo" {
+  set_time_limit(120s)
+  (label, above, below) = each(
+    ("Pier height", "1.66", "1.64"),
+    ("Lowest useful altitude", "31", "29"),
+    ("Latitude, ° north", "32.9", "32.7"),
+    ("E", "7.0", "7.0"),
+  )
+
+  tab = open_above(30)
+  tab.click("Ridge line")
+  tab.press_in(label, each("up", "shift+up"))
+  expect tab.value(label) == above
+  for _ in 0..2 { tab.press("down") }
+  expect tab.value(label) == below
+  for _ in 0..if above == below { 0 } else { 2 } { tab.click("Undo") }
+  expect tab.value(label) == above
+}
+
+test "Up steps from an entry that isn't ended yet, unless that's refused or at the limit" {
+  tab = open_tab("/")
+  tab.type("Pier height", "1.9 m")
+  tab.press("up")
+  expect tab.value("Pier height") == "1.91"
+  for index, text in ["5 ft", "4"] {
+    tab.type("Pier height", text)
+    tab.press("up")
+    expect tab.value("Pier height") == "1.91" and warnings(tab).size == index + 1
+  }
+
+  tab.type("Pier height", "1.90")
+  tab.press("up")
+  expect tab.value("Pier height") == "1.91"
+  tab.click("Undo")
+  expect tab.value("Pier height") == "1.65" and tab.is_disabled("Undo") and warnings(tab).size == 2
+}
+
+test "in German, a comma is still a decimal point" {
+  tab = open_blank_tab()
+  tab.set_language("de")
+  tab.visit("/")
+  tab.click("Ridge line")
+  for (field, text) in [("E", "12,5"), ("Pier height", "1,9"), ("Lowest useful altitude", "2,5")] {
+    enter(tab, field, text)
+  }
+
+  expect tab.value("E") == "12.5" and tab.value("Pier height") == "1.90"
+  expect warnings(tab) == ["Enter a whole number of degrees from 0 to 60."]
 }

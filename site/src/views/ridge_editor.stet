@@ -4,6 +4,7 @@ import ../planner
 import ../rules/layout { Layout }
 import ../rules/ridge { CompassPoint, Degrees, Height, point_count, point_names, steepest }
 import ./drawing { Drawing, Offset, width }
+import ./number_field { NumberField }
 
 const left = 42.0
 const right = width - 14.0
@@ -43,7 +44,13 @@ pub view RidgeEditor() {
       angle: Degrees = planner.current.skyline.heights[point]
       <label>
         {point_names[point]}
-        <input inputmode="decimal" value={angle} on.change={enter_height(point, value)}/>
+        <NumberField
+          number={angle}
+          unit={:degrees}
+          refusal="Enter an angle to a tenth of a degree, such as 12.5."
+          has_steps={false}
+          on.enter={enter_height(point, value)}
+        />
       </label>
     }
   </div>

@@ -17,4 +17,4 @@
 
 .lowest-altitude { display: flex; align-items: center; justify-content: space-between; font-weight: 400 }
 .lowest-altitude .input { width: 6rem }
-.lowest-altitude input { min-width: 0; width: 100% }
+.lowest-altitude :global(input) { min-width: 0; width: 100% }

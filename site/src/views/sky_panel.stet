@@ -9,6 +9,7 @@ import ../rules/rays { Direction }
 import ../rules/sky { Cover }
 import ../wording
 import ./drawing
+import ./number_field { NumberField }
 import ./sky_chart { GrayNote, SkyChart }
 import ./tracking { Track }
 
@@ -26,17 +27,17 @@ fn aim_by_key(event: KeyEvent) {
   observing.aim_at(Direction(observing.aim.azimuth + F64(right) * step, altitude))
 }
 
-// This takes text, since a field of numbers would keep "12.5" on show until the focus left it.
-fn enter_lowest_altitude(typed: Str) {
-  if typed.to_float() is some(number)
-      and number == number.floor()
-      and number.to_int() is some(whole)
-      and Cutoff.of(whole) is some(altitude) {
+type WholeDegrees = Decimal(0)
+
+const altitude_refusal = "Enter a whole number of degrees from 0 to {highest_cutoff}."
+
+fn enter_lowest_altitude(typed: WholeDegrees) {
+  if Cutoff.of(typed.units) is some(altitude) {
     var plan = planner.settled
     plan.lowest_altitude = altitude
     planner.commit(plan)
   } else {
-    toasts.show("Enter a whole number of degrees from 0 to {highest_cutoff}.", kind: :warning)
+    toasts.show(altitude_refusal, kind: :warning)
   }
 }
 
@@ -83,11 +84,12 @@ view LowestAltitude() {
   <label class="lowest-altitude">
     "Lowest useful altitude"
     <span class="input">
-      <input
-        type="number"
+      <NumberField
+        number={WholeDegrees.units(observing.lowest_altitude)}
+        unit={:degrees}
+        refusal={altitude_refusal}
         aria-label="Lowest useful altitude"
-        value="{observing.lowest_altitude}"
-        on.change={enter_lowest_altitude(value)}
+        on.enter={enter_lowest_altitude(value)}
       />
       <span>"°"</span>
     </span>

@@ -6,6 +6,7 @@ import ../planner
 import ../rules/ridge { Degrees }
 import ../rules/targets { Target }
 import ../wording
+import ./number_field { NumberField }
 
 var target = Target.galactic_center
 
@@ -48,7 +49,14 @@ pub view TargetPanel() {
       </label>
       <label>
         "Latitude, ° north"
-        <input type="number" step="0.1" value={@latitude} on.change={enter_latitude(value)}/>
+        // A phone's keypad for decimals may have no minus.
+        <NumberField
+          number={@latitude}
+          unit={:degrees}
+          refusal="Enter a latitude to a tenth of a degree, where south is negative, such as -30.2."
+          inputmode="text"
+          on.enter={enter_latitude(value)}
+        />
       </label>
     </div>
     <p class="watch">

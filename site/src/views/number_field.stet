@@ -1,0 +1,50 @@
+// The field that every number is entered in. It's a field of text, since the browser's own field
+// for numbers drops whatever it doesn't know, and so would hand over "5 ft" as 5.
+import browser
+import widgets/toasts
+import ../rules/entry { Unit }
+
+// `refusal` is the notice for an entry that can't be read. If the field `has_steps`, Up and Down
+// change its last decimal place.
+pub view NumberField<D: Decimal>(
+  number: D,
+  unit: Unit,
+  refusal: Str,
+  has_steps: Bool = true,
+  on.enter: D,
+  ...input,
+) {
+  fn enter(typed: Str, steps: Int) {
+    if entry.read<D>(typed, unit) is some(exact)
+        and exact.checked_add(D.units(steps)) is some(stepped) {
+      on.enter(stepped)
+    } else {
+      toasts.show(refusal, kind: :warning)
+    }
+  }
+
+  // A step uses up what was typed, which would otherwise be entered as well when the focus left.
+  fn step_from(typed: Text, steps: Int) {
+    if document.active_element?.as<HTMLInputElement>() is some(field) {
+      field.value = number.text()
+    }
+
+    enter(typed, steps)
+  }
+
+  <input
+    inputmode="decimal"
+    autocomplete="off"
+    role={if has_steps { "spinbutton" } else { none }}
+    aria-valuenow={if has_steps { number.text() } else { none }}
+    value={number.text()}
+    on.change={enter(value, 0)}
+    on.keydown={
+      if has_steps and event.key is "ArrowUp" | "ArrowDown" {
+        event.prevent_default()
+        step_from(value, if event.key == "ArrowUp" { 1 } else { -1 })
+      }
+    }
+    ...
+  />
+}
