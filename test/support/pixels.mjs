@@ -2,7 +2,7 @@
 // from that in forced colors.
 
 // With this many pixels across each of the page's, the middle of a thin stroke has its full color.
-export const pixelRatio = 3
+export const pixelRatio = 2
 
 function luminance(color) {
   const [red, green, blue] = color.map(value => value / 255)
@@ -46,13 +46,13 @@ export async function colorsOf(page, selector) {
   return (await colorsIn(page, boxes)).map(commonest)
 }
 
-// This runs in the page, and finds each letter and digit that the matching elements draw.
-function findLetters(selector) {
+// This runs in the page, and finds each letter and digit that it shows.
+function findLetters() {
   const letters = []
   const texts = document.createTreeWalker(document.body, NodeFilter.SHOW_TEXT)
   while (texts.nextNode()) {
     const [node, parent] = [texts.currentNode, texts.currentNode.parentElement]
-    if (!parent.closest(selector)) continue
+    if (parent.closest(".sr-only")) continue
     for (const { index } of node.data.matchAll(/[\p{L}\p{N}]/gu)) {
       const range = new Range()
       range.setStart(node, index)
@@ -70,8 +70,8 @@ function findLetters(selector) {
 
 // Each letter's contrast with what's behind it, at its strongest pixel. In a drawing, that's found
 // by taking the picture again without the labels. Other text has a plain background.
-export async function letterContrasts(page, selector) {
-  const letters = await page.run(findLetters, selector)
+export async function letterContrasts(page) {
+  const letters = await page.run(findLetters)
   const boxes = letters.map(letter => letter.box)
   const setFill = fill => page.run(fill => {
     for (const text of document.querySelectorAll("text")) text.style.fill = fill
@@ -85,6 +85,6 @@ export async function letterContrasts(page, selector) {
     const background = commonest(painted[index])
     const ratios = painted[index].map((color, at) =>
       contrast(color, isDrawn ? unlabeled[index][at] : background))
-    return { label, ratio: Math.max(...ratios) }
+    return { label, isDrawn, ratio: Math.max(...ratios) }
   })
 }
