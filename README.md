@@ -9,6 +9,7 @@ It's written in Stet, whose pages are experimental. It has been tried only in Ch
     stet run --watch    # serves the page, and prints its address (needs Node 22.15 or later)
     stet prove          # proves the claims
     stet test           # runs the tests, some of them in Chromium
+    stet test --scripts # also measures the page in forced colors
     stet release        # writes the site to site/dist
 
 ## Using it
@@ -27,6 +28,9 @@ It's written in Stet, whose pages are experimental. It has been tried only in Ch
    was.
 
 On a wide screen **Checks** stays in sight, and the form above it scrolls if there isn't room for both.
+
+In a high-contrast theme, the selected telescope's row has the theme's highlight. Each drawing keeps its
+own colors and background, and so do the shares' key and the telescopes' letters.
 
 In a drawing, Enter or Space selects a pier, and the arrow keys move it by 5 cm, or by 1 cm with
 Shift. On the sky chart they aim by 5° or 1°. Escape drops a drag. Outside a field, Ctrl+Z undoes and
@@ -233,6 +237,14 @@ The rules are in site/src/rules. All the proofs have these limits:
 **No field stores a number other than the one that was entered.** This is only tested. Random entries
 whose meaning is known are typed or pasted into random fields, and twenty stray units and marks are
 tried in every field.
+
+**The page can be read in forced colors.** This is only tested, by test/forced_colors.mjs. It opens the
+built page in Chromium's emulation of a light and a dark high-contrast theme, and measures pictures of
+each tab and the sheet, for the example and for a layout that fails. Every letter and digit that isn't
+in a field needs a contrast of 4.5 to 1 with what's behind it, at its strongest pixel. The selected row
+needs 3 to 1 with the other rows, and the key's plain swatches have to be the chart's colors. Notices,
+icons and the selection in the drawings were only looked at. No real system theme has been tried, and in
+any theme one telescope can hide another's label.
 
 **The same layout always gives the same sheet.** This is only tested, after a trial of the roof, a
 change of selection and each other thing that the page remembers. Clicking a heading sorts that table's

@@ -94,6 +94,14 @@
 .piece .letter { fill: #0a0e1c; font-weight: 700; stroke: var(--scope); stroke-width: 3; paint-order: stroke }
 .piece .name { fill: var(--ink); pointer-events: none }
 
+/* A high-contrast theme replaces the panels' colors but not a drawing's, so each drawing brings the
+   background that it was made for. Colors that stand for something are kept too. */
+@media (forced-colors: active) {
+  .drawing, .sky-chart, .token { forced-color-adjust: none }
+  .drawing, .sky-chart { --faint-ink: var(--ink); border-radius: var(--radius); background: var(--card) }
+  .piece .name { stroke: var(--floor); stroke-width: 4; stroke-linejoin: round; paint-order: stroke }
+}
+
 @media print {
   :root:has(.sheet) { color-scheme: light }
 }

@@ -45,7 +45,7 @@ export async function withPage(site, use) {
   const browser = spawn(
     process.env.CHROME_PATH || process.env.CHROME || "chromium",
     ["--headless", "--no-sandbox", "--remote-debugging-pipe", `--user-data-dir=${profile}`],
-    { stdio: ["ignore", "ignore", "ignore", "pipe", "pipe"], timeout: 300_000 },
+    { stdio: ["ignore", "ignore", "ignore", "pipe", "pipe"], timeout: 540_000 },
   )
 
   const exited = once(browser, "exit")

@@ -19,3 +19,8 @@
 .sight { color: white; fill: currentColor; pointer-events: none }
 .sight.blocked { color: var(--bad) }
 .sight path { stroke: currentColor; stroke-width: 1.2; stroke-dasharray: 2 4; stroke-linecap: round }
+
+/* This lets the compass's letters be read through the building. */
+@media (forced-colors: active) {
+  .wall, .roof { fill-opacity: 0.25 }
+}

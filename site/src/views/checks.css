@@ -16,3 +16,7 @@
 li { display: flex; gap: 0.5rem; margin: 0; overflow-wrap: anywhere }
 li :global(svg) { flex: none; margin-top: 0.2em; color: var(--tone) }
 .unchecked { margin: 0; color: var(--faint-ink) }
+
+@media (forced-colors: active) {
+  li :global(svg) { color: inherit }
+}

@@ -13,3 +13,8 @@ small { color: var(--faint-ink); font-variant-numeric: tabular-nums; white-space
 
 /* A long name wraps, since cutting it short would lose a namesake's letter. */
 .remove { align-self: start; max-width: 100%; color: var(--faint-ink); text-align: start; white-space: normal; overflow-wrap: anywhere }
+
+@media (forced-colors: active) {
+  .entry[aria-pressed="true"] { background: Highlight; color: HighlightText }
+  .flag, small { color: inherit }
+}

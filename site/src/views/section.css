@@ -10,3 +10,10 @@
 .section :global(.piece.selected) { opacity: 0.85 }
 .section :global(.piece.selected) :is(.tube, .counterweight) { stroke: var(--ink); stroke-width: 1.5 }
 .section :global(.piece.flagged) :is(.tube, .counterweight) { stroke: var(--bad); stroke-width: 3 }
+
+/* A letter that's seen through is too faint for a high-contrast theme, so only the shapes are. */
+@media (forced-colors: active) {
+  .section :global(.piece), .section :global(.piece.selected) { opacity: 1 }
+  .section :global(.piece) path { opacity: 0.55 }
+  .section :global(.piece.selected) path { opacity: 0.85 }
+}

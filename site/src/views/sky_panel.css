@@ -18,3 +18,9 @@
 .lowest-altitude { display: flex; align-items: center; justify-content: space-between; font-weight: 400 }
 .lowest-altitude .input { width: 6rem }
 .lowest-altitude :global(input) { min-width: 0; width: 100% }
+
+@media (forced-colors: active) {
+  .aimable { border-radius: var(--radius); outline-color: CanvasText }
+  .swatch { forced-color-adjust: none; border-color: CanvasText }
+  .bar span { background: CanvasText }
+}
