@@ -37,9 +37,9 @@ Shift. On the sky chart they aim by 5° or 1°. Escape drops a drag. Outside a f
 Ctrl+Shift+Z redoes.
 
 The browser keeps one layout, which all its tabs share. If a tab has missed another's changes, its
-next edit is refused, and it shows the newer layout. Undo lasts until the page is reloaded or another
-tab makes a change, and a browser that's killed can lose the last minute's edits. So use **Save** to
-keep a layout as a file, which **Open** reads.
+next edit is refused, and it shows the newer layout. Undo keeps the last 1,000 steps, until the page is
+reloaded or another tab makes a change, and a browser that's killed can lose the last minute's edits. So
+use **Save** to keep a layout as a file, which **Open** reads.
 
 **Reset** and **Open** ask before they replace a layout, unless it's the example or is the same as its
 replacement. A bad file is refused at once. Cancel and Escape change nothing, and going ahead is one
@@ -48,7 +48,8 @@ a notice says why until it's dismissed.
 
 A wall that moves in pushes piers ahead of it, in the same step to undo, and one that moves out leaves
 them where they are. One warning names each telescope that was pushed, says how far and which way, and
-says that Undo puts it back. Redo gives that warning again.
+says that Undo puts it back. Each press of Down is a step with its own warning, and Redo gives that
+step's warning again.
 
 A layout from before there were mounts, whether stored or in a file, opens with forks and nothing
 added. N–S becomes north, and E–W east.
@@ -128,8 +129,10 @@ SPEC.md leaves these open, so check them against the real site.
 - **Two telescopes may have the same name.** While a name is exactly the same as another's, its letter
   is added, as in "Kiang (A)", in every sentence, heading, button and screen reader's label. Nothing is
   added where the letter is already shown: in the list, on the floor plan, and in the sheet's tables
-  and captions. The Name field, the saved file and the CSV keep the name as typed. So a name that's
-  typed as "Kiang (A)" can read the same as a lettered one.
+  and captions. The Name field, the saved file and the CSV add no letter either. So a name that's typed
+  as "Kiang (A)" can read the same as a lettered one.
+- **The CSV puts an apostrophe before a name that a spreadsheet would run as a formula,** so `=A1`
+  becomes `'=A1`. The page and the saved file keep that name as typed.
 
 ## The rules, and how they're kept
 

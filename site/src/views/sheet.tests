@@ -308,3 +308,11 @@ test "a line can't break between a point and its angle, or between a length and 
   expect tab.has_text(css(".ridge"), "ENE\u{a0}11.0°")
   expect tab.has_text(css(".building"), "8.00\u{a0}m")
 }
+
+test "the spreadsheet has an apostrophe before a name that it would run as a formula" {
+  name = each("=A1", "+A", "-A", "@A")
+  tab = open_tab("/")
+  enter(tab, "Name", name)
+  tab.click("Final sheet")
+  expect csv_column(tab, "Telescope") == ["'{name}", "Snow Leopard", "Kiang", "Pika"]
+}
