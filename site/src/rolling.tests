@@ -52,3 +52,17 @@ test "the back gable strikes a tube that parks over the end wall, though it's un
   expect tab.texts(css(".viewer [role=status]"))
     == ["The roof strikes Snow Leopard after 8.00 m of its 8.50 m."]
 }
+
+test "how far the roof gets depends on the way that it rolls" {
+  tab = start_closing()
+  enter(tab, "Pier height", "2.30")
+  tab.click("Building")
+  for (side, rolled, travel) in [
+    ("west", "4.55", "8.50"), ("south", "1.60", "5.90"), ("north", "3.60", "5.90"),
+  ] {
+    tab.type("Roof rolls to the", side)
+    wait(5s)
+    expect tab.texts(css(".viewer [role=status]"))
+      == ["The roof strikes Ibex after {rolled} m of its {travel} m."]
+  }
+}

@@ -1,6 +1,7 @@
 import json
 import test_tabs { BrowserTab, css, open_tab, wait }
-import ../helpers { enter, open_text, problems_shown, stored_layout, warnings }
+import ../example
+import ../helpers { csv_column, enter, open_text, problems_shown, stored_layout, warnings }
 import ../rules/building { Overrun, Rise, WallHeight, WallLength }
 import ../rules/layout { Layout }
 import ../rules/ridge { Ridge }
@@ -22,6 +23,18 @@ test "a flat roof is as low as the walls, whatever its beam" {
   tab.click("Building")
   enter(tab, "Peak above walls", "0")
   expect problems_shown(tab) == ["The roof strikes Snow Leopard, which parks 0.06 m too high."]
+}
+
+test "a beam that's set above the peak is at the peak, and leaves no gable" {
+  tab = open_tab("/")
+  tab.click("Building")
+  expect tab.count(css(".section :is(.gable, .beam)")) == 2
+  enter(tab, "Beam above walls", "2.00")
+  expect tab.count(css(".section :is(.gable, .beam)")) == 0
+  tab.click("Final sheet")
+  expect tab.texts(css(".building"))[0]
+    .contains("The roof's peak is 1.10 m above the walls, and its beam 1.10 m.")
+  expect csv_column(tab, "Headroom (m)") == ["0.64", "0.70", "0.69", "0.79"]
 }
 
 test "a smaller room pushes a pier in, and one undo restores both" {
@@ -149,6 +162,17 @@ test "Redo tells of a push again, but not of a whole layout that has a smaller r
   open_text(tab, json.encode(Layout(Building { length: 200 }, Ridge.level(0))))
   for button in ["Replace", "Undo", "Redo"] { tab.click(button) }
   expect tab.value("West to east") == "2.00" and warnings(tab) == []
+}
+
+test "Redo tells of a push if an opened file differs only by what a wall would do" {
+  tab = open_tab("/")
+  var narrower = example.high_valley()
+  narrower.rebuild(Building { length: 650 })
+  open_text(tab, json.encode(narrower))
+  tab.click("Undo")
+  expect warnings(tab) == []
+  tab.click("Redo")
+  expect warnings(tab) == ["Pika moved 0.25 m west. Undo puts it back."]
 }
 
 test "no pier is said to have moved if another tab got in first" {

@@ -45,6 +45,15 @@ test "Escape puts a dragged pier back, and a shaky click doesn't move it" {
   expect tab.is_visible(ibex_at_first)
 }
 
+test "Undo and Redo drop a drag, even when there's no step to take" {
+  tab = open_tab("/")
+  pull(tab, ".floor-plan", ".scope-0 .letter", 84.0, 0.0)
+  expect not tab.is_visible(ibex_at_first)
+  tab.press(each("ctrl+z", "ctrl+shift+z"))
+  tab.pointer_up()
+  expect tab.is_visible(ibex_at_first) and tab.is_disabled("Undo")
+}
+
 test "the arrow keys move a pier by 5 cm, or by 1 cm with Shift" {
   tab = open_tab("/")
   tab.press_in(ibex_at_first, "left")

@@ -219,3 +219,17 @@ test "in German, a comma is still a decimal point" {
   expect tab.value("E") == "12.5" and tab.value("Pier height") == "1.90"
   expect warnings(tab) == ["Enter a whole number of degrees from 0 to 60."]
 }
+
+test "an entry that can't be read is refused in its own field's words" {
+  tab = open_tab("/")
+  tab.click("Ridge line")
+  enter(tab, "E", "12.55")
+  enter(tab, "Pier height", "190 cm")
+  enter(tab, "Latitude, ° north", "30.2S")
+  expect warnings(tab) == [
+    "Enter an angle to a tenth of a degree, such as 12.5.",
+    "“Pier height” has to be a number of meters, to the centimeter, such as 1.65.",
+    "Enter a latitude to a tenth of a degree, where south is negative, such as -30.2.",
+  ]
+  expect tab.is_disabled("Undo")
+}

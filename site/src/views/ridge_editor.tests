@@ -30,3 +30,14 @@ test "an impossible angle is refused, with a reason" {
   expect tab.value("E") == "7.0" and tab.is_disabled("Undo")
   expect tab.screen().contains("Enter an angle from 0° to 60°.")
 }
+
+test "the field and the share follow a point that's being dragged, and Escape puts them back" {
+  tab = open_tab("/")
+  tab.click("Ridge line")
+  pull(tab, ".panorama", ".handle-8", 0.0, 105.0)
+  expect tab.value("S") == "40.0" and tab.texts(css(".hidden-share")) == ["30.83% hidden"]
+  tab.press("escape")
+  tab.pointer_up()
+  expect tab.value("S") == "5.0" and tab.texts(css(".hidden-share")) == ["28.19% hidden"]
+  expect tab.is_disabled("Undo")
+}

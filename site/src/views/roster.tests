@@ -1,5 +1,7 @@
 import test_tabs { css, open_tab, wait }
-import ../helpers { enter, equip_ibex, figure_for, open_text, problems_shown, radius_shown }
+import ../helpers {
+  csv_column, enter, equip_ibex, figure_for, open_text, problems_shown, radius_shown,
+}
 
 with test_tabs
 
@@ -109,6 +111,21 @@ test "a finger can go straight from typing to dragging, and both changes are kep
   tab.finger_up()
   expect tab.is_visible("Ibex, 4.00 m east and 1.70 m north")
   expect tab.is_visible("Pika, 6.60 m east and 1.90 m north")
+}
+
+test "a new telescope takes a letter and a name that have come free, and goes last" {
+  tab = open_tab("/")
+  tab.click(css(".entry.scope-1"))
+  tab.click("Remove Snow Leopard")
+  tab.click("Add a telescope")
+  expect tab.texts(css(".entry[aria-pressed=true] .token")) == ["B"]
+  expect ["Name", "From west wall", "From south wall", "Pier height"].map(it => tab.value(it))
+    == ["Snow Leopard", "2.00", "3.20", "1.40"]
+  expect tab.texts(css(".entry .token")) == ["A", "C", "D", "B"]
+  tab.click("Save")
+  tab.click("Final sheet")
+  expect csv_column(tab, "Pier") == ["A", "C", "D", "B"]
+  expect tab.downloads().map(file => file.name) == ["observatory.json", "piers.csv"]
 }
 
 test "a new telescope isn't given a name that's in use" {

@@ -39,3 +39,32 @@ test "a true minus is a southern latitude, and an S is refused with a word on th
   expect tab.texts(css(".watch"))
     == ["It's up for 6 h 02 min a day, and Ibex has a clear line to it for 0 h 00 min."]
 }
+
+test "each target has its own hours" {
+  tab = open_tab("/")
+  for (target, up, clear) in [
+    ("Orion Nebula", "11 h 30 min", "9 h 55 min"),
+    ("Pleiades", "14 h 12 min", "11 h 03 min"),
+    ("Andromeda Galaxy", "16 h 34 min", "11 h 50 min"),
+    ("Bode's Galaxy", "23 h 56 min", "13 h 46 min"),
+  ] {
+    tab.type("Trace the path of", target)
+    expect tab.texts(css(".watch"))
+      == ["It's up for {up} a day, and Ibex has a clear line to it for {clear}."]
+  }
+}
+
+test "the latitude goes as far as each pole, and no further" {
+  (field, refusal) = ("Latitude, ° north", "Enter a latitude from -90° to 90°.")
+  tab = open_tab("/")
+  tab.type("Trace the path of", "Pleiades")
+  enter(tab, field, "90")
+  expect tab.texts(css(".watch"))
+    == ["It's up for 23 h 56 min a day, and Ibex has a clear line to it for 20 h 21 min."]
+  tab.press("up")
+  expect tab.value(field) == "90.0" and warnings(tab) == [refusal]
+  enter(tab, field, "-90")
+  expect tab.texts(css(".watch")) == ["It never rises here."]
+  enter(tab, field, "-90.1")
+  expect tab.value(field) == "-90.0" and warnings(tab) == [refusal, refusal]
+}
