@@ -7,9 +7,10 @@ import widgets/dialog
 import widgets/toasts
 import ./example
 import ./rules/building { Building }
+import ./rules/change { Change }
 import ./rules/layout { Layout }
 import ./rules/newcomer
-import ./rules/telescope { Id, Telescope }
+import ./rules/telescope { Id }
 import ./wording
 
 const storage_key = "layout"
@@ -52,7 +53,7 @@ pub fn select_by_press(id: Id) {
 }
 
 // Saves a layout, as one step that can be undone. Returns false if another tab got in first.
-pub fn commit(take plan: Layout) -> ignorable Bool {
+fn commit(take plan: Layout) -> ignorable Bool {
   @drag = none
   if plan == @settled { return true }
   @history.record(@settled)
@@ -102,7 +103,7 @@ pub fn redo_change() {
   @drag = none
   before = copy @settled
   var plan = copy before
-  if @history.redo(edit plan) and save(plan) and plan == rebuilt(before, plan.room) {
+  if @history.redo(edit plan) and save(plan) and plan == Change.room(plan.room).applied_to(before) {
     warn_of_pushed_piers(before, plan.room)
   }
 }
@@ -145,33 +146,17 @@ fn follow_other_tab() {
   }
 }
 
-pub fn put(scope: Telescope) { commit(having(scope)) }
-
-pub fn having(scope: Telescope) -> Layout {
-  var plan = @settled
-  plan.put(scope)
-  plan
+// Makes a change, as one step that can be undone. Returns false if another tab got in first.
+pub fn apply(change: Change) -> ignorable Bool {
+  before = copy @settled
+  is_saved = commit(change.applied_to(before))
+  if is_saved and change is :room(room) { warn_of_pushed_piers(before, room) }
+  is_saved
 }
 
 pub fn add_telescope() {
   scope = newcomer.propose(@settled) else return
-  if commit(having(scope)) { select(scope.id) }
-}
-
-pub fn remove_telescope(id: Id) {
-  var plan = @settled
-  plan.remove(id)
-  commit(plan)
-}
-
-pub fn rebuild(room: Building) {
-  before = copy @settled
-  if commit(rebuilt(before, room)) { warn_of_pushed_piers(before, room) }
-}
-
-fn rebuilt(take plan: Layout, room: Building) -> Layout {
-  plan.rebuild(room)
-  plan
+  if apply(:telescope(scope)) { select(scope.id) }
 }
 
 // This can name eight telescopes, so it stays for longer than other notices do.
@@ -196,7 +181,8 @@ pub fn dragged_by(event: PointerEvent) -> (F64, F64)? {
   (right, up)
 }
 
-pub fn preview(take plan: Layout) {
+pub fn preview(change: Change) {
+  plan = change.applied_to(@settled)
   if edit @drag is some(held) { held.draft = plan }
 }
 

@@ -12,41 +12,41 @@ pub view BuildingForm() {
       length={room.length}
       least={shortest_wall}
       most={longest_wall}
-      on.enter={planner.rebuild(Building { ..room, length: value })}
+      on.enter={planner.apply(:room(Building { ..room, length: value }))}
     />
     <MetersField
       label="South to north"
       length={room.width}
       least={shortest_wall}
       most={longest_wall}
-      on.enter={planner.rebuild(Building { ..room, width: value })}
+      on.enter={planner.apply(:room(Building { ..room, width: value }))}
     />
     <MetersField
       label="Wall height"
       length={room.wall_height}
       least={building.lowest_wall}
       most={building.highest_wall}
-      on.enter={planner.rebuild(Building { ..room, wall_height: value })}
+      on.enter={planner.apply(:room(Building { ..room, wall_height: value }))}
     />
     <MetersField
       label="Peak above walls"
       length={room.peak_rise}
       least={0}
       most={highest_rise}
-      on.enter={planner.rebuild(Building { ..room, peak_rise: value })}
+      on.enter={planner.apply(:room(Building { ..room, peak_rise: value }))}
     />
     <MetersField
       label="Beam above walls"
       length={room.beam_rise}
       least={0}
       most={highest_rise}
-      on.enter={planner.rebuild(Building { ..room, beam_rise: value })}
+      on.enter={planner.apply(:room(Building { ..room, beam_rise: value }))}
     />
     <label>
       "Roof rolls to the"
       <select
         value={room.rolls_to}
-        on.change={planner.rebuild(Building { ..room, rolls_to: value })}
+        on.change={planner.apply(:room(Building { ..room, rolls_to: value }))}
       >
         for side in Side.all { <option value={side.name}>{side.name}</option> }
       </select>
@@ -56,7 +56,7 @@ pub view BuildingForm() {
       length={room.overrun}
       least={0}
       most={building.longest_overrun}
-      on.enter={planner.rebuild(Building { ..room, overrun: value })}
+      on.enter={planner.apply(:room(Building { ..room, overrun: value }))}
     />
   </div>
   <p class="hint">

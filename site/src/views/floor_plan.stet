@@ -40,11 +40,11 @@ fn drag_pier(offset: Offset) {
   scope = planner.settled_selection else return
   x = drawing.dragged(scope.x, offset.right / @frame.scale)
   y = drawing.dragged(scope.y, offset.up / @frame.scale)
-  planner.preview(planner.having(placed_at(scope, x, y, @room)))
+  planner.preview(:telescope(placed_at(scope, x, y, @room)))
 }
 
 fn nudge_pier(scope: Telescope, nudge: Nudge) {
-  planner.put(placed_at(scope, scope.x + nudge.right, scope.y + nudge.up, @room))
+  planner.apply(:telescope(placed_at(scope, scope.x + nudge.right, scope.y + nudge.up, @room)))
 }
 
 // `roof_shift` is how far the roof has rolled from being shut.

@@ -1,8 +1,7 @@
 // The ridge line as a panorama to drag, and as a field for each point of the compass.
 import widgets/toasts
 import ../planner
-import ../rules/layout { Layout }
-import ../rules/ridge { CompassPoint, Degrees, Height, point_count, point_names, steepest }
+import ../rules/ridge { CompassPoint, Degrees, point_count, point_names, steepest }
 import ./drawing { Drawing, Offset, width }
 import ./number_field { NumberField }
 
@@ -17,21 +16,15 @@ var held_point: CompassPoint = 0
 fn x_of(position: Int) -> F64 { left + (right - left) * F64(position) / F64(point_count) }
 fn y_of(angle: Degrees) -> F64 { horizon - F64(angle) * units_per_degree }
 
-fn having_height(point: CompassPoint, angle: Height) -> Layout {
-  var plan = planner.settled
-  plan.skyline.heights[point] = angle
-  plan
-}
-
 fn drag_point(offset: Offset) {
   change = (offset.up / units_per_degree).round().to_int_clamped(-steepest, steepest)
   angle = (planner.settled.skyline.heights[@held_point] + Degrees(change)).clamp(0, steepest)
-  planner.preview(having_height(@held_point, angle))
+  planner.preview(:ridge(@held_point, angle))
 }
 
 fn enter_height(point: CompassPoint, typed: Degrees) {
   if 0 <= typed <= steepest {
-    planner.commit(having_height(point, typed))
+    planner.apply(:ridge(point, typed))
   } else {
     toasts.show("Enter an angle from 0° to {steepest}°.", kind: :warning)
   }

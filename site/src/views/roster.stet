@@ -69,7 +69,7 @@ view Entry(scope: Telescope) {
 
 fn rename(scope: Telescope, typed: Str) {
   if Name.of(unicode.trim(typed)) is some(name) {
-    planner.put(Telescope { ..scope, name })
+    planner.apply(:telescope(Telescope { ..scope, name }))
   } else {
     toasts.show("A name needs 1 to {telescope.longest_name} characters.", kind: :warning)
   }
@@ -88,53 +88,56 @@ view Measurements(scope: Telescope) {
       length={scope.x}
       least={pier_half_width}
       most={room.length - pier_half_width}
-      on.enter={planner.put(Telescope { ..scope, x: value })}
+      on.enter={planner.apply(:telescope(Telescope { ..scope, x: value }))}
     />
     <MetersField
       label="From south wall"
       length={scope.y}
       least={pier_half_width}
       most={room.width - pier_half_width}
-      on.enter={planner.put(Telescope { ..scope, y: value })}
+      on.enter={planner.apply(:telescope(Telescope { ..scope, y: value }))}
     />
     <MetersField
       label="Tube length"
       length={scope.tube_length}
       least={telescope.shortest_tube}
       most={telescope.longest_tube}
-      on.enter={planner.put(Telescope { ..scope, tube_length: value })}
+      on.enter={planner.apply(:telescope(Telescope { ..scope, tube_length: value }))}
     />
     <MetersField
       label="Tube width"
       length={scope.tube_width}
       least={telescope.thinnest_tube}
       most={telescope.thickest_tube}
-      on.enter={planner.put(Telescope { ..scope, tube_width: value })}
+      on.enter={planner.apply(:telescope(Telescope { ..scope, tube_width: value }))}
     />
     <MetersField
       label="Dew shield"
       length={scope.dew_shield}
       least={0}
       most={telescope.longest_extension}
-      on.enter={planner.put(Telescope { ..scope, dew_shield: value })}
+      on.enter={planner.apply(:telescope(Telescope { ..scope, dew_shield: value }))}
     />
     <MetersField
       label="Camera"
       length={scope.camera}
       least={0}
       most={telescope.longest_extension}
-      on.enter={planner.put(Telescope { ..scope, camera: value })}
+      on.enter={planner.apply(:telescope(Telescope { ..scope, camera: value }))}
     />
     <MetersField
       label="Pier height"
       length={scope.pier_height}
       least={telescope.lowest_pier}
       most={telescope.highest_pier}
-      on.enter={planner.put(Telescope { ..scope, pier_height: value })}
+      on.enter={planner.apply(:telescope(Telescope { ..scope, pier_height: value }))}
     />
     <label>
       "Parks"
-      <select value={scope.parking} on.change={planner.put(Telescope { ..scope, parking: value })}>
+      <select
+        value={scope.parking}
+        on.change={planner.apply(:telescope(Telescope { ..scope, parking: value }))}
+      >
         for parking in Parking.all {
           if scope.mount.can_park(parking) { <option value={parking.name}>{parking.label}</option> }
         }
@@ -142,7 +145,7 @@ view Measurements(scope: Telescope) {
     </label>
     <label>
       "Mount"
-      <select value={scope.mount} on.change={planner.put(scope.put_on(value))}>
+      <select value={scope.mount} on.change={planner.apply(:telescope(scope.put_on(value)))}>
         for mount in Mount.all { <option value={mount.name}>{mount.label}</option> }
       </select>
     </label>
@@ -151,7 +154,7 @@ view Measurements(scope: Telescope) {
       length={scope.mount_height}
       least={0}
       most={telescope.tallest_mount}
-      on.enter={planner.put(Telescope { ..scope, mount_height: value })}
+      on.enter={planner.apply(:telescope(Telescope { ..scope, mount_height: value }))}
     />
     if scope.mount == :german { <GermanMeasurements scope={scope}/> }
   </div>
@@ -159,7 +162,7 @@ view Measurements(scope: Telescope) {
     <span>"Swept radius "<strong>{wording.meters(scope.reach())}</strong></span>
     <span>"Concrete "<strong>{wording.meters(scope.concrete())}</strong></span>
   </p>
-  <button class="small ghost remove" on.click={planner.remove_telescope(scope.id)}>
+  <button class="small ghost remove" on.click={planner.apply(:removal(scope.id))}>
     <Icon name={icons.trash_2}/><span>"Remove {wording.label(scope, planner.current)}"</span>
   </button>
 }
@@ -170,20 +173,20 @@ view GermanMeasurements(scope: Telescope) {
     length={scope.saddle}
     least={telescope.shortest_saddle}
     most={telescope.longest_saddle}
-    on.enter={planner.put(Telescope { ..scope, saddle: value })}
+    on.enter={planner.apply(:telescope(Telescope { ..scope, saddle: value }))}
   />
   <MetersField
     label="Counterweight"
     length={scope.counterweight}
     least={telescope.shortest_counterweight}
     most={telescope.longest_counterweight}
-    on.enter={planner.put(Telescope { ..scope, counterweight: value })}
+    on.enter={planner.apply(:telescope(Telescope { ..scope, counterweight: value }))}
   />
   <label>
     "Tube parks on"
     <select
       value={scope.tube_side}
-      on.change={planner.put(Telescope { ..scope, tube_side: value })}
+      on.change={planner.apply(:telescope(Telescope { ..scope, tube_side: value }))}
     >
       for side in TubeSide.all { <option value={side.name}>{side.label}</option> }
     </select>

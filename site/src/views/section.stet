@@ -42,9 +42,8 @@ fn raised_to(scope: Telescope, pier_height: Int) -> Telescope {
 
 fn drag_pier(offset: Offset) {
   scope = planner.settled_selection else return
-  planner.preview(
-    planner.having(raised_to(scope, drawing.dragged(scope.pier_height, offset.up / @scale)))
-  )
+  pier_height = drawing.dragged(scope.pier_height, offset.up / @scale)
+  planner.preview(:telescope(raised_to(scope, pier_height)))
 }
 
 pub view Section() {
@@ -92,7 +91,7 @@ view Parked(scope: Telescope) {
     is_selected={planner.selected?.id == scope.id}
     is_flagged={not planner.current.roof_clears(scope) or scope.is_too_low()}
     aria-label="{wording.label(scope, planner.current)}, on a pier of {spoken_meters(scope.pier_height)}"
-    on.nudge={planner.put(raised_to(scope, scope.pier_height + value.up))}
+    on.nudge={planner.apply(:telescope(raised_to(scope, scope.pier_height + value.up)))}
   >
     <path class="pier" d={outline(scope.pier())}/>
     <path class="tube" d={outline(scope.parked_tube())}/>

@@ -33,9 +33,7 @@ const altitude_refusal = "Enter a whole number of degrees from 0 to {highest_cut
 
 fn enter_lowest_altitude(typed: WholeDegrees) {
   if Cutoff.of(typed.units) is some(altitude) {
-    var plan = planner.settled
-    plan.lowest_altitude = altitude
-    planner.commit(plan)
+    planner.apply(:lowest_altitude(altitude))
   } else {
     toasts.show(altitude_refusal, kind: :warning)
   }

@@ -18,9 +18,7 @@ fn enter_latitude(typed: Degrees) {
     return toasts.show("Enter a latitude from -90° to 90°.", kind: :warning)
   }
 
-  var plan = planner.settled
-  plan.latitude = typed
-  planner.commit(plan)
+  planner.apply(:latitude(typed))
 }
 
 fn hours(minutes: Int) -> Text { "{minutes / 60} h {(minutes % 60).zero_pad(2)} min" }

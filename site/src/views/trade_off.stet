@@ -102,7 +102,7 @@ view Limit(scope: Telescope) {
       <button
         class="small"
         data-tip="The tallest pier that leaves {spare_headroom}\u{a0}cm to spare"
-        on.click={planner.put(Telescope { ..scope, pier_height })}
+        on.click={planner.apply(:telescope(Telescope { ..scope, pier_height }))}
       >
         "Fit under the roof"
       </button>
