@@ -6,6 +6,7 @@ import ./commands
 import ./example
 import ./model/viewer { Viewer }
 import ./planner
+import ./planner/dragging
 import ./views/checks { Checks, Verdict }
 import ./views/editor { Editor }
 import ./views/roster { Roster }
@@ -24,8 +25,8 @@ var shows_sheet = false
 view Page() {
   <div
     class="app dark"
-    on.pointerup={planner.release(event)}
-    on.pointercancel={planner.cancel_drag()}
+    on.pointerup={dragging.release(event)}
+    on.pointercancel={dragging.drop()}
     on.keydown={commands.press(event)}
   >
     <header class="top-bar">
@@ -36,7 +37,7 @@ view Page() {
         <button
           class="primary"
           on.click={
-            planner.cancel_drag()
+            dragging.drop()
             @shows_sheet = not @shows_sheet
           }
         >

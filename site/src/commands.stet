@@ -1,6 +1,7 @@
 // The keyboard shortcuts that work anywhere on the page.
 import widgets/shortcuts { Command }
 import ./planner
+import ./planner/dragging
 
 type Action = undo | redo
 
@@ -13,7 +14,7 @@ var listener = shortcuts.Listener()
 
 pub fn press(event: KeyEvent) {
   // Escape isn't a shortcut, since menus need it too.
-  if event.key == "Escape" { planner.cancel_drag() }
+  if event.key == "Escape" { dragging.drop() }
   chosen = @listener.press(event, commands) else return
   match chosen {
     :undo => planner.undo_change()

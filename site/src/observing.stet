@@ -1,5 +1,6 @@
 // What the telescopes see, and where the person has aimed them.
 import ./planner
+import ./planner/selection
 import ./rules/layout { Layout }
 import ./rules/rays { Direction }
 import ./rules/sky { Survey }
@@ -11,7 +12,7 @@ pub live lowest_altitude = planner.settled.lowest_altitude
 pub live directions = sky.sample_directions(@lowest_altitude)
 
 pub live obstacles =
-  planner.selected.map(scope => surroundings.seen_from(scope, planner.current)) else []
+  selection.current.map(scope => surroundings.seen_from(scope, planner.current)) else []
 
 pub live selected_survey = Survey(@obstacles, @directions)
 

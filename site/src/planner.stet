@@ -1,29 +1,22 @@
 // The layout that's being planned. Other files can change it only through the functions here.
-import browser
 import json
 import storage
 import extra/undo
 import widgets/dialog
 import widgets/toasts
 import ./example
+import ./planner/dragging
+import ./planner/selection
 import ./rules/building { Building }
 import ./rules/change { Change }
 import ./rules/layout { Layout }
 import ./rules/newcomer
-import ./rules/telescope { Id }
 import ./wording
 
 const storage_key = "layout"
 
-// A press that moves fewer pixels than this is a click, and changes nothing.
-const click_slack = 4.0
-
-// A drag works on a draft, so that it can be dropped if it's interrupted.
-data Drag { pointer: Int, from_x: F64, from_y: F64, draft: Layout? = none }
-
 live store = storage.slot(storage_key, example.high_valley(), on.outside_change: follow_other_tab())
 var history = undo.History<Layout>.new()
-var drag: Drag? = none
 var is_asking = false
 
 pub live can_undo = @history.can_undo()
@@ -32,29 +25,11 @@ pub live is_store_unreadable = @store.is_unreadable
 
 // `settled` leaves out a drag that's under way, and `current` includes it.
 pub live settled = @store.value
-pub live current = @drag?.draft else @settled
-
-var chosen_id: Id = 0
-pub live selected = @current.find(@chosen_id) else @current.telescopes.first()
-pub live settled_selection = @settled.find(@chosen_id) else @settled.telescopes.first()
-
-pub fn select(id: Id) {
-  // A drag moves the selected telescope, so it mustn't outlast the selection.
-  if id != @chosen_id { @drag = none }
-  @chosen_id = id
-}
-
-// A finger's press leaves the focus in a field, and selecting another telescope removes that field
-// with whatever was typed in it. So the field is made to hand over its entry first.
-pub fn select_by_press(id: Id) {
-  if document.active_element?.as<HTMLElement>() is some(field) { field.blur() }
-  await next_draw()
-  select(id)
-}
+pub live current = dragging.draft else @settled
 
 // Saves a layout, as one step that can be undone. Returns false if another tab got in first.
-fn commit(take plan: Layout) -> ignorable Bool {
-  @drag = none
+pub fn commit(take plan: Layout) -> ignorable Bool {
+  dragging.drop()
   if plan == @settled { return true }
   @history.record(@settled)
   save(plan)
@@ -94,13 +69,13 @@ fn replace_layout(plan: Layout, notice: Str) {
 }
 
 pub fn undo_change() {
-  @drag = none
+  dragging.drop()
   var plan = copy @settled
   if @history.undo(edit plan) { save(plan) }
 }
 
 pub fn redo_change() {
-  @drag = none
+  dragging.drop()
   before = copy @settled
   var plan = copy before
   if @history.redo(edit plan) and save(plan) and plan == Change.room(plan.room).applied_to(before) {
@@ -131,7 +106,7 @@ fn save(plan: Layout) -> ignorable Bool {
 
 // Finishing a drag, undoing a step or saying yes would now erase what the other tab did.
 fn follow_other_tab() {
-  @drag = none
+  dragging.drop()
   @history.clear()
   if @is_asking {
     @is_asking = false
@@ -156,7 +131,7 @@ pub fn apply(change: Change) -> ignorable Bool {
 
 pub fn add_telescope() {
   scope = newcomer.propose(@settled) else return
-  if apply(:telescope(scope)) { select(scope.id) }
+  if apply(:telescope(scope)) { selection.select(scope.id) }
 }
 
 // This can name eight telescopes, so it stays for longer than other notices do.
@@ -164,30 +139,3 @@ fn warn_of_pushed_piers(before: Layout, room: Building) {
   warning = wording.pushed_piers(before, room) else return
   toasts.show(warning, kind: :warning, duration: 10s)
 }
-
-pub fn grab(event: PointerEvent) {
-  if event.button != 0 { return }
-  @drag = Drag { pointer: event.id, from_x: event.client_x, from_y: event.client_y }
-}
-
-// How many pixels right and up this pointer has dragged, or none if it isn't dragging.
-pub fn dragged_by(event: PointerEvent) -> (F64, F64)? {
-  held = try @drag
-  (right, up) = (event.client_x - held.from_x, held.from_y - event.client_y)
-  if held.pointer != event.id or (held.draft is none and right.hypot(up) < click_slack) {
-    return none
-  }
-
-  (right, up)
-}
-
-pub fn preview(change: Change) {
-  plan = change.applied_to(@settled)
-  if edit @drag is some(held) { held.draft = plan }
-}
-
-pub fn release(event: PointerEvent) {
-  if @drag?.pointer == event.id { commit(@current) }
-}
-
-pub fn cancel_drag() { @drag = none }

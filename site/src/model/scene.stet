@@ -2,6 +2,7 @@
 import vectors { vec3 }
 import ../observing
 import ../planner
+import ../planner/selection
 import ../rolling
 import ../rules/building { Side }
 import ../rules/surroundings { on_rails, vector_to }
@@ -36,7 +37,7 @@ pub view Scene(lens: Camera) {
     }
   }
   if not @is_roof_behind { <Roof lens={lens}/> }
-  if rolling.is_observing and planner.selected is some(scope) {
+  if rolling.is_observing and selection.current is some(scope) {
     <LineOfSight lens={lens} scope={scope}/>
   }
 }
@@ -97,11 +98,11 @@ view Instrument(lens: Camera, scope: Telescope) {
 
   <g
     class="instrument scope-{scope.id}"
-    class.selected={planner.selected?.id == scope.id}
+    class.selected={selection.current?.id == scope.id}
     class.parked={not rolling.is_observing}
     class.struck={rolling.struck?.id == scope.id}
     class.flagged={planner.current.collides(scope)}
-    on.pointerdown={await planner.select_by_press(scope.id)}
+    on.pointerdown={await selection.select_by_press(scope.id)}
   >
     for part in back_to_front(lens, scope, posed) {
       <Solid class={part.name} lens={lens} prism={part.prism(scope, posed)}/>

@@ -1,5 +1,7 @@
 // What the drawings that can be dragged have in common.
 import ../planner
+import ../planner/dragging
+import ../planner/selection
 import ../rules/telescope { Id, Telescope }
 
 pub const width = 640.0
@@ -10,10 +12,10 @@ const snap_step = 5
 // How far a drag has gone, in the drawing's own units.
 pub data Offset { right: F64, up: F64 }
 
-// A piece inside this calls `planner.grab` when it's pressed, and `on.drag_by` then follows it.
+// A piece inside this calls `dragging.grab` when it's pressed, and `on.drag_by` then follows it.
 pub view Drawing(height: F64, children: view(), on.drag_by: Offset, ...svg) {
   fn follow(event: PointerEvent) {
-    (right, up) = planner.dragged_by(event) else return
+    (right, up) = dragging.offset_of(event) else return
     units_per_pixel = width / event.width
     on.drag_by(Offset { right: right * units_per_pixel, up: up * units_per_pixel })
   }
@@ -50,11 +52,11 @@ pub view Piece(
 ) {
   fn press(event: KeyEvent) {
     if take_arrow(event) is some((right, up)) {
-      planner.select(scope.id)
+      selection.select(scope.id)
       on.nudge(Nudge { right: right * nudge_size(event), up: up * nudge_size(event) })
     } else if event.key is "Enter" | " " {
       event.prevent_default()
-      planner.select(scope.id)
+      selection.select(scope.id)
     }
   }
 
@@ -66,8 +68,8 @@ pub view Piece(
     tabindex="0"
     on.keydown={press(event)}
     on.pointerdown={
-      await planner.select_by_press(scope.id)
-      planner.grab(event)
+      await selection.select_by_press(scope.id)
+      dragging.grab(event)
     }
     on.pointermove={}
     ...

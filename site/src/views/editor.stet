@@ -1,6 +1,7 @@
 // The tabs in which the layout is drawn and changed.
 import widgets/tabs
-import ../planner
+import ../planner/dragging
+import ../planner/selection
 import ./building_form { BuildingForm }
 import ./floor_plan { FloorPlan }
 import ./ridge_editor { RidgeEditor }
@@ -24,7 +25,7 @@ pub view Editor() {
       items={Topic.all}
       selected={@topic}
       on.select={
-        planner.cancel_drag()
+        dragging.drop()
         @topic = value
       }
     >
@@ -35,7 +36,7 @@ pub view Editor() {
         :floor => <FloorPlan/>
         :heights => {
           <Section/>
-          if planner.selected is some(scope) { <TradeOff scope={scope}/> }
+          if selection.current is some(scope) { <TradeOff scope={scope}/> }
         }
         :building => {
           <BuildingForm/>

@@ -1,5 +1,7 @@
 // The room from above, with north at the top.
 import ../planner
+import ../planner/dragging
+import ../planner/selection
 import ../rolling
 import ../rules/building { Building }
 import ../rules/layout { placed_at }
@@ -37,10 +39,10 @@ live room = planner.current.room
 live frame = Frame.around(@room)
 
 fn drag_pier(offset: Offset) {
-  scope = planner.settled_selection else return
+  scope = selection.settled else return
   x = drawing.dragged(scope.x, offset.right / @frame.scale)
   y = drawing.dragged(scope.y, offset.up / @frame.scale)
-  planner.preview(:telescope(placed_at(scope, x, y, @room)))
+  dragging.preview(:telescope(placed_at(scope, x, y, @room)))
 }
 
 fn nudge_pier(scope: Telescope, nudge: Nudge) {
@@ -68,7 +70,7 @@ pub view FloorPlan() {
     "Drag a pier, or click it and use the arrow keys. Each circle is the space that a telescope sweeps. "
     "Two circles can cross safely if their tubes swing at different heights."
   </p>
-  <FloorDrawing roof_shift={rolling.shift} selected={planner.selected?.id}/>
+  <FloorDrawing roof_shift={rolling.shift} selected={selection.current?.id}/>
 }
 
 view Room() {

@@ -1,6 +1,7 @@
 // The ridge line as a panorama to drag, and as a field for each point of the compass.
 import widgets/toasts
 import ../planner
+import ../planner/dragging
 import ../rules/ridge { CompassPoint, Degrees, point_count, point_names, steepest }
 import ./drawing { Drawing, Offset, width }
 import ./number_field { NumberField }
@@ -19,7 +20,7 @@ fn y_of(angle: Degrees) -> F64 { horizon - F64(angle) * units_per_degree }
 fn drag_point(offset: Offset) {
   change = (offset.up / units_per_degree).round().to_int_clamped(-steepest, steepest)
   angle = (planner.settled.skyline.heights[@held_point] + Degrees(change)).clamp(0, steepest)
-  planner.preview(:ridge(@held_point, angle))
+  dragging.preview(:ridge(@held_point, angle))
 }
 
 fn enter_height(point: CompassPoint, typed: Degrees) {
@@ -86,7 +87,7 @@ view Panorama() {
         r="5"
         on.pointerdown={
           @held_point = point
-          planner.grab(event)
+          dragging.grab(event)
         }
         on.pointermove={}
       />

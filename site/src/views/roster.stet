@@ -4,6 +4,7 @@ import unicode
 import widgets/toasts
 import ../observing
 import ../planner
+import ../planner/selection
 import ../rules/telescope { Mount, Name, Parking, Telescope, TubeSide, pier_half_width }
 import ../wording
 import ./meters_field { MetersField }
@@ -26,7 +27,7 @@ pub view Roster() {
     <div class="roster">
       for scope in planner.settled.telescopes { <Entry scope={scope}/> }
     </div>
-    if observing.lowest_altitude > 0 and planner.selected is not none {
+    if observing.lowest_altitude > 0 and selection.current is not none {
       <p class="hint which-sky">
         "Shares are of the sky {wording.above(observing.lowest_altitude)}."
       </p>
@@ -34,7 +35,7 @@ pub view Roster() {
     if @is_full {
       <p class="hint">"A layout holds up to {telescope.most_telescopes} telescopes."</p>
     }
-    if planner.selected is some(scope) {
+    if selection.current is some(scope) {
       <Measurements key={scope.id} scope={scope}/>
     } else {
       <p class="hint">"The floor is empty."</p>
@@ -44,7 +45,7 @@ pub view Roster() {
 
 // Only the selected telescope is surveyed at each move of a drag. The others catch up when it ends.
 view Entry(scope: Telescope) {
-  live is_selected = planner.selected?.id == scope.id
+  live is_selected = selection.current?.id == scope.id
   live hidden = if @is_selected {
     observing.selected_survey.hidden()
   } else {
@@ -54,7 +55,7 @@ view Entry(scope: Telescope) {
   <button
     class="plain entry scope-{scope.id}"
     aria-pressed={@is_selected}
-    on.click={planner.select(scope.id)}
+    on.click={selection.select(scope.id)}
   >
     <span class="token">{scope.letter()}</span>
     <span class="name">{scope.name}</span>

@@ -1,5 +1,7 @@
 // The building from one end, with each telescope parked under the shape that the roof sweeps.
 import ../planner
+import ../planner/dragging
+import ../planner/selection
 import ../rules/layout { Layout }
 import ../rules/roof
 import ../rules/solids { Block }
@@ -41,9 +43,9 @@ fn raised_to(scope: Telescope, pier_height: Int) -> Telescope {
 }
 
 fn drag_pier(offset: Offset) {
-  scope = planner.settled_selection else return
+  scope = selection.settled else return
   pier_height = drawing.dragged(scope.pier_height, offset.up / @scale)
-  planner.preview(:telescope(raised_to(scope, pier_height)))
+  dragging.preview(:telescope(raised_to(scope, pier_height)))
 }
 
 pub view Section() {
@@ -54,7 +56,7 @@ pub view Section() {
     on.drag_by={drag_pier(value)}
   >
     <Shell/>
-    for scope in drawing.stacked(planner.selected?.id) { <Parked scope={scope}/> }
+    for scope in drawing.stacked(selection.current?.id) { <Parked scope={scope}/> }
   </Drawing>
 }
 
@@ -88,7 +90,7 @@ view Parked(scope: Telescope) {
 
   <Piece
     scope={scope}
-    is_selected={planner.selected?.id == scope.id}
+    is_selected={selection.current?.id == scope.id}
     is_flagged={not planner.current.roof_clears(scope) or scope.is_too_low()}
     aria-label="{wording.label(scope, planner.current)}, on a pier of {spoken_meters(scope.pier_height)}"
     on.nudge={planner.apply(:telescope(raised_to(scope, scope.pier_height + value.up)))}

@@ -4,6 +4,7 @@ import widgets/toasts
 import ../chart
 import ../observing
 import ../planner
+import ../planner/selection
 import ../rules/layout { Cutoff, highest_cutoff }
 import ../rules/rays { Direction }
 import ../rules/sky { Cover }
@@ -41,7 +42,7 @@ fn enter_lowest_altitude(typed: WholeDegrees) {
 
 pub view SkyPanel() {
   <section class="panel">
-    if planner.selected is some(scope) {
+    if selection.current is some(scope) {
       <header>
         <h2>"The sky from {wording.label(scope, planner.current)}"</h2>
         <p class="hidden-share scope-{scope.id}">
@@ -74,7 +75,7 @@ pub view SkyPanel() {
       <p class="empty">"Add a telescope to see its sky."</p>
     }
     <LowestAltitude/>
-    if planner.selected is not none { <GrayNote/> }
+    if selection.current is not none { <GrayNote/> }
   </section>
 }
 

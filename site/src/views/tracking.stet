@@ -3,6 +3,7 @@ import widgets/toasts
 import ../chart
 import ../observing
 import ../planner
+import ../planner/selection
 import ../rules/ridge { Degrees }
 import ../rules/targets { Target }
 import ../wording
@@ -35,7 +36,7 @@ pub view Track() {
 }
 
 pub view TargetPanel() {
-  scope = planner.selected else return
+  scope = selection.current else return
 
   <section class="panel">
     <div class="fields">

@@ -2,6 +2,7 @@
 // that.
 import ../observing
 import ../planner
+import ../planner/selection
 import ../rules/roof
 import ../rules/sky { Percent }
 import ../rules/telescope { PierHeight, Telescope, highest_pier, lowest_pier }
@@ -48,7 +49,7 @@ fn curve_through(now: Point, points: [Point]) -> Text {
 
 pub view TradeOff(scope: Telescope) {
   // The points take many surveys, so they aren't worked out again until a drag has ended.
-  live points = planner.settled_selection.map(settled => points_for(settled)) else []
+  live points = selection.settled.map(settled => points_for(settled)) else []
   live open_share = observing.selected_survey.share(:open)
   live curve = curve_through(Point { pier_height: scope.pier_height, open: @open_share }, @points)
   live limit = x_of(roof.tallest_pier(planner.current.room, scope) else lowest_pier)
