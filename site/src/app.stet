@@ -5,8 +5,10 @@ import widgets/tooltips
 import ./commands
 import ./example
 import ./model/viewer { Viewer }
-import ./planner
 import ./planner/dragging
+import ./planner/history
+import ./planner/replacing
+import ./planner/store
 import ./views/checks { Checks, Verdict }
 import ./views/editor { Editor }
 import ./views/roster { Roster }
@@ -16,9 +18,12 @@ import ./views/toolbar { Toolbar }
 import ./views/tracking { TargetPanel }
 
 // Nobody's work is replaced unless they've agreed to it.
-claim before planner.replace_layout(plan, _) {
+claim before replacing.replace_layout(plan, _) {
   example.would_lose_work(next: plan) returned false or dialog.confirm returned true
 }
+
+// The layout is saved only as a step of its history, so no edit can get past Undo.
+claim never uses Storage.set except [history.commit, history.undo_step, history.redo_step]
 
 var shows_sheet = false
 
@@ -45,7 +50,7 @@ view Page() {
         </button>
       </div>
     </header>
-    if planner.is_store_unreadable {
+    if store.is_unreadable {
       <p class="alert warning">
         "The layout that this browser kept couldn't be read, so this is the example."
       </p>

@@ -1,7 +1,7 @@
 // The keyboard shortcuts that work anywhere on the page.
 import widgets/shortcuts { Command }
-import ./planner
 import ./planner/dragging
+import ./planner/history
 
 type Action = undo | redo
 
@@ -17,7 +17,7 @@ pub fn press(event: KeyEvent) {
   if event.key == "Escape" { dragging.drop() }
   chosen = @listener.press(event, commands) else return
   match chosen {
-    :undo => planner.undo_change()
-    :redo => planner.redo_change()
+    :undo => history.undo_step()
+    :redo => history.redo_step()
   }
 }

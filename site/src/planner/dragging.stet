@@ -2,6 +2,7 @@
 import ../planner
 import ../rules/change { Change }
 import ../rules/layout { Layout }
+import ./history
 
 // A press that moves fewer pixels than this is a click, and changes nothing.
 const click_slack = 4.0
@@ -35,7 +36,7 @@ pub fn preview(change: Change) {
 }
 
 pub fn release(event: PointerEvent) {
-  if @drag?.pointer == event.id { planner.commit(planner.current) }
+  if @drag?.pointer == event.id { history.commit(planner.current) }
 }
 
 pub fn drop() { @drag = none }

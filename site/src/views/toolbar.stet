@@ -6,13 +6,15 @@ import uploads
 import widgets/toasts
 import ../example
 import ../planner
+import ../planner/history
+import ../planner/replacing
 import ../rules/layout_file
 
 action open_file(file: File) {
   queue if running
 
   if await Files.read_text(file) is some(text) and layout_file.parse(text) is some(plan) {
-    planner.offer_layout(
+    replacing.offer_layout(
       plan,
       "Open this file?",
       "Opened the layout. Undo brings back the last one.",
@@ -27,7 +29,7 @@ fn save_file() {
 }
 
 fn restore_example() {
-  planner.offer_layout(
+  replacing.offer_layout(
     example.high_valley(),
     "Reset to the example?",
     "This is the example layout.",
@@ -37,9 +39,9 @@ fn restore_example() {
 pub view Toolbar() {
   // No button here can get round the claim on `replace_layout`, in app.stet.
   claim never uses Storage.set except [
-    planner.replace_layout,
-    planner.undo_change,
-    planner.redo_change,
+    replacing.replace_layout,
+    history.undo_step,
+    history.redo_step,
   ]
 
   <div class="row" style.gap="0">
@@ -47,8 +49,8 @@ pub view Toolbar() {
       class="ghost icon"
       aria-label="Undo"
       data-tip="Undo"
-      disabled={not planner.can_undo}
-      on.click={planner.undo_change()}
+      disabled={not history.can_undo}
+      on.click={history.undo_step()}
     >
       <Icon name={icons.undo_2}/>
     </button>
@@ -56,8 +58,8 @@ pub view Toolbar() {
       class="ghost icon"
       aria-label="Redo"
       data-tip="Redo"
-      disabled={not planner.can_redo}
-      on.click={planner.redo_change()}
+      disabled={not history.can_redo}
+      on.click={history.redo_step()}
     >
       <Icon name={icons.redo_2}/>
     </button>
