@@ -7,7 +7,8 @@ import ./roof
 import ./solids { Place }
 import ./telescope { Id, Telescope, pier_half_width }
 
-pub type Latitude = Degrees where -90 <= it <= 90
+pub const pole_latitude = 90
+pub type Latitude = Degrees where -pole_latitude <= it <= pole_latitude
 
 // This is the latitude of the observatory at Hanle, in Ladakh.
 const usual_latitude: Latitude = 32.8

@@ -2,6 +2,7 @@
 part proofs/telescope
 
 import json { Json }
+import ./building { longest_wall }
 import ./old_telescope { TelescopeV1 }
 import ./solids { Ball, Block, Place, Point, Radius }
 
@@ -29,7 +30,7 @@ pub const longest_name = 24
 // An id also picks a telescope's letter and color.
 pub type Id = Int where 0 <= it < most_telescopes
 pub type Name = Text where 1 <= it.char_count() <= longest_name
-pub type Position = Int where 0 <= it <= 3000
+pub type Position = Int where 0 <= it <= longest_wall
 pub type PierHeight = Int where lowest_pier <= it <= highest_pier
 pub type TubeLength = Int where shortest_tube <= it <= longest_tube
 pub type TubeWidth = Int where thinnest_tube <= it <= thickest_tube

@@ -4,22 +4,27 @@ import browser
 import widgets/toasts
 import ../rules/entry { Unit }
 
-// `refusal` is the notice for an entry that can't be read. If the field `has_steps`, Up and Down
-// change its last decimal place.
+// `on.enter` only gets a number from `least` to `most`. Any other entry is refused, with the notice
+// `if_unreadable` or `if_outside`. If the field `has_steps`, Up and Down change its last decimal
+// place.
 pub view NumberField<D: Decimal>(
   number: D,
   unit: Unit,
-  refusal: Str,
+  least: D,
+  most: D,
+  if_unreadable: Str,
+  if_outside: Str,
   has_steps: Bool = true,
   on.enter: D,
   ...input,
 ) {
   fn enter(typed: Str, steps: Int) {
-    if entry.read<D>(typed, unit) is some(exact)
-        and exact.checked_add(D.units(steps)) is some(stepped) {
+    stepped = entry.read<D>(typed, unit)?.checked_add(D.units(steps))
+      else return toasts.show(if_unreadable, kind: :warning)
+    if least <= stepped <= most {
       on.enter(stepped)
     } else {
-      toasts.show(refusal, kind: :warning)
+      toasts.show(if_outside, kind: :warning)
     }
   }
 

@@ -1,5 +1,4 @@
 // The ridge line as a panorama to drag, and as a field for each point of the compass.
-import widgets/toasts
 import ../planner
 import ../planner/dragging
 import ../rules/ridge { CompassPoint, Degrees, point_count, point_names, steepest }
@@ -23,14 +22,6 @@ fn drag_point(offset: Offset) {
   dragging.preview(:ridge(@held_point, angle))
 }
 
-fn enter_height(point: CompassPoint, typed: Degrees) {
-  if 0 <= typed <= steepest {
-    planner.apply(:ridge(point, typed))
-  } else {
-    toasts.show("Enter an angle from 0° to {steepest}°.", kind: :warning)
-  }
-}
-
 pub view RidgeEditor() {
   <Panorama/>
   <div class="fields points">
@@ -41,9 +32,12 @@ pub view RidgeEditor() {
         <NumberField
           number={angle}
           unit={:degrees}
-          refusal="Enter an angle to a tenth of a degree, such as 12.5."
+          least={0}
+          most={steepest}
+          if_unreadable="Enter an angle to a tenth of a degree, such as 12.5."
+          if_outside="Enter an angle from 0° to {steepest}°."
           has_steps={false}
-          on.enter={enter_height(point, value)}
+          on.enter={planner.apply(:ridge(point, value))}
         />
       </label>
     }

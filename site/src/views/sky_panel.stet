@@ -1,11 +1,10 @@
 // The selected telescope's sky chart, and the shares that it adds up to.
 import vectors { vec2 }
-import widgets/toasts
 import ../chart
 import ../observing
 import ../planner
 import ../planner/selection
-import ../rules/layout { Cutoff, highest_cutoff }
+import ../rules/layout { highest_cutoff }
 import ../rules/rays { Direction }
 import ../rules/sky { Cover }
 import ../wording
@@ -31,14 +30,6 @@ fn aim_by_key(event: KeyEvent) {
 type WholeDegrees = Decimal(0)
 
 const altitude_refusal = "Enter a whole number of degrees from 0 to {highest_cutoff}."
-
-fn enter_lowest_altitude(typed: WholeDegrees) {
-  if Cutoff.of(typed.units) is some(altitude) {
-    planner.apply(:lowest_altitude(altitude))
-  } else {
-    toasts.show(altitude_refusal, kind: :warning)
-  }
-}
 
 pub view SkyPanel() {
   <section class="panel">
@@ -86,9 +77,12 @@ view LowestAltitude() {
       <NumberField
         number={WholeDegrees.units(observing.lowest_altitude)}
         unit={:degrees}
-        refusal={altitude_refusal}
+        least={0}
+        most={highest_cutoff}
+        if_unreadable={altitude_refusal}
+        if_outside={altitude_refusal}
         aria-label="Lowest useful altitude"
-        on.enter={enter_lowest_altitude(value)}
+        on.enter={planner.apply(:lowest_altitude(value.units))}
       />
       <span>"°"</span>
     </span>

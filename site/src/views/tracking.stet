@@ -1,9 +1,9 @@
 // A target's path over the sky chart, and how long the selected telescope can see it.
-import widgets/toasts
 import ../chart
 import ../observing
 import ../planner
 import ../planner/selection
+import ../rules/layout { pole_latitude }
 import ../rules/ridge { Degrees }
 import ../rules/targets { Target }
 import ../wording
@@ -13,14 +13,6 @@ var target = Target.galactic_center
 
 live latitude: Degrees = planner.current.latitude
 live passage = targets.passage(@target, F64(@latitude), observing.obstacles)
-
-fn enter_latitude(typed: Degrees) {
-  if typed < -90 or typed > 90 {
-    return toasts.show("Enter a latitude from -90° to 90°.", kind: :warning)
-  }
-
-  planner.apply(:latitude(typed))
-}
 
 fn hours(minutes: Int) -> Text { "{minutes / 60} h {(minutes % 60).zero_pad(2)} min" }
 
@@ -52,9 +44,12 @@ pub view TargetPanel() {
         <NumberField
           number={@latitude}
           unit={:degrees}
-          refusal="Enter a latitude to a tenth of a degree, where south is negative, such as -30.2."
+          least={-pole_latitude}
+          most={pole_latitude}
+          if_unreadable="Enter a latitude to a tenth of a degree, where south is negative, such as -30.2."
+          if_outside="Enter a latitude from -{pole_latitude}° to {pole_latitude}°."
           inputmode="text"
-          on.enter={enter_latitude(value)}
+          on.enter={planner.apply(:latitude(value))}
         />
       </label>
     </div>
