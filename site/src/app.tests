@@ -2,7 +2,7 @@ import json
 import test_tabs { BrowserTab, css, open_tab, wait }
 import ./helpers { enter, is_in_sight, open_above, problems_shown, pull }
 import ./rules/building { Building }
-import ./rules/layout { Cutoff, Layout }
+import ./rules/layout { LowestAltitude, Layout }
 import ./rules/ridge { Height, Ridge }
 import ./rules/telescope { Id, Telescope }
 
@@ -25,7 +25,7 @@ test "any layout can be drawn on every screen" (
   room: Building,
   skyline: Height,
   telescopes: List<Telescope>,
-  lowest_altitude: Cutoff,
+  lowest_altitude: LowestAltitude,
 ) {
   set_time_limit(5m)
   var plan = Layout(room, Ridge.level(skyline), telescopes)
@@ -90,7 +90,8 @@ test "at 1440 by 900, a German mount's problem can be read with its pier in sigh
   expect problems_shown(tab) == []
 }
 
-test "at 1440 by 900, the lowest useful altitude leaves a target's hours in sight" {
+// Above 0°, the sky panel has two more lines, which push the hours below the window's edge.
+test "at 1440 by 900 and 0°, the altitude's field and a target's hours are both in sight" {
   tab = open_tab("/")
   tab.resize(1440, 900)
   expect is_in_sight(tab, ".lowest-altitude", ".sky") and is_in_sight(tab, ".watch", ".sky")

@@ -1,8 +1,8 @@
 // The final sheet's figures for one telescope, and the same as a spreadsheet.
 import csv
 import fields
-import ./rules/collisions { Obstacle }
-import ./rules/layout { Cutoff, Layout }
+import ./rules/collisions { Hazard }
+import ./rules/layout { LowestAltitude, Layout }
 import ./rules/roof
 import ./rules/sky { Percent, Survey }
 import ./rules/telescope { Id, Telescope }
@@ -36,13 +36,13 @@ pub data Line {
   tube_side: Text?,
   swept_radius: Meters,
   concrete: Meters,
-  lowest_altitude: Cutoff,
+  lowest_altitude: LowestAltitude,
 }
 
 pub Line is fields.Fields
 
 pub fn Line.new(scope: Telescope, plan: Layout, survey: Survey) -> Line {
-  spec collides = (any obstacle: Obstacle { plan.can_strike(scope, obstacle) })
+  spec collides = (any hazard: Hazard { plan.can_strike(scope, hazard) })
     or any id: Id { plan.piers_meet(scope, id) }
   spec stops_roof = plan.is_in_roofs_way(scope)
   spec found = (collides, stops_roof, scope.pier_height < scope.mount_height)

@@ -1,8 +1,8 @@
 // Puts lengths and findings into words.
 import ./rules/building { Building }
-import ./rules/collisions { Obstacle }
+import ./rules/collisions { Hazard }
 import ./rules/faults { Fault }
-import ./rules/layout { Cutoff, Layout, placed_at }
+import ./rules/layout { LowestAltitude, Layout, placed_at }
 import ./rules/rays { Direction }
 import ./rules/ridge
 import ./rules/roof
@@ -57,7 +57,7 @@ pub fn problems(plan: Layout) -> List<Text> {
 
 fn problem(fault: Fault, plan: Layout) -> Text {
   match fault {
-    :collision(scope, obstacle) => collision(scope, obstacle, plan)
+    :collision(scope, hazard) => collision(scope, hazard, plan)
     :piers_meet(scope, id) =>
       "The piers of {label(scope, plan)} and {label_of(id, plan)} touch or overlap."
     :roof_strike(scope) => {
@@ -69,8 +69,8 @@ fn problem(fault: Fault, plan: Layout) -> Text {
   }
 }
 
-fn collision(scope: Telescope, obstacle: Obstacle, plan: Layout) -> Text {
-  match obstacle {
+fn collision(scope: Telescope, hazard: Hazard, plan: Layout) -> Text {
+  match hazard {
     :tube(id) => "{label(scope, plan)} and {label_of(id, plan)} can swing into each other."
     :pier(id) => "{label(scope, plan)} can swing into the pier of {label_of(id, plan)}."
     :wall(side) => "{label(scope, plan)} can swing as far as the {side.name} wall."
@@ -95,13 +95,13 @@ pub fn verdict(plan: Layout) -> Text {
 pub fn swing_assurance(plan: Layout) -> Text? {
   claim (result is none)
     == (plan.telescopes.is_empty() or any scope in plan.telescopes {
-      any obstacle: Obstacle { plan.can_strike(scope, obstacle) }
+      any hazard: Hazard { plan.can_strike(scope, hazard) }
     })
 
   // It names each kind of thing that was checked, so that it isn't taken for a wider promise.
   claim if result is some(sentence) {
-    every obstacle: Obstacle {
-      match obstacle {
+    every hazard: Hazard {
+      match hazard {
         :tube(_) | :pier(_) => sentence.contains("its neighbors")
         :wall(_) => sentence.contains("the walls")
         :floor => sentence.contains("the floor")
@@ -109,7 +109,7 @@ pub fn swing_assurance(plan: Layout) -> Text? {
     }
   }
 
-  if plan.telescopes.is_empty() or plan.telescopes.any(scope => not plan.swings_freely(scope)) {
+  if plan.telescopes.is_empty() or plan.telescopes.any(scope => not plan.swings_clear(scope)) {
     return none
   }
 
@@ -170,7 +170,7 @@ fn in_series(items: [Text]) -> Text {
 }
 
 // Which sky a share is of.
-pub fn above(lowest_altitude: Cutoff) -> Text {
+pub fn above(lowest_altitude: LowestAltitude) -> Text {
   if lowest_altitude == 0 { "above level" } else { "above {lowest_altitude}°" }
 }
 

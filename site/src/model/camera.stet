@@ -2,8 +2,8 @@
 // circle.
 import vectors { Vec2, vec2, vec3 }
 import ../rules/building { Building }
+import ../rules/coordinates { on_rails }
 import ../rules/rays { Direction, Vector }
-import ../rules/surroundings { on_rails }
 import ./prisms { Prism }
 
 pub const width = 640.0

@@ -2,8 +2,8 @@
 import math { tau }
 import vectors { vec3 }
 import ../rules/building { Building, Side }
+import ../rules/coordinates { on_rails, vector_to }
 import ../rules/rays { Vector }
-import ../rules/surroundings { on_rails, vector_to }
 import ../rules/telescope { Telescope, counterweight_half_width, saddle_half_width }
 import ./pose { Pose }
 

@@ -5,7 +5,7 @@ import ../planner
 import ../planner/selection
 import ../rolling
 import ../rules/building { Side }
-import ../rules/surroundings { on_rails, vector_to }
+import ../rules/coordinates { on_rails, vector_to }
 import ../rules/telescope { Telescope }
 import ./camera { Camera }
 import ./pose { Pose }

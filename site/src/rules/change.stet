@@ -1,6 +1,6 @@
 // Each way that a control can change one thing in a layout.
 import ./building { Building }
-import ./layout { Cutoff, Latitude, Layout }
+import ./layout { LowestAltitude, Latitude, Layout }
 import ./ridge { CompassPoint, Height }
 import ./telescope { Id, Telescope }
 
@@ -11,7 +11,7 @@ pub type Change =
   | room(Building)
   | ridge(CompassPoint, Height)
   | latitude(Latitude)
-  | lowest_altitude(Cutoff)
+  | lowest_altitude(LowestAltitude)
 
 pub fn Change.applied_to(self, take plan: Layout) -> Layout {
   match self {

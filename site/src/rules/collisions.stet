@@ -3,10 +3,11 @@ import ./building { Building, Side }
 import ./solids { Ball, Place }
 import ./telescope { Id, Telescope }
 
-pub type Obstacle = tube(Id) | pier(Id) | wall(Side) | floor
+// What a tube can strike. What blocks its view is an `Obstacle`, in surroundings.stet.
+pub type Hazard = tube(Id) | pier(Id) | wall(Side) | floor
 
 // Whether a place is in a wall or the floor, or beyond it.
-pub spec fn is_in_part(part: Obstacle, room: Building, place: Place) -> Bool {
+pub spec fn is_in_part(part: Hazard, room: Building, place: Place) -> Bool {
   match part {
     :wall(:north) => place.y >= room.width * place.parts
     :wall(:east) => place.x >= room.length * place.parts
@@ -17,12 +18,12 @@ pub spec fn is_in_part(part: Obstacle, room: Building, place: Place) -> Bool {
   }
 }
 
-pub spec fn reaches(swept: Ball, part: Obstacle, room: Building) -> Bool {
+pub spec fn reaches(swept: Ball, part: Hazard, room: Building) -> Bool {
   any place: Place { swept.covers(place) and is_in_part(part, room, place) }
 }
 
 // Two tubes that could strike each other are each in the other's list.
-pub fn within_reach(scope: Telescope, telescopes: [Telescope], room: Building) -> List<Obstacle> {
+pub fn within_reach(scope: Telescope, telescopes: [Telescope], room: Building) -> List<Hazard> {
   // A neighbor is flagged exactly when its swept space or its pier meets this swept space.
   claim every id: Id {
     result.has(:tube(id)) == any other in telescopes {
@@ -36,15 +37,15 @@ pub fn within_reach(scope: Telescope, telescopes: [Telescope], room: Building) -
     }
   }
 
-  claim every part: Obstacle {
+  claim every part: Hazard {
     if part is :wall(_) | :floor { result.has(part) == reaches(scope.swept_space(), part, room) }
   }
 
   swept = scope.swept_space()
   tubes = telescopes.filter(other => other.id != scope.id and swept.meets(other.swept_space()))
   piers = telescopes.filter(other => other.id != scope.id and swept.meets_block(other.pier()))
-  found = tubes.map(other => Obstacle.tube(other.id))
-    + piers.map(other => Obstacle.pier(other.id))
+  found = tubes.map(other => Hazard.tube(other.id))
+    + piers.map(other => Hazard.pier(other.id))
     + parts_of_room(swept, room)
 
   // Only the second of those lists has any piers.
@@ -57,13 +58,13 @@ pub fn within_reach(scope: Telescope, telescopes: [Telescope], room: Building) -
 
 // A wall counts as if it went up forever, since the rails and the open roof lie above and beyond
 // it.
-fn parts_of_room(swept: Ball, room: Building) -> List<Obstacle> {
+fn parts_of_room(swept: Ball, room: Building) -> List<Hazard> {
   claim every part in result { part is :wall(_) | :floor }
-  claim every part: Obstacle { result.has(part) == reaches(swept, part, room) }
+  claim every part: Hazard { result.has(part) == reaches(swept, part, room) }
 
   proof the_radius_decides(swept, room)
   (center, radius) = (swept.center, swept.radius)
-  var parts = List<Obstacle>()
+  var parts = List<Hazard>()
   if center.y + radius >= room.width { parts.push(:wall(:north)) }
   if center.x + radius >= room.length { parts.push(:wall(:east)) }
   if center.y <= radius { parts.push(:wall(:south)) }

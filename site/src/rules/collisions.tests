@@ -7,7 +7,7 @@ fn scope_at(id: Id, x: Position, y: Position, pier_height: PierHeight = 140) -> 
   Telescope { id, name: "Test", x, y, pier_height, tube_length: 120, tube_width: 50 }
 }
 
-fn struck_by_first(telescopes: [Telescope]) -> List<Obstacle> {
+fn struck_by_first(telescopes: [Telescope]) -> List<Hazard> {
   within_reach(telescopes[0], telescopes, room)
 }
 

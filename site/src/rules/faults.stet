@@ -1,10 +1,10 @@
 // Lists the reasons that a layout fails.
-import ./collisions { Obstacle }
+import ./collisions { Hazard }
 import ./layout { Layout }
 import ./telescope { Id, Telescope }
 
 pub type Fault =
-  | collision(Telescope, Obstacle)
+  | collision(Telescope, Hazard)
   | piers_meet(Telescope, Id)
   | roof_strike(Telescope)
   | low_pier(Telescope)
@@ -13,7 +13,7 @@ pub type Fault =
 pub spec fn is_in(fault: Fault, plan: Layout) -> Bool {
   match fault {
     :collision(scope, :tube(id)) if id < scope.id => false
-    :collision(scope, obstacle) => plan.telescopes.has(scope) and plan.can_strike(scope, obstacle)
+    :collision(scope, hazard) => plan.telescopes.has(scope) and plan.can_strike(scope, hazard)
     :piers_meet(scope, id) =>
       scope.id < id and plan.telescopes.has(scope) and plan.piers_meet(scope, id)
     :roof_strike(scope) => plan.telescopes.has(scope) and plan.is_in_roofs_way(scope)
@@ -32,7 +32,7 @@ pub fn find(plan: Layout) -> List<Fault> {
 fn of_telescope(scope: Telescope, plan: Layout) -> List<Fault> {
   claim every fault: Fault {
     result.has(fault) == match fault {
-      :collision(owner, obstacle) => owner == scope and own_obstacles(scope, plan).has(obstacle)
+      :collision(owner, hazard) => owner == scope and own_hazards(scope, plan).has(hazard)
       :piers_meet(owner, id) =>
         owner == scope and scope.id < id and plan.piers_against(scope).has(id)
       :roof_strike(owner) => owner == scope and not plan.roof_clears(scope)
@@ -40,7 +40,7 @@ fn of_telescope(scope: Telescope, plan: Layout) -> List<Fault> {
     }
   }
 
-  var found = own_obstacles(scope, plan).map(obstacle => Fault.collision(scope, obstacle))
+  var found = own_hazards(scope, plan).map(hazard => Fault.collision(scope, hazard))
   found += plan.piers_against(scope)
     .filter(id => scope.id < id)
     .map(id => Fault.piers_meet(scope, id))
@@ -49,13 +49,13 @@ fn of_telescope(scope: Telescope, plan: Layout) -> List<Fault> {
   found
 }
 
-fn own_obstacles(scope: Telescope, plan: Layout) -> List<Obstacle> {
-  claim every obstacle: Obstacle {
-    result.has(obstacle)
-      == (plan.can_strike(scope, obstacle) and not (obstacle is :tube(id) and id < scope.id))
+fn own_hazards(scope: Telescope, plan: Layout) -> List<Hazard> {
+  claim every hazard: Hazard {
+    result.has(hazard)
+      == (plan.can_strike(scope, hazard) and not (hazard is :tube(id) and id < scope.id))
   }
 
-  plan.within_reach(scope).filter(obstacle => not (obstacle is :tube(id) and id < scope.id))
+  plan.within_reach(scope).filter(hazard => not (hazard is :tube(id) and id < scope.id))
 }
 
 proof fn a_safe_layout_is_one_with_no_fault(plan: Layout) {
@@ -69,9 +69,9 @@ proof fn a_safe_layout_is_one_with_no_fault(plan: Layout) {
   }
 
   prove every scope in plan.telescopes {
-    every obstacle: Obstacle {
-      if plan.can_strike(scope, obstacle) {
-        is_in(:collision(scope, obstacle), plan)
+    every hazard: Hazard {
+      if plan.can_strike(scope, hazard) {
+        is_in(:collision(scope, hazard), plan)
           or any other in plan.telescopes { is_in(:collision(other, :tube(scope.id)), plan) }
       }
     }

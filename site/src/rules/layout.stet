@@ -1,7 +1,7 @@
 // Everything that the staff have entered, and whether it passes.
 import json { Json }
 import ./building { Building }
-import ./collisions { Obstacle }
+import ./collisions { Hazard }
 import ./ridge { Degrees, Ridge }
 import ./roof
 import ./solids { Place }
@@ -14,15 +14,15 @@ pub type Latitude = Degrees where -pole_latitude <= it <= pole_latitude
 const usual_latitude: Latitude = 32.8
 
 // Shares count only the sky above the lowest useful altitude, which is in whole degrees.
-pub const highest_cutoff = 60
-pub type Cutoff = Int where 0 <= it <= highest_cutoff
+pub const lowest_altitude_limit = 60
+pub type LowestAltitude = Int where 0 <= it <= lowest_altitude_limit
 
 pub type Layout {
   pub readonly room: Building,
   pub readonly telescopes: List<Telescope>,
   pub skyline: Ridge,
   pub latitude: Latitude = usual_latitude,
-  pub lowest_altitude: Cutoff = 0,
+  pub lowest_altitude: LowestAltitude = 0,
 }
   // The checks tell a telescope from its neighbors by id, so two that shared one could overlap
   // unseen.
@@ -104,10 +104,10 @@ pub fn Layout.rebuild(edit self, room: Building) {
   @room = room
 }
 
-// Whether there's any place that's both in an obstacle and in a telescope's swept space.
-pub spec fn Layout.can_strike(self, scope: Telescope, obstacle: Obstacle) -> Bool {
+// Whether there's any place that's both in a hazard and in a telescope's swept space.
+pub spec fn Layout.can_strike(self, scope: Telescope, hazard: Hazard) -> Bool {
   swept = scope.swept_space()
-  match obstacle {
+  match hazard {
     :tube(id) => id != scope.id and any other in @telescopes {
       other.id == id
         and any place: Place { swept.covers(place) and other.swept_space().covers(place) }
@@ -115,24 +115,24 @@ pub spec fn Layout.can_strike(self, scope: Telescope, obstacle: Obstacle) -> Boo
     :pier(id) => id != scope.id and any other in @telescopes {
       other.id == id and any place: Place { swept.covers(place) and other.pier().covers(place) }
     }
-    :wall(_) | :floor => collisions.reaches(swept, obstacle, @room)
+    :wall(_) | :floor => collisions.reaches(swept, hazard, @room)
   }
 }
 
-pub fn Layout.within_reach(self, scope: Telescope) -> List<Obstacle> {
-  claim every obstacle: Obstacle { result.has(obstacle) == @can_strike(scope, obstacle) }
+pub fn Layout.within_reach(self, scope: Telescope) -> List<Hazard> {
+  claim every hazard: Hazard { result.has(hazard) == @can_strike(scope, hazard) }
 
   collisions.within_reach(scope, @telescopes, @room)
 }
 
-pub fn Layout.swings_freely(self, scope: Telescope) -> Bool {
-  claim result == every obstacle: Obstacle { not @can_strike(scope, obstacle) }
+pub fn Layout.swings_clear(self, scope: Telescope) -> Bool {
+  claim result == every hazard: Hazard { not @can_strike(scope, hazard) }
 
-  obstacles = @within_reach(scope)
+  hazards = @within_reach(scope)
 
   // If there are any, the first is one that it can strike.
-  prove obstacles.is_empty() or (obstacles.has(obstacles[0]) and @can_strike(scope, obstacles[0]))
-  obstacles.is_empty()
+  prove hazards.is_empty() or (hazards.has(hazards[0]) and @can_strike(scope, hazards[0]))
+  hazards.is_empty()
 }
 
 // Whether a telescope's pier meets that of the neighbor with this id.
@@ -153,10 +153,10 @@ pub fn Layout.piers_against(self, scope: Telescope) -> List<Id> {
 // Whether the tube can strike something, or the pier meets another.
 pub fn Layout.collides(self, scope: Telescope) -> Bool {
   claim result
-    == ((any obstacle: Obstacle { @can_strike(scope, obstacle) })
+    == ((any hazard: Hazard { @can_strike(scope, hazard) })
       or any id: Id { @piers_meet(scope, id) })
 
-  not (@swings_freely(scope) and @piers_against(scope).is_empty())
+  not (@swings_clear(scope) and @piers_against(scope).is_empty())
 }
 
 // Whether the roof meets the box round a parked telescope, anywhere between open and shut.
@@ -188,7 +188,7 @@ pub spec fn Layout.is_safe(self) -> Bool {
   every scope in @telescopes {
     not @is_in_roofs_way(scope)
       and scope.mount_height <= scope.pier_height
-      and (every obstacle: Obstacle { not @can_strike(scope, obstacle) })
+      and (every hazard: Hazard { not @can_strike(scope, hazard) })
       and every id: Id { not @piers_meet(scope, id) }
   }
 }

@@ -1,6 +1,6 @@
 import ../example
 import ./building { Building }
-import ./layout { Cutoff }
+import ./layout { LowestAltitude }
 import ./ridge { Height, Ridge }
 import ./telescope { Telescope }
 
@@ -8,7 +8,7 @@ test "any layout that's saved opens as it was" (
   room: Building,
   skyline: Height,
   telescopes: List<Telescope>,
-  lowest_altitude: Cutoff,
+  lowest_altitude: LowestAltitude,
 ) {
   var plan = Layout(room, Ridge.level(skyline), telescopes)
   plan.lowest_altitude = lowest_altitude

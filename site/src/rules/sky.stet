@@ -1,5 +1,5 @@
 // Samples the sky, and counts each direction once: as open, or as blocked by the nearest obstacle.
-import ./layout { Cutoff }
+import ./layout { LowestAltitude }
 import ./rays { Direction, Distance }
 import ./surroundings { Blocker, Obstacle }
 
@@ -18,11 +18,11 @@ pub table Cover | label: Str {
 }
 
 // How much of the sky above level is above this altitude too, from 0 to 1.
-pub fn fraction_above(altitude: Cutoff) -> F64 { 1.0 - F64(altitude).to_radians().sin() }
+pub fn fraction_above(altitude: LowestAltitude) -> F64 { 1.0 - F64(altitude).to_radians().sin() }
 
 // The directions wind up from the lowest useful altitude like the seeds of a sunflower. Equal steps
 // in the sine of the altitude give each of them the same area of sky.
-pub fn sample_directions(lowest_altitude: Cutoff) -> List<Direction> {
+pub fn sample_directions(lowest_altitude: LowestAltitude) -> List<Direction> {
   claim result.size == sample_count
 
   useful = fraction_above(lowest_altitude)

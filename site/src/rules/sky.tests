@@ -10,7 +10,11 @@ import ./telescope { Telescope }
 const square_room = Building { length: 600, width: 600, wall_height: 200, peak_rise: 0 }
 const central = Telescope { id: 0, name: "Ibex", x: 300, y: 300, pier_height: 200 }
 
-fn survey_first(telescopes: [Telescope], ridge_height: Height = 0, above: Cutoff = 0) -> Survey {
+fn survey_first(
+  telescopes: [Telescope],
+  ridge_height: Height = 0,
+  above: LowestAltitude = 0,
+) -> Survey {
   layout = Layout(square_room, Ridge.level(ridge_height), telescopes)
   Survey(surroundings.seen_from(telescopes[0], layout), sample_directions(above))
 }
@@ -46,7 +50,7 @@ test "at 0°, the samples are exactly those from before there was a lowest usefu
 
 test "a level ridge hides its band of the useful sky to the nearest hundredth, and none if it's lower" (
   ridge_height: Height,
-  lowest: Cutoff,
+  lowest: LowestAltitude,
 ) {
   (crest, bottom) = (F64(ridge_height).to_radians().sin(), F64(lowest).to_radians().sin())
   survey = survey_first([central], ridge_height: ridge_height, above: lowest)

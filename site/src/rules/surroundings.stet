@@ -1,9 +1,9 @@
 // Everything that can get between one telescope and the sky, while the roof is open.
 import vectors { vec3 }
 import ./building { Building }
+import ./coordinates { on_rails, vector_to }
 import ./layout { Layout }
 import ./rays { HalfSpace, Shape, Vector, behind }
-import ./solids { Point }
 import ./telescope { Id, Telescope }
 
 pub type Blocker = mountains | walls | roof | neighbor(Id)
@@ -74,19 +74,6 @@ fn pier_of(other: Telescope, eye: Vector) -> Obstacle {
   pier = other.pier()
   sides = rays.sides_of_box(vector_to(pier.low) - eye, vector_to(pier.high) - eye)
   Obstacle { blocker: :neighbor(other.id), shape: :convex(sides) }
-}
-
-pub fn vector_to(point: Point) -> Vector { vec3(F64(point.x), F64(point.y), F64(point.z)) }
-
-// `along` is measured the way that the roof rolls, from the wall that it rolls away from, and
-// `across` is measured from the south or the west wall.
-pub fn on_rails(room: Building, along: F64, across: F64, height: F64) -> Vector {
-  match room.rolls_to {
-    :north => vec3(across, along, height)
-    :east => vec3(along, across, height)
-    :south => vec3(across, F64(room.width) - along, height)
-    :west => vec3(F64(room.length) - along, across, height)
-  }
 }
 
 // The roof is hollow, but a line that climbs into it can't get out, so it hides as much as a solid

@@ -4,10 +4,10 @@ import ../planner/dragging
 import ../planner/selection
 import ../rolling
 import ../rules/building { Building }
+import ../rules/coordinates { on_rails, vector_to }
 import ../rules/layout { placed_at }
 import ../rules/rays { Vector }
 import ../rules/solids { Block }
-import ../rules/surroundings { on_rails, vector_to }
 import ../rules/telescope { Id, Telescope }
 import ../wording { meters, spoken_meters }
 import ./drawing { Drawing, Nudge, Offset, Piece, width }

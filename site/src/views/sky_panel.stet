@@ -4,7 +4,7 @@ import ../chart
 import ../observing
 import ../planner
 import ../planner/selection
-import ../rules/layout { highest_cutoff }
+import ../rules/layout { lowest_altitude_limit }
 import ../rules/rays { Direction }
 import ../rules/sky { Cover }
 import ../wording
@@ -29,7 +29,7 @@ fn aim_by_key(event: KeyEvent) {
 
 type WholeDegrees = Decimal(0)
 
-const altitude_refusal = "Enter a whole number of degrees from 0 to {highest_cutoff}."
+const altitude_refusal = "Enter a whole number of degrees from 0 to {lowest_altitude_limit}."
 
 pub view SkyPanel() {
   <section class="panel">
@@ -65,12 +65,12 @@ pub view SkyPanel() {
     } else {
       <p class="empty">"Add a telescope to see its sky."</p>
     }
-    <LowestAltitude/>
+    <LowestAltitudeField/>
     if selection.current is not none { <GrayNote/> }
   </section>
 }
 
-view LowestAltitude() {
+view LowestAltitudeField() {
   <label class="lowest-altitude">
     "Lowest useful altitude"
     <span class="input">
@@ -78,7 +78,7 @@ view LowestAltitude() {
         number={WholeDegrees.units(observing.lowest_altitude)}
         unit={:degrees}
         least={0}
-        most={highest_cutoff}
+        most={lowest_altitude_limit}
         if_unreadable={altitude_refusal}
         if_outside={altitude_refusal}
         aria-label="Lowest useful altitude"

@@ -26,21 +26,21 @@ fn x_of(pier_height: Int) -> F64 {
 
 fn y_of(share: Percent) -> F64 { (bottom - (bottom - top) * F64(share) / 100.0).round_to(1) }
 
-data Point { pier_height: Int, open: Percent }
+data SkyAtHeight { pier_height: Int, open: Percent }
 
-fn points_for(scope: Telescope) -> List<Point> {
-  var points = List<Point>()
+fn points_for(scope: Telescope) -> List<SkyAtHeight> {
+  var points = List<SkyAtHeight>()
   for pier_height in lowest_pier..=highest_pier by height_step {
     survey =
       observing.survey(Telescope { ..scope, pier_height: PierHeight(pier_height) }, planner.settled)
-    points.push(Point { pier_height, open: survey.share(:open) })
+    points.push(SkyAtHeight { pier_height, open: survey.share(:open) })
   }
 
   points
 }
 
 // The pier is often between two of the points, where a straight line would miss its share.
-fn curve_through(now: Point, points: [Point]) -> Text {
+fn curve_through(now: SkyAtHeight, points: [SkyAtHeight]) -> Text {
   lower = points.filter(point => point.pier_height < now.pier_height)
   higher = points.filter(point => point.pier_height > now.pier_height)
   corners = (lower + [now] + higher).map(point => "{x_of(point.pier_height)} {y_of(point.open)}")
@@ -51,7 +51,8 @@ pub view TradeOff(scope: Telescope) {
   // The points take many surveys, so they aren't worked out again until a drag has ended.
   live points = selection.settled.map(settled => points_for(settled)) else []
   live open_share = observing.selected_survey.share(:open)
-  live curve = curve_through(Point { pier_height: scope.pier_height, open: @open_share }, @points)
+  live now = SkyAtHeight { pier_height: scope.pier_height, open: @open_share }
+  live curve = curve_through(@now, @points)
   live limit = x_of(roof.tallest_pier(planner.current.room, scope) else lowest_pier)
   live label_room = if observing.lowest_altitude > 0 { 115.0 } else { 70.0 }
 
