@@ -132,6 +132,12 @@ pub fn roof_assurance(plan: Layout) -> Text? {
   "The roof clears every parked telescope, with {meters(headroom)} or more of headroom."
 }
 
+// What's said of the one strike that isn't checked, if there are some telescopes.
+pub fn own_pier_caveat(plan: Layout) -> Text? {
+  if plan.telescopes.is_empty() { return none }
+  "No tube or counterweight is checked against its own pier."
+}
+
 // What's said once the closing roof has stopped.
 pub fn trial_outcome(plan: Layout) -> Text {
   claim (result == "The roof is shut, and touched nothing.")
@@ -169,9 +175,9 @@ fn in_series(items: [Text]) -> Text {
   "{items[..items.size - 1].join(", ")} and {items[items.size - 1]}"
 }
 
-// Which sky a share is of.
-pub fn above(lowest_altitude: LowestAltitude) -> Text {
-  if lowest_altitude == 0 { "above level" } else { "above {lowest_altitude}°" }
+// Which sky a share is of, as in "above 30°". A share of the whole sky needs no such words.
+pub fn which_sky(lowest_altitude: LowestAltitude) -> Text? {
+  if lowest_altitude == 0 { none } else { "above {lowest_altitude}°" }
 }
 
 pub fn direction(aim: Direction) -> Text {

@@ -6,7 +6,7 @@ import ../planner/selection
 import ../rolling
 import ../rules/building { Side }
 import ../rules/coordinates { on_rails, vector_to }
-import ../rules/telescope { Telescope }
+import ../rules/telescope { Part, Telescope }
 import ./camera { Camera }
 import ./pose { Pose }
 import ./prisms { Prism }
@@ -74,10 +74,8 @@ view Roof(lens: Camera) {
   }
 }
 
-type Part = pier | tube | saddle | counterweight
-
-fn Part.prism(self, scope: Telescope, posed: Pose) -> Prism {
-  match self {
+fn prism_of(part: Part, scope: Telescope, posed: Pose) -> Prism {
+  match part {
     :pier => prisms.pier(scope)
     :tube => prisms.tube(scope, posed)
     :saddle => prisms.saddle(scope, posed)
@@ -105,7 +103,7 @@ view Instrument(lens: Camera, scope: Telescope) {
     on.pointerdown={await selection.select_by_press(scope.id)}
   >
     for part in back_to_front(lens, scope, posed) {
-      <Solid class={part.name} lens={lens} prism={part.prism(scope, posed)}/>
+      <Solid class={part.name} lens={lens} prism={prism_of(part, scope, posed)}/>
     }
     <circle class="swept" cx={pivot.x} cy={pivot.y} r={radius}/>
     <circle fill="url(#sheen)" cx={pivot.x} cy={pivot.y} r={radius}/>

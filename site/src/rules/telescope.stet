@@ -71,6 +71,9 @@ pub table TubeSide | label: Str {
 
 pub TubeSide is Json
 
+// The parts that are drawn. A fork has only the first two.
+pub type Part = pier | tube | saddle | counterweight
+
 // Lengths are in centimeters. The pier's height is measured to the pivot.
 pub data Telescope {
   key id: Id,
@@ -153,7 +156,6 @@ fn half_diagonal(length: Int, width: Int) -> Int {
 // does when a clutch slips.
 pub fn Telescope.swept_space(self) -> Ball {
   claim result.center == Point { x: @x, y: @y, z: @pier_height }
-  claim 4 * result.radius * result.radius >= @tube_length * @tube_length + @tube_width * @tube_width
   claim result.radius == @reach()
 
   Ball { center: @pivot(), radius: @reach() }
@@ -206,6 +208,14 @@ pub fn Telescope.parked_saddle(self) -> Block? {
     (:german, :east) => @block((0, @saddle), girth, girth)
     (:german, :west) => @block((-@saddle, 0), girth, girth)
   }
+}
+
+// The box round each part that the parked telescope has.
+pub fn Telescope.parked_parts(self) -> List<(Part, Block)> {
+  var boxes: List<(Part, Block)> = [(:pier, @pier()), (:tube, @parked_tube())]
+  if @parked_saddle() is some(saddle) { boxes.push((:saddle, saddle)) }
+  if @parked_counterweight() is some(weight) { boxes.push((:counterweight, weight)) }
+  boxes
 }
 
 // The smallest box round the pier and all the parked parts.

@@ -22,7 +22,5 @@ pub view Checks() {
     }
     if @plan.telescopes.is_empty() { <li class="hint">"There are no telescopes to check."</li> }
   </ul>
-  if not @plan.telescopes.is_empty() {
-    <p class="unchecked">"No tube or counterweight is checked against its own pier."</p>
-  }
+  if wording.own_pier_caveat(@plan) is some(caveat) { <p class="unchecked">{caveat}</p> }
 }

@@ -107,11 +107,8 @@ view Pier(scope: Telescope, is_selected: Bool) {
     on.nudge={nudge_pier(scope, value)}
   >
     <circle class="swept" cx={x} cy={y} r={radius}/>
-    <path class="pier" d={@frame.footprint(scope.pier())}/>
-    <path class="tube" d={@frame.footprint(scope.parked_tube())}/>
-    if scope.parked_saddle() is some(saddle) { <path class="saddle" d={@frame.footprint(saddle)}/> }
-    if scope.parked_counterweight() is some(weight) {
-      <path class="counterweight" d={@frame.footprint(weight)}/>
+    for (part, box) in scope.parked_parts() key part {
+      <path class={part.name} d={@frame.footprint(box)}/>
     }
     <text class="letter" x={x} y={y}>{scope.letter()}</text>
     <text class="name" x={x} y={y + radius + 11.0}>{scope.name}</text>

@@ -27,10 +27,9 @@ pub view Roster() {
     <div class="roster">
       for scope in planner.settled.telescopes { <Entry scope={scope}/> }
     </div>
-    if observing.lowest_altitude > 0 and selection.current is not none {
-      <p class="hint which-sky">
-        "Shares are of the sky {wording.above(observing.lowest_altitude)}."
-      </p>
+    if selection.current is not none
+        and wording.which_sky(observing.lowest_altitude) is some(words) {
+      <p class="hint which-sky">"Shares are of the sky {words}."</p>
     }
     if @is_full {
       <p class="hint">"A layout holds up to {telescope.most_telescopes} telescopes."</p>

@@ -95,11 +95,8 @@ view Parked(scope: Telescope) {
     aria-label="{wording.label(scope, planner.current)}, on a pier of {spoken_meters(scope.pier_height)}"
     on.nudge={planner.apply(:telescope(raised_to(scope, scope.pier_height + value.up)))}
   >
-    <path class="pier" d={outline(scope.pier())}/>
-    <path class="tube" d={outline(scope.parked_tube())}/>
-    if scope.parked_saddle() is some(saddle) { <path class="saddle" d={outline(saddle)}/> }
-    if scope.parked_counterweight() is some(weight) {
-      <path class="counterweight" d={outline(weight)}/>
+    for (part, box) in scope.parked_parts() key part {
+      <path class={part.name} d={outline(box)}/>
     }
     <text class="letter" x={x_of((left + right) / 2)} y={y_of(scope.pier_height)}>
       {scope.letter()}

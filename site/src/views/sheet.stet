@@ -52,6 +52,7 @@ pub view Sheet() {
   live plan = planner.settled
   live surveyed = @plan.telescopes.map(scope => (scope, observing.survey(scope, @plan)))
   live lines = @surveyed.map(((scope, survey)) => Line(scope, @plan, survey))
+  live which_sky = wording.which_sky(@plan.lowest_altitude) else "above level"
 
   <main class="sheet light">
     <header>
@@ -81,7 +82,7 @@ pub view Sheet() {
       "In meters. The dew shield and the camera add to the tube's length. The radius is from the pivot to the farthest point of anything that moves."
     </Figures>
     <Figures title="Hidden shares" lines={@lines} columns={share_columns}>
-      "In percent of the sky {wording.above(@plan.lowest_altitude)}. Each direction is counted once, for the nearest thing that blocks it."
+      "In percent of the sky {@which_sky}. Each direction is counted once, for the nearest thing that blocks it."
     </Figures>
     <div class="charts">
       for (scope, survey) in @surveyed key scope.id {

@@ -38,9 +38,7 @@ pub view SkyPanel() {
         <h2>"The sky from {wording.label(scope, planner.current)}"</h2>
         <p class="hidden-share scope-{scope.id}">
           <strong>"{observing.selected_survey.hidden()}%"</strong>" hidden"
-          if observing.lowest_altitude > 0 {
-            <span>" {wording.above(observing.lowest_altitude)}"</span>
-          }
+          if wording.which_sky(observing.lowest_altitude) is some(words) { <span>" {words}"</span> }
         </p>
       </header>
       <SkyChart

@@ -15,6 +15,12 @@ const top = 10.0
 const bottom = 108.0
 const height_step = 20
 
+// The label is centered on its dot, so it's held this far from each end, to stay in the drawing.
+// These are about half the widths of "71.81% open sky" and "100.00% open sky above 30°" on a phone,
+// where the letters are largest.
+const half_short_label = 70.0
+const half_long_label = 115.0
+
 // Builders need some tolerance, so the button stops this many centimeters short of the roof.
 const spare_headroom = 5
 
@@ -54,7 +60,8 @@ pub view TradeOff(scope: Telescope) {
   live now = SkyAtHeight { pier_height: scope.pier_height, open: @open_share }
   live curve = curve_through(@now, @points)
   live limit = x_of(roof.tallest_pier(planner.current.room, scope) else lowest_pier)
-  live label_room = if observing.lowest_altitude > 0 { 115.0 } else { 70.0 }
+  live which_sky = wording.which_sky(observing.lowest_altitude)
+  live label_room = if @which_sky is none { half_short_label } else { half_long_label }
 
   <svg
     class="drawing trade-off scope-{scope.id}"
@@ -83,7 +90,7 @@ pub view TradeOff(scope: Telescope) {
       y={y_of(@open_share) + if @open_share > 30 { 18.0 } else { -18.0 }}
     >
       "{@open_share}% open sky"
-      if observing.lowest_altitude > 0 { " {wording.above(observing.lowest_altitude)}" }
+      if @which_sky is some(words) { " {words}" }
     </text>
   </svg>
   <Limit scope={scope}/>
