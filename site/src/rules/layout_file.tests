@@ -1,6 +1,7 @@
 import ../example
 import ./building { Building }
 import ./layout { LowestAltitude }
+import ./old_telescope { TelescopeV1 }
 import ./ridge { Height, Ridge }
 import ./telescope { Telescope }
 
