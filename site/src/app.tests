@@ -1,6 +1,9 @@
 import json
 import test_tabs { BrowserTab, css, open_tab, wait }
-import ./helpers { enter, is_in_sight, open_above, problems_shown, pull }
+import ./helpers {
+  enter, is_in_sight, open_above, open_with, problems_shown, pull, save_from_other_tab, screens,
+  stored_layout, topics,
+}
 import ./rules/building { Building }
 import ./rules/layout { LowestAltitude, Layout }
 import ./rules/ridge { Height, Ridge }
@@ -19,8 +22,6 @@ test "a first visit shows a layout that passes" {
   ]
 }
 
-const topics: List<Text> = ["Heights", "Building", "Ridge line", "Final sheet"]
-
 test "any layout can be drawn on every screen" (
   room: Building,
   skyline: Height,
@@ -30,11 +31,13 @@ test "any layout can be drawn on every screen" (
   set_time_limit(5m)
   var plan = Layout(room, Ridge.level(skyline), telescopes)
   plan.lowest_altitude = lowest_altitude
+
+  // It arrives while the example is showing, so every drawing has to change over.
   tab = open_tab("/")
-  tab.store(:local, "layout", json.encode(plan))
+  save_from_other_tab(tab, plan)
   expect tab.count(css(".instrument")) == plan.telescopes.size
-  for topic in topics {
-    tab.click(topic)
+  for screen in screens {
+    tab.click(screen)
     expect tab.count(css("[d*=NaN]")) == 0
   }
 
@@ -50,12 +53,10 @@ test "every screen fits a phone, even with a long name" {
   tab = open_tab("/")
   tab.resize(360, 740)
   enter(tab, "Name", "W".repeat(24))
-  for topic in topics {
+  for screen in screens {
+    tab.click(screen)
     expect not tab.overflows_horizontally(css("html"))
-    tab.click(topic)
   }
-
-  expect not tab.overflows_horizontally(css("html"))
 }
 
 test "every screen fits a phone with a German mount, a problem and a lowest useful altitude" {
@@ -65,8 +66,8 @@ test "every screen fits a phone with a German mount, a problem and a lowest usef
   enter(tab, "Name", "W".repeat(24))
   tab.type("Mount", "German")
   enter(tab, "Pier height", "2.30")
-  for topic in ["Floor plan"] + topics {
-    tab.click(topic)
+  for screen in screens {
+    tab.click(screen)
     expect not tab.overflows_horizontally(css("html"))
   }
 }
@@ -117,7 +118,7 @@ test "a full layout can be tuned from the keyboard" {
 test "moving the focus through the page changes nothing" {
   set_time_limit(120s)
   tab = open_tab("/")
-  tab.click(each("Floor plan", "Heights", "Building", "Ridge line"))
+  tab.click(each(topics))
   tab.click(css(".entry.scope-1"))
   for _ in 0..50 {
     if tab.is_focused("Latitude, ° north") { break }
@@ -141,8 +142,7 @@ test "where telescopes are drawn over each other, a drag moves the selected one 
   (topic, drawing, y) = each(("Floor plan", ".floor-plan", 185.0), ("Heights", ".section", 118.0))
   chosen = each(0..3)
 
-  tab = open_tab("/")
-  tab.store(:local, "layout", json.encode(Layout(Building {}, Ridge.level(0), stacked)))
+  tab = open_with(Layout(Building {}, Ridge.level(0), stacked))
   tab.click(css(".entry.scope-{chosen}"))
   tab.click(topic)
   tab.point_at(css(drawing), 320.0, y)
@@ -150,9 +150,8 @@ test "where telescopes are drawn over each other, a drag moves the selected one 
   tab.point_at(css(drawing), 320.0, y - 20.0)
   tab.pointer_up()
 
-  saved = json.decode<Layout>(tab.stored(:local, "layout") else "")
-  expect saved.telescopes.filter(scope => not stacked.has(scope)).map(scope => Int(scope.id))
-    == [chosen]
+  moved = stored_layout(tab).telescopes.filter(scope => not stacked.has(scope))
+  expect moved.map(scope => Int(scope.id)) == [chosen]
 }
 
 test "a telescope that a press selects keeps the pointer outside its drawing, and gets the keys" {
@@ -222,8 +221,8 @@ test "every screen reads as if a shared name had been typed with its letter, unl
     }
   }
 
-  for topic in ["Floor plan"] + topics {
-    for tab in [shared, lettered] { tab.click(topic) }
+  for screen in screens {
+    for tab in [shared, lettered] { tab.click(screen) }
     var expected = lettered.screen().replace(`Name: "Yak (C)"`, `Name: "Yak"`)
     for letter in ["A", "C"] {
       for beside in ["{letter}Yak", "{letter} Yak", "{letter} · Yak"] {
@@ -249,8 +248,8 @@ test "no screen has a length that a line could break from its unit" {
   tab.click("Close the roof")
   wait(5s)
   enter(tab, "Tube width", "9")
-  for topic in ["Floor plan"] + topics {
-    tab.click(topic)
+  for screen in screens {
+    tab.click(screen)
 
     // `texts` makes every kind of space a plain one, and `has_text` doesn't.
     words = tab.texts(css("body")).join(" ").words().map(word => Text(word))

@@ -1,8 +1,49 @@
 import csv
 import json
-import test_tabs { BrowserTab, css, open_tab }
+import test_tabs { BrowserTab, css, open_blank_tab, open_tab }
 import ./example
 import ./rules/layout { Layout }
+
+// The editor's tabs.
+pub const topics: List<Text> = ["Floor plan", "Heights", "Building", "Ridge line"]
+
+// Clicking these in turn shows every screen.
+pub const screens: List<Text> = topics + ["Final sheet"]
+
+// Opens the page in a browser that has kept this layout.
+pub fn open_with(plan: Layout) -> BrowserTab { open_stored(json.encode(plan)) }
+
+// The same, for a layout in any format.
+pub fn open_stored(text: Str) -> BrowserTab {
+  tab = open_blank_tab()
+  tab.store(:local, "layout", text)
+  tab.visit("/")
+  tab
+}
+
+// The example, with this as its lowest useful altitude.
+pub fn open_above(degrees: Int) -> BrowserTab {
+  tab = open_tab("/")
+  enter(tab, "Lowest useful altitude", "{degrees}")
+  tab
+}
+
+// Saves a layout as another tab would. A tab that's frozen, or in the browser's back/forward cache,
+// doesn't hear of that.
+pub fn save_from_other_tab(tab: BrowserTab, plan: Layout, is_heard: Bool = true) {
+  tab.store(:local, "layout", json.encode(plan), is_heard: is_heard)
+}
+
+// Nothing is stored until the example has been changed.
+pub fn stored_layout(tab: BrowserTab) -> Layout {
+  json.decode<Layout>(tab.stored(:local, "layout") else return example.high_valley())
+}
+
+// Chooses a file with this text for Open.
+pub fn open_text(tab: BrowserTab, text: Str) {
+  tab.add_file("chosen.json", "application/json", text.bytes)
+  tab.type(css("input[type=file]"), "chosen.json")
+}
 
 // Presses a piece of a drawing and moves it by some of the drawing's units, without letting go.
 pub fn pull(tab: BrowserTab, drawing: Str, piece: Str, right: F64, up: F64) {
@@ -36,11 +77,6 @@ pub fn numbers_in(tab: BrowserTab, target: Str, attribute: Str) -> List<F64> {
   text.words().map(word => word.to_float() else panic("{word} isn't a number"))
 }
 
-pub fn open_text(tab: BrowserTab, text: Str) {
-  tab.add_file("chosen.json", "application/json", text.bytes)
-  tab.type(css("input[type=file]"), "chosen.json")
-}
-
 // The cells under one heading of the CSV. The sheet has to be showing.
 pub fn csv_column(tab: BrowserTab, heading: Str) -> List<Text> {
   tab.click("Download CSV")
@@ -69,23 +105,11 @@ pub fn figure_for(tab: BrowserTab, id: Int, heading: Str) -> Text {
   cells[id]
 }
 
-// The example, with this as its lowest useful altitude.
-pub fn open_above(degrees: Int) -> BrowserTab {
-  tab = open_tab("/")
-  enter(tab, "Lowest useful altitude", "{degrees}")
-  tab
-}
-
 // The warnings that are showing, oldest first.
 pub fn warnings(tab: BrowserTab) -> List<Text> {
   tab.texts(css(".toast[data-kind=warning]"))
     .reversed()
     .map(text => Text(text.strip_suffix(" ×") else text))
-}
-
-// Nothing is stored until the example has been changed.
-pub fn stored_layout(tab: BrowserTab) -> Layout {
-  json.decode<Layout>(tab.stored(:local, "layout") else return example.high_valley())
 }
 
 // Whether all of something is in a window 900 high, and isn't cut off by its panel.

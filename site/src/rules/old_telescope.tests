@@ -1,5 +1,5 @@
-import test_tabs { BrowserTab, css, open_blank_tab }
-import ../helpers { csv_column, open_text }
+import test_tabs { BrowserTab, css, open_tab }
+import ../helpers { csv_column, open_stored, open_text, problems_shown }
 
 with test_tabs
 
@@ -10,10 +10,8 @@ const odd_sizes: Str = embed "old_layouts/odd_sizes.json"
 // This has mounts, but is from before there was a lowest useful altitude.
 const with_mounts: Str = embed "old_layouts/with_mounts.json"
 
-fn showing(text: Str, is_file: Bool) -> BrowserTab {
-  tab = open_blank_tab()
-  if not is_file { tab.store(:local, "layout", text) }
-  tab.visit("/")
+fn sheet_for(text: Str, is_file: Bool) -> BrowserTab {
+  tab = if is_file { open_tab("/") } else { open_stored(text) }
   if is_file {
     open_text(tab, text)
     expect tab.is_visible("Opened the layout. Undo brings back the last one.")
@@ -25,7 +23,7 @@ fn showing(text: Str, is_file: Bool) -> BrowserTab {
 }
 
 test "the example opens as it used to be saved, and is still taken for the example" {
-  tab = showing(old_example, each(true, false))
+  tab = sheet_for(old_example, each(true, false))
   expect csv_column(tab, "Parks") == ["North", "East", "East", "North"]
   expect csv_column(tab, "Headroom (m)") == ["0.60", "0.35", "0.52", "0.79"]
   tab.click("Reset")
@@ -33,8 +31,8 @@ test "the example opens as it used to be saved, and is still taken for the examp
 }
 
 test "an older layout keeps its verdict, its headroom and its shares" {
-  tab = showing(odd_sizes, each(true, false))
-  expect tab.texts(css(".findings .failing")) == ["Bharal can swing as far as the south wall."]
+  tab = sheet_for(odd_sizes, each(true, false))
+  expect problems_shown(tab) == ["Bharal can swing as far as the south wall."]
   expect csv_column(tab, "Parks") == ["East", "Upright", "North", "North"]
   expect csv_column(tab, "Headroom (m)") == ["0.39", "0.01", "0.01", "0.07"]
   expect csv_column(tab, "Neighbors (%)") == ["5.45", "1.32", "3.25", "0.87"]
@@ -42,7 +40,7 @@ test "an older layout keeps its verdict, its headroom and its shares" {
 }
 
 test "a layout with no lowest useful altitude keeps its shares" {
-  tab = showing(with_mounts, each(true, false))
+  tab = sheet_for(with_mounts, each(true, false))
   expect csv_column(tab, "Walls (%)") == ["9.38", "5.66", "9.11", "31.11"]
   expect csv_column(tab, "Open roof (%)") == ["1.96", "0.56", "3.45", "2.24"]
   expect csv_column(tab, "Neighbors (%)") == ["8.05", "4.84", "6.89", "11.56"]

@@ -1,7 +1,9 @@
 import json
 import test_tabs { BrowserTab, css, open_tab, wait }
 import ../example
-import ../helpers { csv_column, enter, open_text, problems_shown, stored_layout, warnings }
+import ../helpers {
+  csv_column, enter, open_text, problems_shown, save_from_other_tab, stored_layout, warnings,
+}
 import ../rules/building { Overrun, Rise, WallHeight, WallLength }
 import ../rules/layout { Layout }
 import ../rules/ridge { Ridge }
@@ -178,7 +180,7 @@ test "Redo tells of a push if an opened file differs only by what a wall would d
 test "no pier is said to have moved if another tab got in first" {
   tab = open_tab("/")
   tab.click("Building")
-  tab.store(:local, "layout", json.encode(Layout(Building {}, Ridge.level(0))), is_heard: false)
+  save_from_other_tab(tab, Layout(Building {}, Ridge.level(0)), is_heard: false)
   enter(tab, "South to north", "3.00")
   expect warnings(tab)
     == ["Another tab has changed the layout, and this is its version. Try again."]

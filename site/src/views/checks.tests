@@ -1,6 +1,5 @@
-import json
 import test_tabs { css, open_tab }
-import ../helpers { enter, is_in_sight, problems_shown }
+import ../helpers { enter, is_in_sight, open_with, problems_shown }
 import ../rules/building { Building }
 import ../rules/layout { Layout }
 import ../rules/ridge { Ridge }
@@ -57,7 +56,7 @@ test "two piers can't share any floor, however short their tubes are" {
   enter(tab, "From west wall", "4.47")
   enter(tab, "From south wall", "1.97")
   expect tab.texts(css(".verdict")) == ["Layout fails: 1 problem"]
-  expect tab.texts(css(".findings .failing")) == ["The piers of Ibex and Pika touch or overlap."]
+  expect problems_shown(tab) == ["The piers of Ibex and Pika touch or overlap."]
   expect tab.texts(css(".entry:has(.flag) .name")) == ["Ibex", "Pika"]
   expect tab.texts(css(".floor-plan .flagged .name")) == ["Ibex", "Pika"]
   expect tab.texts(css(".instrument.flagged")) == ["D", "A"]
@@ -73,8 +72,7 @@ test "a pier that's lower than its mount fails, and is marked" {
   expect tab.count(css(".failing, .flag, .flagged")) == 0
   enter(tab, "Pier height", "0.90")
   expect tab.texts(css(".verdict.failing")) == ["Layout fails: 1 problem"]
-  expect tab.texts(css(".findings .failing"))
-    == ["The pier of Ibex is 0.10 m too low for its mount."]
+  expect problems_shown(tab) == ["The pier of Ibex is 0.10 m too low for its mount."]
   expect tab.texts(css(".entry:has(.flag) .name")) == ["Ibex"]
   tab.click("Heights")
   expect tab.texts(css(".section .flagged")) == ["A"]
@@ -129,8 +127,7 @@ test "for any layout, Checks and the sheet tick only what was checked, and say w
     checked.push("The roof clears every parked telescope, with {headroom} or more of headroom.")
   }
 
-  tab = open_tab("/")
-  tab.store(:local, "layout", json.encode(plan))
+  tab = open_with(plan)
   for screen in [".checks", ".sheet"] {
     if screen == ".sheet" { tab.click("Final sheet") }
     expect tab.texts(css("{screen} .findings li:not(.failing):has(svg)")) == checked

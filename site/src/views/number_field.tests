@@ -1,6 +1,6 @@
 import test_tabs { BrowserTab, css, open_blank_tab, open_tab, role, wait }
 import ../helpers {
-  EndingKey, Method, enter, enter_by, figure_for, open_above, stored_layout, warnings,
+  EndingKey, Method, enter, enter_by, figure_for, open_above, stored_layout, topics, warnings,
 }
 import ../rules/ridge
 
@@ -158,7 +158,7 @@ test "a field takes an entry at its true value, or refuses it with a notice" (
 
 test "every field on the page but the name refuses each stray after its own number" {
   set_time_limit(5m)
-  topic = each("Floor plan", "Heights", "Building", "Ridge line")
+  topic = each(topics)
   tab = open_at(topic)
   showing = number_fields().filter(field => tab.count(role(:field, field.label)) == 1)
   expect tab.count(css("main input")) == showing.size + 1

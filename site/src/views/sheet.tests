@@ -1,8 +1,8 @@
-import json
 import test_tabs { BoundingBox, BrowserTab, css, open_tab, wait }
 import ../example
-import ../helpers { count_dots, csv_column, enter, equip_ibex, open_above }
+import ../helpers { count_dots, csv_column, enter, equip_ibex, open_above, open_with }
 import ../rules/building { Building }
+import ../rules/layout { Layout }
 import ../rules/telescope { Name, Telescope }
 
 with test_tabs
@@ -141,7 +141,7 @@ test "a long name doesn't push the Check column off the paper" {
   expect fits_on_paper(tab)
 }
 
-fn open_fullest(name: Name) -> BrowserTab {
+fn fullest(name: Name) -> Layout {
   widest = Telescope {
     id: 0,
     name,
@@ -165,16 +165,13 @@ fn open_fullest(name: Name) -> BrowserTab {
 
   // This one has the longest words, and fails in every way.
   plan.put(Telescope { ..widest, mount: :german, parking: :upright, pier_height: 40 })
-
-  tab = open_tab("/")
-  tab.store(:local, "layout", json.encode(plan))
-  tab
+  plan
 }
 
 test "the fullest sheet fits on paper, with every figure and every name at its widest" {
   set_time_limit(120s)
   name = Name(each("W".repeat(24), "GROWTH_INDIA_WIDEFIELD_2", "Himalayan Chandra Tel. 2"))
-  tab = open_fullest(name)
+  tab = open_with(fullest(name))
   expect fits_on_paper(tab) and tab.count(css("figure")) == 8
 }
 
@@ -280,7 +277,7 @@ fn expect_tidy_columns(tab: BrowserTab, table: Str) {
 
 test "every heading is over its column and the columns are apart, on any screen and on paper" {
   set_time_limit(120s)
-  tab = if each(true, false) { open_tab("/") } else { open_fullest(Name("W".repeat(24))) }
+  tab = if each(true, false) { open_tab("/") } else { open_with(fullest(Name("W".repeat(24)))) }
   tab.click("Final sheet")
   tab.click("Walls")
   for (width, is_printing) in [

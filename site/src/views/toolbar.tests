@@ -1,8 +1,8 @@
-import test_tabs { BrowserTab, css, open_blank_tab, open_tab, wait }
-import ../helpers { enter, open_text, pull }
+import test_tabs { BrowserTab, css, open_tab, wait }
+import ../helpers { enter, open_text, open_with, pull, save_from_other_tab }
 import ../rules/building { Building }
 import ../rules/layout { Layout }
-import ../rules/telescope { Telescope }
+import ../rules/telescope { Id, Name, Telescope }
 
 with test_tabs
 
@@ -60,10 +60,16 @@ test "two tabs share a layout, and neither can undo the other's work" {
   expect first.is_disabled("Undo")
 }
 
+fn example_naming(id: Id, name: Name) -> Layout {
+  var plan = example.high_valley()
+  plan.put(Telescope { ..plan.telescopes[id], name })
+  plan
+}
+
 test "a drag that's under way gives way to another tab's change" {
   tab = open_tab("/")
   pull(tab, ".floor-plan", ".scope-0 .letter", 84.0, 0.0)
-  tab.store(:local, "layout", json.encode(example.high_valley()).replace("Ibex", "Tahr"))
+  save_from_other_tab(tab, example_naming(0, "Tahr"))
   tab.pointer_up()
   expect tab.is_visible("Tahr, 4.20 m east and 1.70 m north")
 }
@@ -74,12 +80,10 @@ test "a saved file opens as it was, and any other is refused" {
   tab.click("Save")
   tab.click("Reset")
   tab.click("Replace")
-  tab.add_file("notes.json", "application/json", "[1, 2]".bytes)
-  tab.type(css("input[type=file]"), "notes.json")
+  open_text(tab, "[1, 2]")
   expect tab.is_visible("That file isn't a layout that this page can read.")
     and tab.value("Name") == "Ibex"
-  tab.add_file("saved.json", "application/json", tab.downloads()[0].body)
-  tab.type(css("input[type=file]"), "saved.json")
+  open_text(tab, tab.downloads()[0].text())
   expect tab.value("Name") == "Tahr"
 }
 
@@ -92,15 +96,9 @@ test "the person is told if what the browser kept can't be read" {
   )
 }
 
-// A tab that's frozen, or in the browser's back/forward cache, isn't told of other tabs' saves.
-fn rename_unheard(tab: BrowserTab) {
-  renamed = json.encode(example.high_valley()).replace("Pika", "Vole")
-  tab.store(:local, "layout", renamed, is_heard: false)
-}
-
 test "an edit in a tab that slept doesn't erase what another tab saved meanwhile" {
   tab = open_tab("/")
-  rename_unheard(tab)
+  save_from_other_tab(tab, example_naming(3, "Vole"), is_heard: false)
   enter(tab, "Pier height", "2")
   tab.reload()
   expect tab.texts(css(".entry .name")) == ["Ibex", "Snow Leopard", "Kiang", "Vole"]
@@ -112,7 +110,7 @@ test "whatever is done in a tab that's behind, it catches up and says so, and ca
   enter(tab, "Pier height", "2")
   enter(tab, "Pier height", "2.1")
   tab.click("Undo")
-  rename_unheard(tab)
+  save_from_other_tab(tab, example_naming(3, "Vole"), is_heard: false)
   theirs = tab.stored(:local, "layout")
 
   control = each(
@@ -160,8 +158,7 @@ test "editing and undoing go on when the browser's storage is full or damaged" {
 test "a file with a misspelled measurement is refused, and not given a made-up one" {
   tab = open_tab("/")
   text = json.encode(example.high_valley()).replace(`"pier_height":165`, `"pier_heigth":265`)
-  tab.add_file("edited.json", "application/json", text.bytes)
-  tab.type(css("input[type=file]"), "edited.json")
+  open_text(tab, text)
   expect tab.value("Pier height") == "1.65"
   expect tab.is_visible("That file isn't a layout that this page can read.")
 }
@@ -248,13 +245,6 @@ fn Version.layout(self) -> Layout {
   plan
 }
 
-fn tab_showing(version: Version) -> BrowserTab {
-  tab = open_blank_tab()
-  tab.store(:local, "layout", json.encode(version.layout()))
-  tab.visit("/")
-  tab
-}
-
 fn is_kept(tab: BrowserTab, version: Version) -> Bool {
   tab.stored(:local, "layout") == json.encode(version.layout())
 }
@@ -273,7 +263,7 @@ test "work in any part of a layout is replaced only by a yes, and nothing else i
   present = Version.all[each(0..5)]
   file: Version? = each(none, some(Version.untouched), some(Version.renamed))
   next = file else Version.untouched
-  tab = tab_showing(present)
+  tab = open_with(present.layout())
   ask_for(tab, file)
   expect is_asking(tab) == (present != :untouched and present != next)
   if is_asking(tab) {
@@ -291,12 +281,12 @@ test "work in any part of a layout is replaced only by a yes, and nothing else i
 
 test "a yes never covers what another tab saved after the question, whether or not that was heard" {
   set_time_limit(120s)
-  tab = tab_showing(:renamed)
+  tab = open_with(Version.renamed.layout())
   file: Version? = each(none, some(Version.rebuilt))
   ask_for(tab, file)
   (theirs, is_heard) =
     (each(Version.untouched, Version.rebuilt, Version.resurveyed), each(true, false))
-  tab.store(:local, "layout", json.encode(theirs.layout()), is_heard: is_heard)
+  save_from_other_tab(tab, theirs.layout(), is_heard: is_heard)
   if not is_heard { tab.click("Replace") }
   expect is_kept(tab, theirs) and not is_asking(tab) and tab.is_disabled("Undo")
   expect tab.is_visible(withdrawn) and tab.count(css(".toast")) == 1
@@ -321,7 +311,7 @@ test "the keys that undo and redo don't change the layout behind the question" {
 
 // A field keeps the focus while a file is read, and in some browsers when a button is tapped.
 test "an entry that's handed over as the question appears isn't taken for another tab's change" {
-  tab = tab_showing(:renamed)
+  tab = open_with(Version.renamed.layout())
   tab.type("Name", "Tahr")
   tab.fire_event("Reset", "click")
   tab.click("Replace")
