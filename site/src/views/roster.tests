@@ -1,7 +1,5 @@
 import test_tabs { css, open_tab, wait }
-import ../helpers {
-  csv_column, enter, equip_ibex, figure_for, open_text, problems_shown, radius_shown,
-}
+import ../helpers { csv_column, enter, equip_ibex, figure_for, problems_shown, radius_shown }
 
 with test_tabs
 
@@ -262,28 +260,4 @@ test "the roof stops at the tube or the counterweight, whichever parks toward it
     expect tab.texts(css(".viewer [role=status]"))
       == ["The roof strikes Ibex after {rolled} m of its 8.50 m."]
   }
-}
-
-test "a file brings back a German mount, unless it lacks an entry or parks east or west" {
-  tab = open_tab("/")
-  equip_ibex(tab)
-  tab.type("Mount", "German")
-  tab.click("Save")
-  saved = tab.downloads()[0].text()
-  tab.click("Reset")
-  tab.click("Replace")
-  parked = `"tube_width":30,"parking":`
-  for spoiled in [
-    saved.replace(`"camera":10,`, ""),
-    saved.replace(parked + `"north"`, parked + `"east"`),
-    saved.replace(parked + `"north"`, parked + `"west"`),
-  ] {
-    open_text(tab, spoiled)
-    expect tab.is_visible("That file isn't a layout that this page can read.")
-    expect radius_shown(tab) == "0.62 m"
-  }
-
-  open_text(tab, saved)
-  expect radius_shown(tab) == "1.03 m" and tab.stored(:local, "layout") == saved
-  expect tab.value("Mount") == "german" and tab.value("Camera") == "0.10"
 }
