@@ -66,3 +66,18 @@ test "how far the roof gets depends on the way that it rolls" {
       == ["The roof strikes Ibex after {rolled} m of its {travel} m."]
   }
 }
+
+test "the roof stops at the tube or the counterweight, whichever parks toward it" {
+  tab = open_tab("/")
+  tab.set_frame_rate(5)
+  tab.type("Mount", "German")
+  enter(tab, "Counterweight", "0.70")
+  enter(tab, "Pier height", "2.30")
+  tab.click("Close the roof")
+  wait(5s)
+  for (side, rolled) in [("East side", "3.80"), ("West side", "3.60")] {
+    tab.type("Tube parks on", side)
+    expect tab.texts(css(".viewer [role=status]"))
+      == ["The roof strikes Ibex after {rolled} m of its 8.50 m."]
+  }
+}

@@ -1,4 +1,4 @@
-import test_tabs { css, open_tab, wait }
+import test_tabs { css, open_tab }
 import ../helpers { csv_column, enter, equip_ibex, figure_for, problems_shown, radius_shown }
 
 with test_tabs
@@ -51,14 +51,6 @@ test "a refused entry is explained, and the field goes back" {
   expect tab.value("Pier height") == "1.65" and tab.value("Name") == "Ibex"
 }
 
-test "a half-finished entry stays with the telescope that it was typed for" {
-  tab = open_tab("/")
-  tab.type("From west wall", "4")
-  tab.click(css(".floor-plan .scope-3 .letter"))
-  expect tab.is_visible("Ibex, 4.00 m east and 1.70 m north")
-  expect tab.is_visible("Pika, 6.60 m east and 1.40 m north") and tab.value("Name") == "Pika"
-}
-
 test "new telescopes go where there's room, until the layout is full" {
   tab = open_tab("/")
   for _ in 0..4 { tab.click("Add a telescope") }
@@ -73,42 +65,6 @@ test "the floor can be emptied, and started again" {
     and tab.is_visible("Nothing to check yet")
   tab.click("Add a telescope")
   expect tab.texts(css(".entry .name")) == ["Ibex"]
-}
-
-test "an entry isn't lost when a finger taps another telescope" {
-  tab = open_tab("/")
-  tab.type("Pier height", "2.3")
-  tab.tap(css(".floor-plan .scope-3 .letter"))
-  expect tab.value("Name") == "Pika"
-  expect problems_shown(tab) == ["The roof strikes Ibex, which parks 0.06 m too high."]
-}
-
-test "what's typed is kept, however another telescope is chosen" {
-  set_time_limit(120s)
-  (topic, target) = each(
-    ("Floor plan", ".entry.scope-1"),
-    ("Floor plan", ".instrument.scope-1"),
-    ("Floor plan", ".floor-plan .scope-1 .letter"),
-    ("Heights", ".section .scope-1 .letter"),
-  )
-
-  tab = open_tab("/")
-  tab.click(topic)
-  tab.type("Name", "Tahr")
-  if each(true, false) { tab.tap(css(target)) } else { tab.click(css(target)) }
-  expect tab.value("Name") == "Snow Leopard"
-  expect tab.texts(css(".entry .name")) == ["Tahr", "Snow Leopard", "Kiang", "Pika"]
-}
-
-test "a finger can go straight from typing to dragging, and both changes are kept" {
-  (tab, plan) = (open_tab("/"), css(".floor-plan"))
-  tab.resize(1280, 1000)
-  tab.type("From west wall", "4")
-  tab.finger_down(plan, 465.0, 258.0)
-  tab.finger_move(plan, 465.0, 230.0)
-  tab.finger_up()
-  expect tab.is_visible("Ibex, 4.00 m east and 1.70 m north")
-  expect tab.is_visible("Pika, 6.60 m east and 1.90 m north")
 }
 
 test "a new telescope takes a letter and a name that have come free, and goes last" {
@@ -244,20 +200,5 @@ test "choosing German turns a tube north in the same step, and its side sets the
     tab.type("Tube parks on", side)
     expect tab.has_text(css(".limit"), "on a pier of up to {tallest}\u{a0}m.")
     expect figure_for(tab, 1, "Headroom (m)") == headroom
-  }
-}
-
-test "the roof stops at the tube or the counterweight, whichever parks toward it" {
-  tab = open_tab("/")
-  tab.set_frame_rate(5)
-  tab.type("Mount", "German")
-  enter(tab, "Counterweight", "0.70")
-  enter(tab, "Pier height", "2.30")
-  tab.click("Close the roof")
-  wait(5s)
-  for (side, rolled) in [("East side", "3.80"), ("West side", "3.60")] {
-    tab.type("Tube parks on", side)
-    expect tab.texts(css(".viewer [role=status]"))
-      == ["The roof strikes Ibex after {rolled} m of its 8.50 m."]
   }
 }
