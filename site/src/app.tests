@@ -47,23 +47,18 @@ test "clicking and typing at random breaks nothing" {
   open_tab("/").run_random_steps(80)
 }
 
-test "every screen fits a phone, even with a long name" {
+test "every screen fits a phone with a long name, with or without extra lines and fields" {
+  set_time_limit(120s)
   tab = open_tab("/")
   tab.resize(360, 740)
   enter(tab, "Name", "W".repeat(24))
-  for screen in screens {
-    tab.click(screen)
-    expect not tab.overflows_horizontally(css("html"))
+  if each(false, true) {
+    // These bring up the altitude's notes, a German mount's entries and a problem.
+    enter(tab, "Lowest useful altitude", "30")
+    tab.type("Mount", "German")
+    enter(tab, "Pier height", "2.30")
   }
-}
 
-test "every screen fits a phone with a German mount, a problem and a lowest useful altitude" {
-  set_time_limit(120s)
-  tab = open_above(30)
-  tab.resize(360, 740)
-  enter(tab, "Name", "W".repeat(24))
-  tab.type("Mount", "German")
-  enter(tab, "Pier height", "2.30")
   for screen in screens {
     tab.click(screen)
     expect not tab.overflows_horizontally(css("html"))

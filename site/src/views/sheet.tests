@@ -10,6 +10,7 @@ with test_tabs
 test "the sheet gives each position and hidden share" {
   tab = open_tab("/")
   tab.click("Final sheet")
+  expect tab.texts(css("tr:has(.scope-0) :is(th, td)"))[4..7] == ["1.20 × 0.30", "North", "0.60"]
   expect tab.texts(css("tr:has(.scope-1) :is(th, td)")) == [
     "B Snow Leopard", "2.30", "3.30", "1.80", "2.00 × 0.50", "East", "0.35", "Passes",
     "B Snow Leopard", "1.80", "0.00", "Fork", "–", "–", "–",
@@ -122,24 +123,7 @@ test "the spreadsheet is marked as UTF-8, which Excel needs for a dash or a name
   expect text.starts_with("\u{feff}Pier,") and text.contains("A,སྐྱིན,4.20,")
 }
 
-// A4 has room for 718 pixels between margins of a centimeter, and Letter for more.
-fn print_on_a4(tab: BrowserTab) {
-  tab.click("Final sheet")
-  tab.resize(718, 1040)
-  tab.set_printing(true)
-}
-
-fn fits_on_paper(tab: BrowserTab) -> Bool {
-  print_on_a4(tab)
-  tab.bounding_boxes(css(".sheet :is(th, td, p, li, figure)"))
-    .all(box => box.x + box.width <= 718.0)
-}
-
-test "a long name doesn't push the Check column off the paper" {
-  tab = open_tab("/")
-  enter(tab, "Name", "W".repeat(24))
-  expect fits_on_paper(tab)
-}
+fn right_edge(box: BoundingBox) -> F64 { box.x + box.width }
 
 fn fullest(name: Name) -> Layout {
   widest = Telescope {
@@ -168,11 +152,30 @@ fn fullest(name: Name) -> Layout {
   plan
 }
 
-test "the fullest sheet fits on paper, with every figure and every name at its widest" {
+fn example_with_long_name() -> Layout {
+  var plan = example.high_valley()
+  plan.put(Telescope { ..plan.telescopes[0], name: Name("W".repeat(24)) })
+  plan
+}
+
+test "the sheet fits on paper with a long name, and with every figure and name at its widest" {
   set_time_limit(120s)
-  name = Name(each("W".repeat(24), "GROWTH_INDIA_WIDEFIELD_2", "Himalayan Chandra Tel. 2"))
-  tab = open_with(fullest(name))
-  expect fits_on_paper(tab) and tab.count(css("figure")) == 8
+  plan = each(
+    example_with_long_name(),
+    fullest(Name("W".repeat(24))),
+    fullest("GROWTH_INDIA_WIDEFIELD_2"),
+    fullest("Himalayan Chandra Tel. 2"),
+  )
+
+  tab = open_with(plan)
+  tab.click("Final sheet")
+
+  // A4 has room for 718 pixels between margins of a centimeter, and Letter for more.
+  tab.resize(718, 1040)
+  tab.set_printing(true)
+  boxes = tab.bounding_boxes(css(".sheet :is(th, td, p, li, figure)"))
+  expect boxes.all(box => right_edge(box) <= 718.0)
+  expect tab.count(css("figure")) == plan.telescopes.size
 }
 
 // The open roof starts 8.50 m from the west wall, which is drawn at 96.3, and 5.40 m is 302 units.
@@ -235,31 +238,14 @@ test "a layout's sheet is the same as on a first visit, whatever was done before
   }
 }
 
-fn right_edge(box: BoundingBox) -> F64 { box.x + box.width }
-
-test "on A4, Headroom is over its figures" {
-  tab = open_tab("/")
-  print_on_a4(tab)
-  heading = tab.bounding_box(css("th span", text: "Headroom"))
-  figure = tab.bounding_box(css("td span", text: "0.60"))
-  expect (right_edge(heading) - right_edge(figure)).abs() < 1.0
-}
-
 // That's about four spaces, and there's one on each side of a tube's "×".
 const least_gap = 14.0
-
-test "on A4, a tube's size doesn't run into how it parks" {
-  tab = open_tab("/")
-  print_on_a4(tab)
-  tube = tab.bounding_box(css("td span", text: "1.20 × 0.30"))
-  parks = tab.bounding_box(css("tr:has(.scope-0) td span", text: "North"))
-  expect parks.x - right_edge(tube) >= least_gap
-}
 
 fn expect_tidy_columns(tab: BrowserTab, table: Str) {
   titles = tab.texts(css("{table} thead th span"))
   headings = tab.bounding_boxes(css("{table} thead th span"))
   cells = tab.bounding_boxes(css("{table} tbody tr > * > *"))
+  expect not cells.is_empty() and cells.size == tab.count(css("{table} tbody tr > *"))
   for row in (headings + cells).chunks(headings.size) {
     for index, box in row {
       offset = if titles[index] is "Telescope" | "Parks" | "Check" | "Mount" | "Tube parks on" {
@@ -291,18 +277,13 @@ test "every heading is over its column and the columns are apart, on any screen 
   }
 }
 
-test "every point of the ridge line is tied to its angle" {
+test "every point of the ridge line is tied to its angle, and a length to its unit" {
   tab = open_tab("/")
   tab.click("Final sheet")
   for point, angle in example.high_valley().skyline.heights {
     expect tab.has_text(css(".ridge"), " {ridge.point_names[point]}\u{a0}{angle}°")
   }
-}
 
-test "a line can't break between a point and its angle, or between a length and its unit" {
-  tab = open_tab("/")
-  tab.click("Final sheet")
-  expect tab.has_text(css(".ridge"), "ENE\u{a0}11.0°")
   expect tab.has_text(css(".building"), "8.00\u{a0}m")
 }
 
