@@ -1,279 +1,269 @@
 # Telescopes Under One Roof
 
-A floor planner for an observatory whose roof rolls away. It checks swinging telescopes for
-collisions, checks that the roof can shut over them, and charts the sky that each one loses to the
-walls, the open roof, its neighbors and the mountains. It runs in the browser, with no server.
+This is a floor planner for an observatory where several telescopes share a roof that rolls away. It
+checks that their tubes can't collide and that the roof can shut over them. It also charts the sky
+that each one loses to the walls, the open roof, its neighbors and the mountains.
 
-It's written in Stet, whose pages are experimental. It has been tried only in Chromium.
+The planner is a web page with no server. It's written in Stet, whose pages are experimental, and it
+has been tried only in Chromium. To start it, run this with Node 22.15 or later, and open the
+address that it prints.
 
-    stet run --watch    # serves the page, and prints its address (needs Node 22.15 or later)
-    stet prove          # proves the claims
-    stet test           # runs the tests, some of them in Chromium
-    stet test --scripts # also measures the page in forced colors
-    stet release        # writes the site to site/dist
+    stet run --watch
 
-## Using it
+## A worked example
 
-1. Under **Building** and **Ridge line**, enter the room, its roof, and the mountains' height at
-   sixteen points of the compass.
-2. Add telescopes, enter their tubes and mounts, and drag their piers about the **Floor plan**. A
-   swept space turns red if it can strike something, or its pier meets another.
-3. Under **Heights**, raise a pier and watch its sky open up, until the roof can't close.
-   **Close the roof** tries that in the model, and stops at whatever it strikes.
-4. Point at the sky chart to aim the telescopes and learn what's in the way. Choose a target below
-   it to see for how many hours it's in view. Set **Lowest useful altitude** to leave the low sky out
-   of the shares.
-5. **Final sheet** gives the positions, the equipment, the concrete's heights and the hidden shares,
-   to print or to download as CSV. It always shows the roof open, and leaves the planner's trial as it
-   was.
+A first visit shows the example layout, which has four telescopes in a room of 8.00 by 5.40 m. The
+page says "Layout passes". Ibex is selected, and 28.19% of its sky is hidden. If you've already made
+changes, **Reset** and a reload bring you back to that. Press Enter after each entry below.
 
-On a wide screen **Checks** stays in sight, and the form above it scrolls if there isn't room for both.
+1. **Enter the site.** The **Building** tab has the room and its roof, which we'll keep. Under
+   **Ridge line**, enter `20` at **S**, for mountains that rise 20° in the south. Ibex now has
+   28.86% hidden.
+2. **Place a pier.** Go to **Floor plan**, and enter `5.70` in **From west wall**. Two swept spaces
+   turn red, and **Checks** says "Ibex and Pika can swing into each other." Enter `4.50` instead.
+   The layout passes again, and Ibex has 28.65% hidden.
+3. **Raise it to gain sky.** Go to **Heights**, and enter `2.30` in **Pier height**. Only 26.79% is
+   hidden, but Checks says "The roof strikes Ibex, which parks 0.06 m too high." Press **Close the
+   roof** to watch that happen: "The roof strikes Ibex after 3.85 m of its 8.50 m."
+4. **Lower it until the roof shuts.** Press **Fit under the roof**. The pier becomes 2.20 m, with
+   26.89% hidden, and the roof rolls on until it says "The roof is shut, and touched nothing."
+5. **Get the sheet.** Enter `0.45` in **Mount height**, which leaves 1.75 m of concrete to pour.
+   Press **Final sheet**, which you can print or download as CSV. Its tables include these figures,
+   with lengths in meters and the hidden share in percent.
 
-In a high-contrast theme, the selected telescope's row has the theme's highlight. Each drawing keeps its
-own colors and background, and so do the shares' key and the telescopes' letters.
+| Telescope      | East | North | Pier | Concrete | Headroom | Check  | All hidden |
+|----------------|-----:|------:|-----:|---------:|---------:|--------|-----------:|
+| A Ibex         | 4.50 |  1.70 | 2.20 |     1.75 |     0.05 | Passes |      26.89 |
+| B Snow Leopard | 2.30 |  3.30 | 1.80 |     1.80 |     0.35 | Passes |      27.75 |
+| C Kiang        | 5.60 |  3.80 | 1.70 |     1.70 |     0.52 | Passes |      31.75 |
+| D Pika         | 6.60 |  1.40 | 1.50 |     1.50 |     0.79 | Passes |      37.22 |
 
-In a drawing, Enter or Space selects a pier, and the arrow keys move it by 5 cm, or by 1 cm with
-Shift. On the sky chart they aim by 5° or 1°. Escape drops a drag. Outside a field, Ctrl+Z undoes and
-Ctrl+Shift+Z redoes.
+You can also drag the piers and the ridge in their drawings. Point at the sky chart to aim the
+telescopes and learn what's in the way, or choose a target below it to see how long that's in view.
 
-The browser keeps one layout, which all its tabs share. If a tab has missed another's changes, its
-next edit is refused, and it shows the newer layout. Undo keeps the last 1,000 steps, until the page is
-reloaded or another tab makes a change, and a browser that's killed can lose the last minute's edits. So
-use **Save** to keep a layout as a file, which **Open** reads.
+## What it assumes about a real site
 
-**Reset** and **Open** ask before they replace a layout, unless it's the example or is the same as its
-replacement. A bad file is refused at once. Cancel and Escape change nothing, and going ahead is one
-step to undo. If another tab changes the layout meanwhile, the question goes, nothing is replaced, and
-a notice says why until it's dismissed.
+SPEC.md leaves these things open, so check them against your site.
 
-A wall that moves in pushes piers ahead of it, in the same step to undo, and one that moves out leaves
-them where they are. One warning names each telescope that was pushed, says how far and which way, and
-says that Undo puts it back. Each press of Down is a step with its own warning, and Redo gives that
-step's warning again.
-
-A layout from before there were mounts, whether stored or in a file, opens with forks and nothing
-added. N–S becomes north, and E–W east.
-
-## Entering numbers
-
-- **A field takes an entry at its exact value, or refuses it** with a notice and goes back to what it
-  showed. Nothing is rounded: lengths are to the centimeter, the latitude and the ridge to a tenth of a
-  degree, and the lowest useful altitude in whole degrees. A spare zero, as in "1.900", is taken.
-- **The field's own unit may follow,** as in "1.90 m" or "30°", and "=", "≈" or "~" may come first. Any
-  other unit or word is refused. That includes a latitude's N or S, where the notice says that south is
-  negative.
-- **A true minus (−) is a minus,** and any script's digits are read. A comma is a decimal point, unless
-  three or more digits follow it, which is refused. So "2,5" is 2.5, which isn't a whole altitude.
-- **Up and Down** step a length by 1 cm, the latitude by 0.1° and the altitude by 1°, from whatever is
-  in the field. They don't step the ridge's fields.
-
-## Tubes and mounts
-
-- **Dew shield** and **Camera** lengthen the tube's front and back, at its full width. The bare tube
-  is held at its middle.
-- **A fork** holds that middle at the pivot. **A German mount** holds the tube to one side, and
-  **Saddle** is from the pivot to the tube's near side. **Counterweight** is from the pivot to the far
-  end of a cylinder 20 cm across, which is opposite the tube and square to it. A fork remembers those
-  entries and **Tube parks on**, but doesn't show or count them.
-- **The swept space** is a ball round the pivot. It reaches the farthest point of anything that moves,
-  rounded up to the centimeter.
-- **Parks** says where the front points. A German mount parks with its shaft level and running
-  east–west, so it can't point east or west. Choosing German turns those to north, in the same step.
-- **Pier height** is to the pivot, and all of it is an obstacle. The concrete is that less the **Mount
-  height**. If that's below zero, the layout fails, and the telescope is marked in the list and under
-  Heights. **Fit under the roof** isn't offered if it would cause that.
-- **In the model,** an aimed German mount's shaft is square to the tube and to the celestial pole, and
-  the counterweight is never the higher end. Aimed due south or north, the tube is on its parking
-  side.
-- **The CSV** has the newer columns after the older ones. A fork's German entries are blank there, and
-  dashes on the sheet.
-
-## The lowest useful altitude
-
-- **It's one entry for the whole layout,** in whole degrees from 0 to 60. A stored layout or a file
-  that doesn't give it has 0. It never changes the verdict, a problem or a headroom.
-- **Every share is a percentage of the sky above it,** by area. Above 0, the list, the sky panel, the
-  curve and the sheet say so, as in "above 30°". It's the CSV's last column, even at 0.
-- **The charts are plain gray below it.** Pointing there still aims, and says what's in the way. A
-  target's path and hours still count from level.
-- **The curve under Heights** has a point at every 20 cm, and one at the pier's own height.
-
-## What it assumes
-
-SPEC.md leaves these open, so check them against the real site.
-
-- **A telescope turns about one pivot,** on a pier that's 30 cm square, and may point anywhere. So its
-  swept space is a ball. A tube or a counterweight isn't checked against its own pier, since the
-  entries don't give a mount's real shape. Whenever there's a telescope, Checks and the sheet say so, in
-  a line that has no tick and isn't a problem.
-- **A telescope parks level or upright.** Tilted parking, such as at the pole, isn't covered.
-- **Touching is a collision,** and no safety margin is added. A layout also fails if a tube can reach
-  a neighbor's pier, the floor or the line of a wall, even above that wall's top, or if two piers
-  meet.
+- **The room is square to the compass,** and its pitched roof rolls along its peak. The gable that
+  crosses the room comes down to a beam. The back gable comes down to the walls, so it strikes a
+  tube that parks over the end wall.
+- **A telescope turns about one pivot, and may point anywhere.** So its swept space is a ball, which
+  reaches the farthest point of anything that moves, rounded up to the centimeter. Its pier is 30 cm
+  square, from the floor to the pivot.
+- **A tube or a counterweight isn't checked against its own pier,** since the entries don't give a
+  mount's real shape. Whenever there's a telescope, Checks and the sheet say so, in a line that has
+  no tick and isn't a problem.
+- **Touching is a collision,** and no safety margin is added. A wall counts even above its top.
+- **A telescope parks level or upright,** and never tilted toward the pole. The roof has to clear
+  one box round its pier and all its parked parts, with each side rounded outward to the centimeter.
 - **Headroom is measured straight up,** and a centimeter of it passes. A slope or the back gable may
   come nearer than that from the side.
-- **The room is square to the compass,** and its pitched roof rolls along its peak. The gable that
-  crosses the room comes down to a beam. The one at the back comes down to the walls, so it strikes a
-  tube that parks over the end wall. A parked telescope is judged by one box round its pier and all
-  its parts, with each side rounded outward to the centimeter.
-- **The sky is seen from the pivot, with the roof open.** That goes for a German mount too, though its
-  tube is off to one side. The width of the aperture is ignored. A neighbor blocks with its pier and
-  all of its swept space, which is the worst case.
-- **The ridge's height is an angle,** which is the same from every pier.
-- **Shares are sampled** in 10,000 directions of equal area, all above the lowest useful altitude.
-  A share is given to the hundredth, and is usually within a tenth of a point of the exact area, but
-  can be about a quarter of a point off. Mountains behind a wall count as wall. A target's hours
-  include daylight.
-- **There are up to eight telescopes,** in a room of up to 30 m each way. A field says what its
-  limits are when an entry is outside them.
-- **Two telescopes may have the same name.** While a name is exactly the same as another's, its letter
-  is added, as in "Kiang (A)", in every sentence, heading, button and screen reader's label. Nothing is
-  added where the letter is already shown: in the list, on the floor plan, and in the sheet's tables
-  and captions. The Name field, the saved file and the CSV add no letter either. So a name that's typed
-  as "Kiang (A)" can read the same as a lettered one.
-- **The CSV puts an apostrophe before a name that a spreadsheet would run as a formula,** so `=A1`
-  becomes `'=A1`. The page and the saved file keep that name as typed.
+- **The sky is seen from the pivot, with the roof open,** even though a German mount's tube is off
+  to one side. The aperture's width is ignored. A neighbor blocks with its pier and all of its swept
+  space, which is the worst case.
+- **The ridge is an angle at each of sixteen points of the compass,** and is the same from every
+  pier. Mountains behind a wall count as wall.
+- **Shares are sampled** in 10,000 directions of equal area. A share is given to the hundredth. It's
+  usually within a tenth of a point of the exact area, but can be about a quarter of a point off.
+- **A target's hours include daylight.**
 
-## The rules, and how they're kept
+## What is proved, and what is only tested
 
-The rules are in site/src/rules. All the proofs have these limits:
+A proof covers every layout, while a test tries only some. This is how SPEC.md's three rules stand.
 
-- They're about the simple shapes in "What it assumes". None says that a tube clears its own pier.
-- They cover the figures and sentences that are worked out for a layout. That the screen, the sheet and
-  the CSV show those, in the right places and for the current layout, is only tested. So is every
-  drawing.
-- They don't rule out a panic, which is an error that stops the work before it gives an answer.
+| Rule | Proved | Only tested |
+|-|-|-|
+| Overlapping swept spaces are always flagged. | The rule is proved. | The marks on the screen are tested. |
+| Each sampled direction is counted once, as open or as blocked by the nearest obstacle. | The rule is proved, given each obstacle's distance. | The distances and the samples' spread are tested, and so the size of each share is too. |
+| A layout passes only if the roof clears every parked telescope along its whole travel. | The rule is proved. | The drawings of the roof are tested. |
 
-**Telescopes whose swept spaces overlap are always flagged.**
-- Proved: a telescope is flagged against a neighbor's swept space, a neighbor's pier, a named wall or
-  the floor exactly when its own swept space touches or overlaps that, however slightly. The layout
-  then fails. A pier is 30 cm square from the floor to the pivot.
-- Proved: however a telescope turns about its pivot, its tube, dew shield, camera and counterweight
-  stay in its swept space. That reaches the farthest rim of the tube or the counterweight, rounded up
-  to the centimeter, and no further.
-- Proved: two piers are flagged exactly when they touch or overlap, and the layout then fails.
+Every proof has three limits. It's about the simple shapes above. It covers what's worked out for a
+layout, but not that the screen, the sheet or the CSV shows that in the right place and for the
+current layout. And it doesn't rule out a panic, which is an error that stops the work before
+there's an answer.
 
-**Every sampled direction is counted once, as open or as blocked by the nearest obstacle.**
-- Proved: a telescope's obstacles are the walls, the roof, the mountains, each neighbor's swept space
-  and each pier that rises above its pivot. It's never in its own way.
-- Proved: given the distance to each obstacle, a direction goes to the nearest, and is open only if it
-  meets none. Each share is the count of its directions, and the shares add up to exactly 100%.
-- Only tested: that each share is the right size. That depends on each obstacle's shape, position and
-  distance, on the heading that it's counted under, and on the samples evenly covering the sky above
-  the lowest useful altitude. Tests compare those with known areas, with a slow sum of areas, and with
-  a slow model that walks along lines of sight in random layouts. Random uneven ridges are tried just
-  above and below their crests.
+**These things are proved of collisions.**
 
-**The lowest useful altitude changes only the shares and the charts.**
-- Proved: two layouts with the same room and telescopes have the same verdict, the same list of
-  problems and the same headrooms.
-- Only tested: that a share is of the sky above the altitude that's shown with it, that it's the same
-  figure wherever it's shown, and that the curve goes through it.
-- Only tested: that the entry changes nothing else in the layout, and that at 0° the samples are what
-  they were before there was such an entry.
+- A telescope is flagged against a neighbor's swept space, a neighbor's pier, a named wall or the
+  floor exactly when its own swept space touches that. Two piers are flagged exactly when they touch
+  or overlap. Any such flag fails the layout.
+- However a telescope turns, its tube, dew shield, camera and counterweight stay in its swept space,
+  which is less than a centimeter larger in radius than they need.
 
-**A layout passes only if the roof clears every parked telescope along its whole travel.**
-- Proved: in a layout that passes, the roof's slopes and gables touch no pier or parked part, wherever
-  it has rolled to. The parts are the tube, the dew shield, the camera and the counterweight.
-- Proved: the roof fails a layout only if it meets the box round a parked telescope, with the slopes
-  rounded down to the centimeter. The box's top and sides are within half a centimeter of a part or the
-  pier.
-- Proved: the closing roof touches no pier or parked part before it stops. It's then either shut, or
-  against the box of the first telescope in its way.
-- Proved: headroom is exactly how far a pier has to rise for the roof to meet that box, for piers of
-  0.40 to 4 m.
-- Proved: for any headroom that's asked for, the pier that's worked out is the tallest that leaves it,
-  up to 4 m. For Fit under the roof, it's withheld exactly when there's none or it's too low for the
+That a flagged telescope's swept space turns red in the drawings is only tested.
+
+**These things are proved of the sky.**
+
+- A telescope's obstacles are the walls, the roof, the mountains, each neighbor's swept space and
+  each pier that rises above its pivot. It's never in its own way.
+- A direction goes to the nearest obstacle, and is open only if it meets none. Each share is the
+  count of its directions, and the shares add up to exactly 100%.
+
+Each obstacle's shape and place, and the heading that it's counted under, are only tested. The tests
+compare them with known areas, and with slow models that sum areas and walk along lines of sight.
+
+**These things are proved of the roof.**
+
+- In a layout that passes, the slopes and gables touch no pier or parked part, wherever the roof is.
+- The roof fails a layout only if it meets a parked telescope's box, with the slopes rounded down to
+  the centimeter. The box's top and sides are within half a centimeter of a part or the pier.
+- The closing roof touches no pier or parked part before it stops. It's then either shut, or against
+  the box of the first telescope in its way.
+- Headroom is exactly how far a pier has to rise for the roof to meet that box, for piers of 0.40 to
+  4 m. For any headroom that's asked for, the pier that's worked out is the tallest that leaves it,
+  up to 4 m.
+
+## The other rules
+
+These are only tested, except where they're said to be proved.
+
+### Telescopes
+
+- A layout has up to eight telescopes, in a room of up to 30 m each way.
+- **Dew shield** and **Camera** lengthen the tube's front and back, at its full width. **Parks**
+  says where the front points.
+- A fork holds the bare tube's middle at the pivot, and a German mount holds it to one side.
+  **Saddle** is from the pivot to the tube's near side. **Counterweight** is from the pivot to the
+  far end of a cylinder 20 cm across, which is opposite the tube and square to it. A fork remembers
+  those two and **Tube parks on**, but doesn't show or count them.
+- A German mount parks with its shaft level and running east–west, so it can't point east or west.
+  Choosing German turns those to north in the same step. It's proved that choosing a mount changes
+  nothing else.
+- In the 3D model, an aimed German mount's shaft is square to the tube and to the celestial pole,
+  and the counterweight is never the higher end. Aimed due south or north, the tube is on its
+  parking side.
+- **Pier height** is to the pivot, and the concrete is that less the **Mount height**. It's proved
+  that no layout passes if that's below zero. Such a telescope is marked in the list and under
+  Heights.
+- The limit under Heights leaves 1 cm of headroom, and **Fit under the roof** leaves 5 cm. It's
+  proved that the fit is withheld exactly when there's no such pier, or it would be too low for its
   mount.
-- Only tested: that the limit under Heights asks for 1 cm, and Fit under the roof for 5 cm.
+- A new telescope is proved to get an id and a name of its own, but you may give two the same name.
+  Their letters are then added, as in "Kiang (A)", in every sentence, heading, button and screen
+  reader's label. It's proved that a label has a letter exactly when its name is shared, and that
+  namesakes' labels differ. No letter is added where one is already shown, or in the Name field, the
+  saved file or the CSV. So a name that's typed as "Kiang (A)" can read the same as a lettered one.
 
-**No layout passes with a pier that's lower than its mount.** This is proved.
+### The lowest useful altitude
 
-**Every older layout opens, with the same verdict, headroom and shares.**
-- Proved: an upgraded telescope has the pivot, the swept radius and the parked box that it had before,
-  and its pier is never too low.
-- Only tested: reading the older format, and the figures themselves. Three layouts are opened from a
-  file and from storage, and compared with what the older page gave.
+- It's one entry for the whole layout, from 0° to 60°, and every share is a percentage by area of
+  the sky above it. It's proved never to change the verdict, a problem or a headroom. That entering
+  it changes nothing else in the layout is only tested.
+- Above 0°, the list, the sky panel, the curve and the sheet say so, as in "above 30°". The charts
+  are gray below it, but pointing there still aims. A target's path and hours always count from
+  level.
+- A share is the same figure wherever it's shown. The curve under Heights goes through it, and has
+  another point at every 20 cm.
 
-**What the page says.**
-- Proved: the verdict is "Layout passes" exactly when there's a telescope, no swept space meets
-  anything, no piers meet, none is too low for its mount and the roof meets no parked telescope's box.
-  The list of problems has a sentence for each of those faults and for nothing else.
-- Proved: the page says that the tubes swing clear, that the roof clears, or that it shut untouched,
-  exactly when that's true of the swept spaces and the parked boxes. An empty floor gets neither of the
-  first two. The first names the neighbors, the walls and the floor, and the second gives the least
-  headroom.
-- Only tested, on random layouts: that Checks and the sheet tick nothing else, and say that a tube isn't
-  checked against its own pier.
-- Proved: a row of the sheet has its telescope's name, position, pier, tube, equipment, parking,
-  headroom, swept radius and concrete. Its Check names just the kinds of fault that the telescope has,
-  and its shares add up to 100%.
-- Proved: the label for a telescope has its letter added exactly when its name is shared, and two that
-  share a name never get the same label.
-- Only tested: the rest of the wording and figures in those sentences, including which telescope each
-  names, that no problem is told twice, and that a row has its own telescope's letter and shares. The
-  CSV hasn't been opened in a spreadsheet.
-- Page tests read back the words, the figures, the marks on failing telescopes, where the roof comes to
-  rest and some of the coordinates in the flat drawings. Under Heights, those include the walls'
-  labels, each pier's place, the slopes and the gable. Both drawings' parked parts are read back. The
-  tests also try dragging, touch, the keyboard, undo, files, two tabs and a phone's screen, and check
-  that Checks is in sight at 1440 by 900.
-- On A4, tests check that the sheet fits, that each heading lines up with its column and that the
-  columns are apart. They also check that a length stays with its "m", and a point of the ridge line
-  with its angle. Page breaks aren't tested, and have been looked at in just one printout.
-- The 3D model's tubes, roof and walls are tested against their measurements, and its swept spaces'
-  sizes and places against the building that's drawn round them. Random aims and latitudes test that a
-  German mount's shaft is square and its counterweight low, and that each part stays in the swept space
-  and comes to rest in its box. How they're painted has been checked mostly by eye.
+### Checks and the sheet
 
-**Reset and Open never replace anyone's work without their agreeing to it.**
-- Proved: they replace a layout only after a yes, or after a check has found that no work would be
-  lost.
-- Only tested: that the check is right about what would be lost, the question's words, and giving way
-  to another tab.
+- It's proved that the verdict is "Layout passes" exactly when there's a telescope and no collision,
+  roof strike or low pier. The list of problems is proved to have a sentence for each such fault,
+  and no other.
+- It's proved that the page says that the tubes swing clear, that the roof clears, or that it shut
+  untouched, exactly when that's true. An empty floor gets neither of the first two. The first names
+  the neighbors, the walls and the floor, and the second gives the least headroom. Tests check that
+  nothing else is ticked.
+- A row of the sheet is proved to have its telescope's name, measurements, headroom, swept radius
+  and concrete, a Check that names just its kinds of fault, and shares that add up to 100%.
+- The rest of the wording and its figures are only tested. That includes which telescope a sentence
+  names, that no problem is told twice, and that a row has its own letter and shares.
+- The same layout always gives the same sheet. It shows the roof open, and leaves the planner's roof
+  as it was. Clicking a heading sorts that table, until the sheet is left.
+- The sheet fits on A4, with its columns apart and under their headings. No line breaks between a
+  length and its "m", or a point of the ridge and its angle.
+- The CSV's columns go from a telescope's position and tube to its shares, and then to its equipment
+  and concrete. The last is the lowest useful altitude, even at 0°. A fork's German entries are
+  blank there, and dashes on the sheet. A name that a spreadsheet would run as a formula gets an
+  apostrophe in the CSV alone, so `=A1` becomes `'=A1`.
 
-**A change to the room never moves a pier without a warning.**
-- Proved: a warning is worked out exactly when the new room moves a pier.
-- Only tested: that it's shown, and its names, distances and directions. Random runs of changes to the
-  room, with Undo and Redo, compare it with the piers that were stored before and after.
+### Entering numbers
 
-**No field stores a number other than the one that was entered.** This is only tested. Random entries
-whose meaning is known are typed or pasted into random fields, and twenty stray units and marks are
-tried in every field.
+- A field takes an entry at its exact value, or refuses it with a notice and goes back. Nothing is
+  rounded: lengths are to the centimeter, the latitude and the ridge to a tenth of a degree, and the
+  lowest useful altitude to the degree. A spare zero, as in "1.900", is taken. If an entry is
+  outside a field's limits, the notice gives them.
+- The field's own unit may follow, as in "1.90 m" or "30°", and "=", "≈" or "~" may come first. Any
+  other unit or word is refused. That includes a latitude's N or S, where the notice says that south
+  is negative.
+- A true minus (−) and any script's digits are read. A comma is a decimal point, so "1,9" is 1.90 m.
+  A comma before three or more digits is refused.
+- Up and Down step a length by 1 cm, the latitude by 0.1° and the altitude by 1°, from whatever is
+  in the field. They don't step the ridge's fields.
 
-**The page can be read in forced colors.** This is only tested, by test/forced_colors.mjs. It opens the
-built page in Chromium's emulation of a light and a dark high-contrast theme, and measures pictures of
-each tab and the sheet, for the example and for a layout that fails. Every letter and digit that isn't
-in a field needs a contrast of 4.5 to 1 with what's behind it, at its strongest pixel. The selected row
-needs 3 to 1 with the other rows, and the key's plain swatches have to be the chart's colors. Notices,
-icons and the selection in the drawings were only looked at. No real system theme has been tried, and in
-any theme one telescope can hide another's label.
+### Editing and Undo
 
-**The same layout always gives the same sheet.** This is only tested, after a trial of the roof, a
-change of selection and each other thing that the page remembers. Clicking a heading sorts that table's
-rows, but only until the sheet is left.
+- Edits are proved to keep the ids distinct and the piers indoors, and changing or removing a
+  telescope to leave all else alone. That the controls ask for the right edits is only tested.
+- A wall that moves in pushes piers ahead of it, in the same step to undo. It's proved that they
+  move only as far as they have to, so a wall that moves out leaves them where they are.
+- It's proved that a warning is worked out exactly when a wall moves a pier. It names each
+  telescope, says how far and which way it went, and says that Undo puts it back. Each press of Down
+  is a step with its own warning. Redo warns again, as it does of any step that does just what
+  moving the walls would.
+- Undo keeps the last 1,000 steps, until the page is reloaded or another tab makes a change. Outside
+  a field, Ctrl+Z undoes and Ctrl+Shift+Z redoes.
+- In a drawing, Enter or Space selects a pier, and the arrow keys move it by 5 cm, or by 1 cm with
+  Shift. On the sky chart they aim by 5° or 1°. Escape drops a drag.
 
-**Checked at run time:** a layout from a file or from the browser's storage is refused if a
-measurement is out of range, two telescopes share an id, a pier is outside the room, or a German mount
-parks east or west. A file is also refused if it leaves out anything but the latitude, which is then
-32.8° north, or the lowest useful altitude, which is then 0°. If either of those is misspelled, it
-counts as left out, with no warning. A telescope from before there were mounts, which has no
-`stet_version`, has to give none of the newer entries.
+### Storage and files
 
-**Edits** are proved to keep the ids distinct and the piers indoors. Changing or removing a telescope
-is proved to leave all else alone, and changing the room to move piers only as far as its walls need.
-A new telescope is proved to have an id and a name of its own. Choosing a mount is proved to change
-nothing else, but for turning a German one from east or west to north. That the controls ask for the
-right edits is only tested.
+- The browser keeps one layout, which all its tabs share. If a tab has missed another's changes, its
+  next edit is refused, and it shows the newer layout. A browser that's killed can lose the last
+  minute's edits, so use **Save** to keep a file, which **Open** reads.
+- **Reset** and **Open** ask before they replace a layout, unless it's the example or is the same as
+  its replacement. It's proved that they go ahead only after a yes or after that check, but the
+  check itself is only tested. Cancel and Escape change nothing, and going ahead is one step to
+  undo. If another tab changes the layout meanwhile, the question goes, nothing is replaced, and a
+  notice says why until it's dismissed.
+- Each layout is checked as it's read, and a bad file is refused without any question. A layout is
+  refused if a measurement is out of range, two telescopes share an id, a pier is outside the room,
+  or a German mount parks east or west.
+- A file has to give every entry but two. If the latitude is left out or misspelled, it's 32.8°
+  north, and the lowest useful altitude is likewise 0°, with no warning. A stored layout has the
+  same defaults.
+- Older layouts open from a file or from storage, with the same verdict, headroom and shares. A
+  telescope with no `stet_version` gets a fork with nothing added, and parks north for N–S and east
+  for E–W. In a file, it may not give a mount's entries, a dew shield or a camera. It's proved to
+  keep its pivot, swept radius and parked box, and never to be too low for its mount. Reading it is
+  only tested.
+
+### Screens
+
+- Every screen fits a phone. On a wide screen, such as 1440 by 900, Checks stays in sight, and the
+  form above it scrolls if there isn't room for both.
+- In a high-contrast theme, the selected telescope's row has the theme's highlight, with a contrast
+  of 3 to 1 against the other rows. The drawings, the shares' key and the telescopes' letters keep
+  their own colors and backgrounds. Text outside the fields has a contrast of 4.5 to 1 at each
+  letter's strongest pixel. In any theme, one telescope can hide another's label.
+
+Some things have only been looked at: the 3D model's painting, the sheet's page breaks, and the
+notices, icons and drawings' selection in high contrast. High contrast is tested in Chromium's
+emulation, and not in a real system theme. The CSV hasn't been opened in a spreadsheet.
 
 ## The code
 
-In site/src, planner.stet holds the layout and its history, observing.stet what the telescopes see,
-and rolling.stet the roof's trial run. wording.stet puts findings into words, and schedule.stet has the
-sheet's rows. views/ has the panels and flat drawings, and model/ has the 3D model. Every number is
-entered in views/number_field.stet, and read by rules/entry.stet.
+    stet prove           # proves the claims
+    stet test            # runs the tests, some of them in Chromium
+    stet test --scripts  # also measures the page in high contrast
+    stet release         # writes the site to site/dist
 
-The page uses Stet's look, data table, tabs, dialog, toasts, tooltips, shortcuts, icons, file button,
-undo and gestures. It leaves out extra/zoomable, since a drag on the plan moves a pier and the whole
-room is always shown, and extra/panes, since the columns have to stack on a phone. There are too few
-commands to need a menu.
+| In site/src | What it has |
+|-|-|
+| rules/ | The layout, each `Change` to it, the checks, the sky and the reading of entries and files, with their claims |
+| planner.stet | The layout that's being planned, and `apply`, which makes a `Change` |
+| planner/ | Storage and other tabs, history, the question before Reset or Open, the selection and dragging |
+| observing.stet, rolling.stet | What the telescopes see, and the roof's trial run |
+| wording.stet, schedule.stet | The findings in words, and the rows of the sheet and the CSV |
+| app.stet, views/ | The page, its panels and its flat drawings, with number_field.stet for every number |
+| model/ | The 3D model |
+
+A file's tests are beside it, and helpers.tests has what the page tests share. Spec functions, such
+as `roof.covers`, and the tests' slow models look like copies of the code that they check. Keep them
+separate, or one slip would change both.
+
+The page uses Stet's look, data table, tabs, dialog, toasts, tooltips, shortcuts, icons, file
+button, undo and gestures. It leaves out extra/zoomable, since a drag on the plan moves a pier and
+the whole room is always shown, and extra/panes, since the columns have to stack on a phone. There
+are too few commands to need a menu.

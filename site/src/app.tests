@@ -1,4 +1,4 @@
-import test_tabs { css, open_tab, wait }
+import test_tabs { BrowserTab, css, open_tab, wait }
 import ./helpers {
   enter, is_in_sight, open_above, problems_shown, save_from_other_tab, screens, topics,
 }
@@ -18,6 +18,65 @@ test "a first visit shows a layout that passes" {
     "Every tube swings clear of its neighbors, the walls and the floor.",
     "The roof clears every parked telescope, with 0.35 m or more of headroom.",
   ]
+}
+
+fn hidden_share(tab: BrowserTab) -> Text { tab.texts(css(".hidden-share strong"))[0] }
+
+// The cells under one heading, from the first of the sheet's tables that has it.
+fn sheet_column(tab: BrowserTab, heading: Str) -> List<Text> {
+  for position in 1..=4 {
+    section = ".sheet section:nth-of-type({position})"
+    index = tab.texts(css("{section} thead th")).find(Text(heading)) else continue
+    return tab.texts(css("{section} tbody tr > :nth-child({index + 1})"))
+  }
+
+  panic("the sheet has no {heading}")
+}
+
+test "the worked example in README.md runs as it's shown" {
+  set_time_limit(120s)
+  tab = open_tab("/")
+  tab.set_frame_rate(5)
+  expect tab.is_visible("Layout passes") and hidden_share(tab) == "28.19%"
+
+  tab.click("Ridge line")
+  enter(tab, "S", "20")
+  expect hidden_share(tab) == "28.86%"
+
+  tab.click("Floor plan")
+  enter(tab, "From west wall", "5.70")
+  expect problems_shown(tab) == ["Ibex and Pika can swing into each other."]
+  expect tab.count(css(".floor-plan .flagged")) == 2
+  enter(tab, "From west wall", "4.50")
+  expect tab.is_visible("Layout passes") and hidden_share(tab) == "28.65%"
+
+  tab.click("Heights")
+  enter(tab, "Pier height", "2.30")
+  expect hidden_share(tab) == "26.79%"
+  expect problems_shown(tab) == ["The roof strikes Ibex, which parks 0.06 m too high."]
+  tab.click("Close the roof")
+  wait(5s)
+  expect tab.is_visible("The roof strikes Ibex after 3.85\u{a0}m of its 8.50\u{a0}m.")
+
+  tab.click("Fit under the roof")
+  expect tab.value("Pier height") == "2.20" and hidden_share(tab) == "26.89%"
+  wait(5s)
+  expect tab.is_visible("The roof is shut, and touched nothing.")
+
+  enter(tab, "Mount height", "0.45")
+  tab.click("Final sheet")
+  for (heading, cells) in [
+    ("Telescope", ["A Ibex", "B Snow Leopard", "C Kiang", "D Pika"]),
+    ("East", ["4.50", "2.30", "5.60", "6.60"]),
+    ("North", ["1.70", "3.30", "3.80", "1.40"]),
+    ("Pier", ["2.20", "1.80", "1.70", "1.50"]),
+    ("Concrete", ["1.75", "1.80", "1.70", "1.50"]),
+    ("Headroom", ["0.05", "0.35", "0.52", "0.79"]),
+    ("Check", ["Passes", "Passes", "Passes", "Passes"]),
+    ("All hidden", ["26.89", "27.75", "31.75", "37.22"]),
+  ] {
+    expect sheet_column(tab, heading).join(", ") == cells.join(", ")
+  }
 }
 
 test "any layout can be drawn on every screen" (
